@@ -1,0 +1,13 @@
+# Notes
+
+## Open questions
+- SPEC.md doesn't say what a game that can repeat a position is worth. Conway's values need play to end, so such a region is refused.
+- "Simple take-away heaps" is read as Nim heaps, whose values are `*`, `*2` and so on. Any game in which both players have the same moves gets one of those values.
+
+## Rules that must always hold
+1. Simplifying a region never changes what it's worth, whatever is added to it.
+2. Equal games have identical standard forms, and unequal games never do.
+3. A sum is worth what its regions are worth when they're played side by side, and any game plus its negative is zero.
+4. A comparison tells the truth, including when neither game is greater and they aren't equal.
+5. A recommended move is one that I listed, and leaves my opponent losing against best play. If I have such a move, I'm given one.
+6. A game that equals a number or a heap is always recognized as one, exactly.
