@@ -1,0 +1,42 @@
+fn over(numerator: Int, denominator: Int) -> Dyadic {
+  Dyadic.fraction(numerator, denominator) else panic("the tests only use powers of two")
+}
+
+test "a fraction is shown in lowest terms" {
+  expect "{over(6, 16)} {over(-4, 8)} {over(8, 4)} {over(0, 64)}" == "3/8 -1/2 2 0"
+}
+
+test "only a power of two can be a denominator" {
+  expect Dyadic.fraction(1, each(0, -2, 3, 6, Int.min_value(), Int.max_value())) is none
+}
+
+test "arithmetic agrees with counting in 64ths" (a: i16, b: i16) {
+  expect over(a, 64).add(over(b, 64)) == over(Int(a) + b, 64)
+  expect over(a, 64).negate() == over(-Int(a), 64)
+  expect over(a, 64).compare(over(b, 64)) == (Int(a) - b).sign()
+}
+
+test "numbers outgrow an Int" {
+  largest = Dyadic.from_int(Int.max_value())
+  expect "{largest.add(largest)}" == "18446744073709551614"
+  expect "{Dyadic.new(big.Integer.from_int(-1), 70)}" == "-1/1180591620717411303424"
+}
+
+test "a number's moves lead to simpler numbers" {
+  expect over(3, 8).move_for(:left) == over(1, 4) and over(3, 8).move_for(:right) == over(1, 2)
+  expect over(2, 1).move_for(:left) == over(1, 1) and over(2, 1).move_for(:right) is none
+  expect over(-2, 1).move_for(:left) is none and over(-2, 1).move_for(:right) == over(-1, 1)
+  expect over(0, 1).move_for(each(Player.all)) is none
+}
+
+test "a number is known by its moves" (n: i16) {
+  number = over(n, each(1, 16))
+  expect Dyadic.with_moves(number.move_for(:left), number.move_for(:right)) == number
+}
+
+test "no number has other moves" {
+  expect Dyadic.with_moves(over(1, 1), over(0, 1)) is none
+  expect Dyadic.with_moves(over(0, 1), over(2, 1)) is none
+  expect Dyadic.with_moves(over(1, 2), none) is none
+  expect Dyadic.with_moves(none, over(1, 1)) is none
+}
