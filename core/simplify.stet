@@ -1,0 +1,65 @@
+// Reduces a game to its standard form.
+part of store
+
+// Returns the standard form of the game that has these moves.
+pub fn Store.simplify(edit self, form: Form) -> Id {
+  // Dominated moves go first, since each one would slow down every comparison with the draft.
+  var draft = Draft {
+    form: Form {
+      left: @without_dominated(:left, form.left),
+      right: @without_dominated(:right, form.right),
+    },
+  }
+
+  // No step changes the game's value, so each side can be reduced against the same draft.
+  left = @standard_moves(:left, edit draft)
+  right = @standard_moves(:right, edit draft)
+  @intern(Form { left, right })
+}
+
+// Returns the player's moves in the draft's standard form, in the order of their ids.
+fn Store.standard_moves(edit self, player: Player, edit draft: Draft) -> List<Id> {
+  var moves: List<Id> = draft.form.moves(player)
+  while @bypass_reversible(player, moves, edit draft) is some(bypassed) {
+    moves = @without_dominated(player, bypassed)
+  }
+
+  moves.sorted()
+}
+
+// Drops each move for which the player has another that's at least as good.
+fn Store.without_dominated(edit self, player: Player, moves: [Id]) -> List<Id> {
+  var best = List<Id>()
+  for move in moves {
+    if @is_any_as_good(player, best, move) { continue }
+    best = @not_dominated_by(player, best, move)
+    best.push(move)
+  }
+
+  best
+}
+
+fn Store.not_dominated_by(edit self, player: Player, moves: [Id], rival: Id) -> List<Id> {
+  var kept = List<Id>()
+  for move in moves {
+    if not @is_as_good(player, rival, move) { kept.push(move) }
+  }
+
+  kept
+}
+
+// Replaces each move that the opponent can reverse by the moves that the player has after that
+// reply. Returns none if no move is reversible.
+fn Store.bypass_reversible(edit self, player: Player, moves: [Id], edit draft: Draft) -> List<Id>? {
+  var bypassed = List<Id>(), has_changed = false
+  for move in moves {
+    if @reversing_move(player.opponent(), move, edit draft) is some(reply) {
+      bypassed.extend(@moves(reply, player))
+      has_changed = true
+    } else {
+      bypassed.push(move)
+    }
+  }
+
+  if has_changed { bypassed } else { none }
+}
