@@ -4,10 +4,12 @@ pub module
 
 import ./core/dyadic
 import ./core/player as players
+import ./core/simple { Simple }
 import ./core/store { Form, Id, Store }
 
 pub type Player = players.Player
 pub type Dyadic = dyadic.Dyadic
+pub type HeapSize = simple.HeapSize
 
 // What a game is worth. Two values from one Table are `==` exactly when their games are equal.
 pub type Value { id: Id }
@@ -28,7 +30,19 @@ pub type Table { store: Store }
 pub fn Table.new() -> Table { Table { store: Store.new() } }
 
 // The value of the game in which nobody can move.
-pub fn Table.zero(edit self) -> Value { @value_of([], []) }
+pub fn Table.zero(edit self) -> Value { @integer(0) }
+
+// The value of `n` spare moves for Left, or for Right if it's negative.
+pub fn Table.integer(edit self, n: Int) -> Value { @number(Dyadic.from_int(n)) }
+
+pub fn Table.number(edit self, take number: Dyadic) -> Value {
+  Value { id: @store.id_of(Simple { number }) }
+}
+
+// The value of a Nim heap, from which either player may take any number of counters.
+pub fn Table.heap(edit self, size: HeapSize) -> Value {
+  Value { id: @store.id_of(Simple { number: Dyadic.from_int(0), heap: size }) }
+}
 
 // The value of the game in which Left can move to any of `left`, and Right to any of `right`.
 pub fn Table.value_of(edit self, left: [Value], right: [Value]) -> Value {
@@ -55,3 +69,28 @@ pub fn Table.outcome(edit self, value: Value) -> Outcome {
 pub fn Table.options(edit self, value: Value, player: Player) -> List<Value> {
   @store.moves(value.id, player).map(id => Value { id })
 }
+
+// The number that a value equals, if there is one.
+pub fn Table.as_number(self, value: Value) -> Dyadic? {
+  :simple(Simple { number, heap: 0 }) = @store.nodes[value.id] else return none
+  number
+}
+
+// The size of the Nim heap that a value equals, if there is one. Zero is the empty heap.
+pub fn Table.as_heap(self, value: Value) -> HeapSize? {
+  :simple(Simple { number, heap }) = @store.nodes[value.id] else return none
+  if number.is_zero() { heap } else { none }
+}
+
+// Writes the standard form, as in 3/4, *2, 1* or {2|{0|*}}. Each player's options are sorted as
+// text, so equal games are written alike in any table.
+pub fn Table.text(self, value: Value) -> Text { text_of(@store, value.id) }
+
+fn text_of(games: Store, id: Id) -> Text {
+  match games.nodes[id] {
+    :simple(named) => "{named}"
+    :form(form) => "\{{list_of(games, form.left)}|{list_of(games, form.right)}}"
+  }
+}
+
+fn list_of(games: Store, ids: [Id]) -> Text { ids.map(id => text_of(games, id)).sorted().join(",") }

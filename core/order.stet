@@ -6,6 +6,7 @@ part of store
 // good as `game`.
 pub fn Store.is_as_good(edit self, player: Player, game: Id, other: Id) -> Bool {
   if game == other { return true }
+  if @nodes[game] is :simple(a) and @nodes[other] is :simple(b) { return a.is_as_good(player, b) }
   pair = if player is :left { (game, other) } else { (other, game) }
   if @comparisons.get(pair) is some(known) { return known }
 
@@ -14,9 +15,10 @@ pub fn Store.is_as_good(edit self, player: Player, game: Id, other: Id) -> Bool 
   answer
 }
 
-// Whether the player has a move in `game` that's as good for them as `target`.
+// Whether the player has a move in `game` that's as good for them as `target`. They can't both
+// be simple, since this skips the moves in a number, which only matter against another number.
 fn Store.can_match(edit self, player: Player, game: Id, target: Id) -> Bool {
-  @is_any_as_good(player, @moves(game, player), target)
+  not @is_number(game) and @is_any_as_good(player, @moves(game, player), target)
 }
 
 fn Store.is_any_as_good(edit self, player: Player, games: [Id], target: Id) -> Bool {

@@ -3,6 +3,9 @@ part of store
 
 // Returns the standard form of the game that has these moves.
 pub fn Store.simplify(edit self, form: Form) -> Id {
+  // A position in which both players have the same moves often needs no comparisons at all.
+  if @recognize(form) is some(simple) { return @id_of(simple) }
+
   // Dominated moves go first, since each one would slow down every comparison with the draft.
   var draft = Draft {
     form: Form {
@@ -14,7 +17,25 @@ pub fn Store.simplify(edit self, form: Form) -> Id {
   // No step changes the game's value, so each side can be reduced against the same draft.
   left = @standard_moves(:left, edit draft)
   right = @standard_moves(:right, edit draft)
-  @intern(Form { left, right })
+  standard = Form { left, right }
+  if @recognize(standard) is some(simple) { @id_of(simple) } else { @intern(:form(standard)) }
+}
+
+// Returns the number plus a heap that a form equals. It may miss one unless the form is standard.
+fn Store.recognize(self, form: Form) -> Simple? {
+  left = try @all_simple(form.left)
+  if not left.is_empty() and form.left == form.right { return Simple.with_shared_moves(left) }
+  Simple.number_with_moves(left, try @all_simple(form.right))
+}
+
+fn Store.all_simple(self, ids: [Id]) -> List<Simple>? {
+  var simples = List<Simple>()
+  for id in ids {
+    :simple(simple) = @nodes[id] else return none
+    simples.push(simple)
+  }
+
+  simples
 }
 
 // Returns the player's moves in the draft's standard form, in the order of their ids.

@@ -2,6 +2,7 @@
 part order, simplify
 
 import ./player { Player }
+import ./simple { Simple }
 
 // The position of a standard form in its Store.
 pub type Id = u32
@@ -16,23 +17,39 @@ pub fn Form.moves(self, player: Player) -> [Id] {
   }
 }
 
+// A standard form. It's only kept as moves if it isn't a number plus a heap.
+pub type Node = simple(Simple) | form(Form)
+
 pub type Store {
-  forms: List<Form> = [],
-  ids: Map<Form, Id> = Map(),
+  pub readonly nodes: List<Node> = [],
+  ids: Map<Node, Id> = Map(),
   // For each pair that has been compared, whether the first is at least as good for Left.
   comparisons: Map<(Id, Id), Bool> = Map(),
 }
 
 pub fn Store.new() -> Store { Store {} }
 
+pub fn Store.id_of(edit self, take simple: Simple) -> Id { @intern(:simple(simple)) }
+
+pub fn Store.is_number(self, id: Id) -> Bool { @nodes[id] is :simple(simple) and simple.heap == 0 }
+
 // The moves that a player has in a standard form.
-pub fn Store.moves(self, id: Id, player: Player) -> List<Id> { @forms[id].moves(player) }
+pub fn Store.moves(edit self, id: Id, player: Player) -> List<Id> {
+  match @nodes[id] {
+    :form(form) => form.moves(player)
+    :simple(simple) => {
+      var ids = List<Id>()
+      for move in simple.moves(player) { ids.push(@id_of(move)) }
+      ids
+    }
+  }
+}
 
 // Returns the id of a standard form, and adds the form if it's new.
-fn Store.intern(edit self, take form: Form) -> Id {
-  if @ids.get(form) is some(known) { return known }
-  id = Id(@forms.size)
-  @ids[form] = id
-  @forms.push(form)
+fn Store.intern(edit self, take node: Node) -> Id {
+  if @ids.get(node) is some(known) { return known }
+  id = Id(@nodes.size)
+  @ids[node] = id
+  @nodes.push(node)
   id
 }
