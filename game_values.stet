@@ -50,6 +50,20 @@ pub fn Table.value_of(edit self, left: [Value], right: [Value]) -> Value {
   Value { id: @store.simplify(form) }
 }
 
+// The value of two games played side by side, where each turn is a move in one of them.
+pub fn Table.add(edit self, a: Value, b: Value) -> Value { Value { id: @store.add(a.id, b.id) } }
+
+pub fn Table.sum(edit self, values: [Value]) -> Value {
+  var total = @zero()
+  for value in values { total = @add(total, value) }
+  total
+}
+
+// The value of the same game with the players' roles swapped.
+pub fn Table.negate(edit self, value: Value) -> Value { Value { id: @store.negate(value.id) } }
+
+pub fn Table.subtract(edit self, a: Value, b: Value) -> Value { @add(a, @negate(b)) }
+
 pub fn Table.compare(edit self, a: Value, b: Value) -> Comparison {
   if a == b { return :equal }
   if @store.is_as_good(:left, a.id, b.id) { return :greater }

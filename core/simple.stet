@@ -31,6 +31,14 @@ pub fn Simple.is_as_good(self, player: Player, other: Simple) -> Bool {
   self == other or @number.compare(other.number) == player.sign()
 }
 
+// Heaps add in binary without carrying.
+pub fn Simple.add(self, other: Simple) -> Simple {
+  Simple { number: @number.add(other.number), heap: @heap ^ other.heap }
+}
+
+// A heap is its own negative.
+pub fn Simple.negate(self) -> Simple { Simple { number: @number.negate(), heap: @heap } }
+
 // The game in which both players can move to any of `moves`, if those all have the same number.
 // Its heap is the smallest that's missing among them.
 pub fn Simple.with_shared_moves(moves: [Simple]) -> Simple? {

@@ -1,5 +1,5 @@
 // Keeps each standard form once, so that two games are equal exactly when their ids are.
-part order, simplify
+part order, simplify, arithmetic
 
 import ./player { Player }
 import ./simple { Simple }
@@ -25,6 +25,8 @@ pub type Store {
   ids: Map<Node, Id> = Map(),
   // For each pair that has been compared, whether the first is at least as good for Left.
   comparisons: Map<(Id, Id), Bool> = Map(),
+  sums: Map<(Id, Id), Id> = Map(),
+  negatives: Map<Id, Id> = Map(),
 }
 
 pub fn Store.new() -> Store { Store {} }

@@ -13,6 +13,14 @@ pub fn Tree.mirrored(self) -> Tree {
   Tree { left: @right.map(tree => tree.mirrored()), right: @left.map(tree => tree.mirrored()) }
 }
 
+// The two games side by side, as one tree.
+pub fn Tree.beside(self, other: Tree) -> Tree {
+  Tree {
+    left: @left.map(move => move.beside(other)) + other.left.map(move => @beside(move)),
+    right: @right.map(move => move.beside(other)) + other.right.map(move => @beside(move)),
+  }
+}
+
 // Whether the player whose turn it is wins, when each turn is one move in one of the regions.
 pub fn wins_moving_first(player: Player, regions: [Tree]) -> Bool {
   next: Player = if player is :left { :right } else { :left }
