@@ -2,6 +2,8 @@
 
 pub module
 
+part regions
+
 import ./core/dyadic
 import ./core/player as players
 import ./core/simple { Simple }

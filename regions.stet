@@ -1,0 +1,89 @@
+// Works out a region's value from the rules of its game.
+part of game_values
+
+// A part of a board that no move elsewhere can affect. It has the value of each position that each
+// player can move to, in the order that the moves were listed.
+pub data Region { left: List<Value>, right: List<Value> }
+
+// A position can come up again after it has been played from, so the game need never end, and has
+// no value.
+pub data Repeats<Position> { position: Position }
+
+pub Repeats<Position> is Shown {
+  fn text(self) -> Text { "a position can be repeated, so the game need never end" }
+}
+
+// The value of all the regions played side by side.
+pub fn Table.total(edit self, regions: [Region]) -> Value {
+  var total = @zero()
+  for region in regions { total = @add(total, @value_of(region.left, region.right)) }
+  total
+}
+
+// Returns the region that begins at `start`, where `moves` lists the positions that a player can
+// move to. It's asked once for each player in each position that can be reached.
+pub fn Table.explore<Position: Key + Copy + Owned, E>(
+  edit self,
+  start: Position,
+  moves: fn(Position, Player) -> List<Position> fails E,
+) -> Region fails Repeats<Position> | E {
+  @explore_parts(start, (position, player) => moves(position, player).map(next => [next].list()))
+}
+
+// The same as `explore`, for a game in which a move can split a region. Each move is the list of
+// separate parts that it leaves. That's much faster, since a part is explored once and not beside
+// every state of the others.
+pub fn Table.explore_parts<Position: Key + Copy + Owned, E>(
+  edit self,
+  start: Position,
+  moves: fn(Position, Player) -> List<List<Position>> fails E,
+) -> Region fails Repeats<Position> | E {
+  // The line of play is kept in a list, since a long game would overflow the call stack.
+  var line = List<Visit<Position>>(), visit = Visit.new(start, moves)
+  var entered = Set.of([start]), values = Map<Position, Value>()
+  loop {
+    if visit.unexplored.pop() is some(next) {
+      if values.has(next) { continue }
+      if entered.has(next) { fail Repeats { position: next } }
+      entered.add(next)
+      line.push(replace(edit visit, Visit.new(next, moves)))
+      continue
+    }
+
+    left = @values_after(visit.left, values)
+    right = @values_after(visit.right, values)
+    earlier = line.pop() else return Region { left, right }
+    _ = entered.swap_remove(visit.position)
+    values[visit.position] = @value_of(left, right)
+    visit = earlier
+  }
+}
+
+// A position on the line of play, with each player's moves.
+type Visit<Position: Owned> {
+  position: Position,
+  left: List<List<Position>>,
+  right: List<List<Position>>,
+  unexplored: List<Position>,
+}
+
+fn Visit.new<Position: Copy + Owned, E>(
+  position: Position,
+  moves: fn(Position, Player) -> List<List<Position>> fails E,
+) -> Visit<Position> fails E {
+  left = moves(position, :left)
+  right = moves(position, :right)
+  Visit { position, left, right, unexplored: left.flatten() + right.flatten() }
+}
+
+// The value that each move leaves. Every part has to be in `values` already.
+fn Table.values_after<Position: Key + Owned>(
+  edit self,
+  moves: [List<Position>],
+  values: Map<Position, Value>,
+) -> List<Value> {
+  moves.map(parts => match parts {
+    [whole] => values[whole]
+    else => @sum(parts.map(part => values[part]))
+  })
+}
