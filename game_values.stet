@@ -68,8 +68,13 @@ pub fn Table.subtract(edit self, a: Value, b: Value) -> Value { @add(a, @negate(
 
 pub fn Table.compare(edit self, a: Value, b: Value) -> Comparison {
   if a == b { return :equal }
-  if @store.is_as_good(:left, a.id, b.id) { return :greater }
-  if @store.is_as_good(:right, a.id, b.id) { :less } else { :incomparable }
+  if @is_as_good(:left, a, b) { return :greater }
+  if @is_as_good(:right, a, b) { :less } else { :incomparable }
+}
+
+// Whether the player would do at least as well with `a` as with `b`, whatever else is being played.
+pub fn Table.is_as_good(edit self, player: Player, a: Value, b: Value) -> Bool {
+  @store.is_as_good(player, a.id, b.id)
 }
 
 pub fn Table.outcome(edit self, value: Value) -> Outcome {

@@ -1,9 +1,20 @@
-// Works out a region's value from the rules of its game.
+// Works out a region's value from the rules of its game, and finds the move that wins a board.
 part of game_values
 
 // A part of a board that no move elsewhere can affect. It has the value of each position that each
 // player can move to, in the order that the moves were listed.
 pub data Region { left: List<Value>, right: List<Value> }
+
+pub fn Region.options(self, player: Player) -> [Value] {
+  match player {
+    :left => @left
+    :right => @right
+  }
+}
+
+// Which region to move in, and which of the player's moves to make there. Both count from 0, in the
+// order that they were listed.
+pub data Move { region: Size, option: Size }
 
 // A position can come up again after it has been played from, so the game need never end, and has
 // no value.
@@ -18,6 +29,24 @@ pub fn Table.total(edit self, regions: [Region]) -> Value {
   var total = @zero()
   for region in regions { total = @add(total, @value_of(region.left, region.right)) }
   total
+}
+
+// Returns the first move that leaves the opponent losing against best play, or none if there's no
+// such move.
+pub fn Table.winning_move(edit self, regions: [Region], player: Player) -> Move? {
+  total = @total(regions)
+  if @is_as_good(player.opponent(), total, @zero()) { return none }
+
+  // The moves come from the regions, since a standard form's may not be legal on the board.
+  for at, region in regions {
+    // This is the negative of all the other regions, which a move here has to make up for.
+    needed = @subtract(@value_of(region.left, region.right), total)
+    for option, value in region.options(player) {
+      if @is_as_good(player, value, needed) { return Move { region: at, option } }
+    }
+  }
+
+  panic("a player who wins by moving first has a move that does it")
 }
 
 // Returns the region that begins at `start`, where `moves` lists the positions that a player can
