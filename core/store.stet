@@ -3,6 +3,7 @@ part order, simplify, arithmetic
 
 import ./player { Player }
 import ./simple { Simple }
+import ./stamp
 
 // The position of a standard form in its Store.
 pub type Id = u32
@@ -22,6 +23,8 @@ pub type Node = simple(Simple) | form(Form)
 
 pub type Store {
   pub readonly nodes: List<Node> = [],
+  // For each node, a hash of it and all those before it.
+  pub readonly stamps: List<u64> = [],
   ids: Map<Node, Id> = Map(),
   // For each pair that has been compared, whether the first is at least as good for Left.
   comparisons: Map<(Id, Id), Bool> = Map(),
@@ -52,6 +55,7 @@ fn Store.intern(edit self, take node: Node) -> Id {
   if @ids.get(node) is some(known) { return known }
   id = Id(@nodes.size)
   @ids[node] = id
+  @stamps.push(stamp.after(@stamps.last() else 0, node))
   @nodes.push(node)
   id
 }
