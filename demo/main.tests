@@ -1,0 +1,35 @@
+test "the sample board's regions are added up, and each player's winning move is found" {
+  expect report(sample) == [
+    "The region at row 1, column 1 is worth \{1|-1}.",
+    "The region at row 1, column 4 is worth 1/2.",
+    "The region at row 1, column 6 is worth 0.",
+    "The region at row 5, column 1 is worth 1.",
+    "The region at row 5, column 3 is worth *.",
+    "The region at row 5, column 7 is worth -1.",
+    "The board is worth \{3/2*|-1/2*}.",
+    "Moving first, left wins by covering row 1, column 1 and row 2, column 1.",
+    "Moving first, right wins by covering row 1, column 1 and row 1, column 2.",
+  ]
+}
+
+fn rectangle(rows: Int, columns: Int) -> Text {
+  var table = Table.new()
+  area = domineering.free_cells(List.filled(rows, ".".repeat(columns)))
+  value = table.total([table.explore_parts(area, domineering.moves)])
+  table.text(value)
+}
+
+// The values are from Winning Ways.
+test "rectangles have their published values" {
+  expect rectangle(2, 2) == `{1|-1}` and rectangle(3, 3) == `{1|-1}`
+  expect rectangle(2, 3) == `{2|-1/2}`
+  expect rectangle(2, 4) == `{{2|0}|0}`
+  expect rectangle(2, 5) == "1/2"
+  expect rectangle(3, 4) == "-3/2"
+  expect rectangle(3, 5) == "-1"
+}
+
+test "a full board is lost for whoever moves" {
+  expect report(["##"])
+    == ["The board is worth 0.", "Moving first, left loses.", "Moving first, right loses."]
+}
