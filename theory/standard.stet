@@ -1,0 +1,275 @@
+// Why simplifying keeps a game's value, and why the result is the same for all equal games.
+import ../core/player { Player }
+import ./games { Game, any_as_good, as_good, can_match, covers, equal }
+import ./numbers { Name, loss, after_move, simple }
+
+// The opponent can answer the move with one that leaves them at least as well off as before it.
+pub spec fn is_reversible(player: Player, game: Game, move: Game) -> Bool {
+  can_match(player.opponent(), move, game)
+}
+
+pub spec fn none_is_dominated(player: Player, moves: [Game]) -> Bool {
+  every i, a in moves {
+    every j, b in moves { i == j or not as_good(player, a, b) }
+  }
+}
+
+// None of the player's moves is dominated or reversible.
+pub spec fn is_reduced(player: Player, game: Game) -> Bool {
+  opaque
+
+  none_is_dominated(player, game.moves(player))
+    and every move in game.moves(player) { not is_reversible(player, game, move) }
+}
+
+pub spec fn is_standard(game: Game) -> Bool { is_reduced(:left, game) and is_reduced(:right, game) }
+
+// Whether `moves` can stand in for the player's moves in the game: none is too good, and together
+// they refute everything that the real ones do.
+pub spec fn can_replace(player: Player, game: Game, moves: [Game]) -> Bool {
+  opaque
+
+  not any_as_good(player, moves, game) and every other: Game {
+    any_as_good(player, moves, other)
+      or can_match(player.opponent(), other, game)
+      or as_good(player, other, game)
+  }
+}
+
+pub proof fn own_moves_replace(player: Player, game: Game) {
+  claim can_replace(player, game, game.moves(player))
+
+  games.reflexive(game)
+  games.order_by_moves(player, game, game)
+  prove every other: Game {
+    can_match(player, game, other)
+      or can_match(player.opponent(), other, game)
+      or as_good(player, other, game)
+  } by {
+    games.order_by_moves(player, other, game)
+  }
+
+  unfold can_replace(player, game, game.moves(player))
+}
+
+pub proof fn covering_matches(player: Player, moves: [Game], others: [Game], target: Game) {
+  claim if covers(player, moves, others) and any_as_good(player, others, target) {
+    any_as_good(player, moves, target)
+  }
+
+  prove every other in others {
+    every move in moves {
+      if as_good(player, move, other) and as_good(player, other, target) {
+        as_good(player, move, target)
+      }
+    }
+  } by {
+    games.transitive(player, move, other, target)
+  }
+}
+
+// Two lists of moves are worth the same if each has a move as good as any of the other's.
+pub spec fn are_alike(player: Player, a: [Game], b: [Game]) -> Bool {
+  opaque
+
+  every target: Game {
+    any_as_good(player, a, target) == any_as_good(player, b, target)
+  }
+}
+
+pub proof fn alike_if_covering(player: Player, a: [Game], b: [Game]) {
+  require covers(player, a, b), covers(player, b, a)
+  claim are_alike(player, a, b)
+
+  prove every target: Game {
+    any_as_good(player, a, target) == any_as_good(player, b, target)
+  } by {
+    covering_matches(player, a, b, target)
+    covering_matches(player, b, a, target)
+  }
+
+  unfold are_alike(player, a, b)
+}
+
+pub proof fn alike_moves_replace(player: Player, game: Game, moves: [Game], kept: [Game]) {
+  require can_replace(player, game, moves), are_alike(player, kept, moves)
+  claim can_replace(player, game, kept)
+
+  unfold are_alike(player, kept, moves)
+  unfold can_replace(player, game, moves)
+  unfold can_replace(player, game, kept)
+}
+
+pub proof fn bypassing_replaces(
+  player: Player,
+  game: Game,
+  done: [Game],
+  move: Game,
+  reply: Game,
+  rest: [Game],
+) {
+  require can_replace(player, game, done + [move] + rest)
+  require move.moves(player.opponent()).has(reply), as_good(player, game, reply)
+
+  spec bypassed = done + reply.moves(player) + rest
+  claim can_replace(player, game, bypassed)
+
+  opponent = player.opponent()
+  unfold can_replace(player, game, done + [move] + rest)
+  any_in_three(player, done, [move], rest, game)
+  any_in_three(player, done, reply.moves(player), rest, game)
+  games.order_by_moves(player, game, reply)
+  prove every other: Game {
+    any_as_good(player, bypassed, other)
+      or can_match(opponent, other, game)
+      or as_good(player, other, game)
+  } by {
+    any_in_three(player, done, [move], rest, other)
+    any_in_three(player, done, reply.moves(player), rest, other)
+    games.matched(opponent, move, reply, other)
+    games.order_by_moves(opponent, reply, other)
+    prove every answer in other.moves(opponent) {
+      if as_good(opponent, answer, reply) { as_good(opponent, answer, game) }
+    } by {
+      games.transitive(opponent, answer, reply, game)
+    }
+  }
+
+  unfold can_replace(player, game, bypassed)
+}
+
+proof fn any_in_three(player: Player, a: [Game], b: [Game], c: [Game], target: Game) {
+  claim any_as_good(player, a + b + c, target)
+    == (any_as_good(player, a, target)
+      or any_as_good(player, b, target)
+      or any_as_good(player, c, target))
+
+  games.any_in_either(player, a, b, target)
+  games.any_in_either(player, a + b, c, target)
+}
+
+pub proof fn equal_if_replaced(game: Game, other: Game) {
+  require can_replace(:left, game, other.left), can_replace(:right, game, other.right)
+  claim equal(other, game)
+
+  games.reflexive(other)
+  games.order_by_moves(:left, other, other)
+  unfold can_replace(:left, game, other.left)
+  unfold can_replace(:right, game, other.right)
+  prove not can_match(:left, other, other) and not can_match(:right, other, other)
+}
+
+// Moves that were reduced against one game are reduced in any game that equals it.
+pub proof fn reduced_against(player: Player, game: Game, other: Game) {
+  require equal(other, game), none_is_dominated(player, other.moves(player))
+  require every move in other.moves(player) { not is_reversible(player, game, move) }
+  claim is_reduced(player, other)
+
+  opponent = player.opponent()
+  prove every move in other.moves(player) { not is_reversible(player, other, move) } by {
+    prove every reply in move.moves(opponent) { not as_good(opponent, reply, other) } by {
+      games.transitive(opponent, reply, other, game)
+    }
+  }
+
+  unfold is_reduced(player, other)
+}
+
+pub spec fn has_equal(moves: [Game], move: Game) -> Bool {
+  any other in moves { equal(other, move) }
+}
+
+// The uniqueness theorem: equal standard forms have equal moves.
+pub proof fn same_moves(player: Player, a: Game, b: Game) {
+  require equal(a, b), is_reduced(player, a), is_reduced(player, b)
+  claim every move in a.moves(player) { has_equal(b.moves(player), move) }
+
+  is_covered(player, a, b)
+  is_covered(player, b, a)
+  unfold is_reduced(player, a)
+  prove every move in a.moves(player) { has_equal(b.moves(player), move) } by {
+    if b.moves(player).first_where(other => as_good(player, other, move)) is some(other) {
+      if a.moves(player).first_where(back => as_good(player, back, other)) is some(back) {
+        games.transitive(player, back, other, move)
+        prove back == move
+      }
+    }
+  }
+}
+
+proof fn is_covered(player: Player, a: Game, b: Game) {
+  require equal(a, b), is_reduced(player, a)
+  claim covers(player, b.moves(player), a.moves(player))
+
+  opponent = player.opponent()
+  unfold is_reduced(player, a)
+  games.order_by_moves(player, b, a)
+  prove every move in a.moves(player) { can_match(player, b, move) } by {
+    games.order_by_moves(player, move, b)
+    prove every reply in move.moves(opponent) { not as_good(opponent, reply, b) } by {
+      games.transitive(opponent, reply, b, a)
+    }
+  }
+}
+
+// A number plus a heap is already in standard form.
+pub proof fn name_is_reduced(player: Player, name: Name) {
+  claim is_reduced(player, name.game())
+
+  opponent = player.opponent()
+  moves = name.game().moves(player)
+  numbers.moves_of_name(player, name)
+  reply_overshoots(player, name.n, name.exponent)
+  prove every i, a in moves {
+    every j, b in moves { i == j or not as_good(player, a, b) }
+  } by {
+    numbers.order_of_names(player, name.moved(player, i), name.moved(player, j))
+  }
+
+  prove every i, move in moves { not is_reversible(player, name.game(), move) } by {
+    moved = name.moved(player, i)
+    numbers.moves_of_name(opponent, moved)
+    prove every j, reply in move.moves(opponent) { not as_good(opponent, reply, name.game()) } by {
+      numbers.order_of_names(opponent, moved.moved(opponent, j), name)
+    }
+  }
+
+  unfold is_reduced(player, name.game())
+}
+
+proof fn reply_overshoots(player: Player, n: Int, exponent: Int) {
+  require exponent >= 0
+  decreases exponent
+
+  spec reply = loss(player.opponent(), after_move(player, n, exponent), exponent)
+  claim loss(player, n, exponent) == 0 or reply == 0 or reply > loss(player, n, exponent)
+
+  if exponent > 0 and n % 2 == 0 { reply_overshoots(player, n / 2, exponent - 1) }
+}
+
+// The mex rule: a choice of heaps is the smallest heap that isn't among them.
+pub proof fn smallest_missing(player: Player, game: Game, heaps: [Int], name: Name) {
+  require heaps.size > 0, game.left == game.right, game.left.size == heaps.size
+  require every at, heap in heaps {
+    heap >= 0 and heap != name.heap and game.left[at] == simple(name.n, name.exponent, heap)
+  }
+
+  require every heap in 0..name.heap { heaps.has(heap) }
+  claim as_good(player, game, name.game())
+
+  opponent = player.opponent()
+  prove every at, move in game.left { not as_good(opponent, move, name.game()) } by {
+    numbers.order_of_names(opponent, Name { ..name, heap: heaps[at] }, name)
+  }
+
+  numbers.moves_of_name(player, name)
+  prove every at, move in name.game().moves(player) { not as_good(player, move, game) } by {
+    ours = Name { ..name, heap: if name.heap > 0 { at } else { heaps[0] } }
+    prove heaps.has(ours.heap)
+    prove game.left.has(ours.game())
+    numbers.order_of_names(player, ours, name.moved(player, at))
+    games.matched(player, game, ours.game(), move)
+  }
+
+  games.order_by_moves(player, game, name.game())
+}
