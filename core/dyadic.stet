@@ -1,10 +1,12 @@
 // The numbers that a finite game can be worth: fractions whose denominator is a power of two.
 import big
 import ./player { Player }
+import ../theory/numbers { Name }
 
 // The number numerator / 2^exponent, of any size. It's always in lowest terms, so `==` compares
 // values.
 pub type Dyadic { pub readonly numerator: big.Integer, pub readonly exponent: Size }
+  claim @exponent == 0 or @numerator.value() % 2 != 0
 
 pub Dyadic is Equal
 
@@ -15,11 +17,21 @@ pub Dyadic is Shown {
   }
 }
 
+internal spec fn Dyadic.name(self) -> Name {
+  Name { n: @numerator.value(), exponent: @exponent, heap: 0 }
+}
+
 // Returns numerator / 2^exponent.
 pub fn Dyadic.new(take numerator: big.Integer, exponent: Size) -> Dyadic {
+  claim Name { n: numerator.value(), exponent, heap: 0 }.reduces_to(result.name())
+
+  spec given = numerator.value()
   if numerator.is_zero() { return Dyadic { numerator, exponent: 0 } }
   var top = numerator, halvings = exponent
   while halvings > 0 and not top.magnitude.is_odd() {
+    invariant halvings <= exponent and top.value() * Int(2).power(exponent - halvings) == given
+    decreases halvings
+
     top = top.shr(1)
     halvings -= 1
   }
@@ -28,6 +40,8 @@ pub fn Dyadic.new(take numerator: big.Integer, exponent: Size) -> Dyadic {
 }
 
 pub fn Dyadic.from_int(n: Int) -> Dyadic {
+  claim result.name() == Name { n, exponent: 0, heap: 0 }
+
   Dyadic { numerator: big.Integer.from_int(n), exponent: 0 }
 }
 
@@ -37,17 +51,32 @@ pub fn Dyadic.fraction(numerator: Int, denominator: Int) -> Dyadic? {
   Dyadic.new(big.Integer.from_int(numerator), u64(denominator).trailing_zeros())
 }
 
-pub fn Dyadic.is_zero(self) -> Bool { @numerator.is_zero() }
+pub fn Dyadic.is_zero(self) -> Bool {
+  claim result == (@name().n == 0)
 
-pub fn Dyadic.negate(self) -> Dyadic { Dyadic { numerator: @numerator.neg(), exponent: @exponent } }
+  @numerator.is_zero()
+}
+
+pub fn Dyadic.negate(self) -> Dyadic {
+  claim result.name() == Name { ..@name(), n: -@name().n }
+
+  Dyadic { numerator: @numerator.neg(), exponent: @exponent }
+}
 
 pub fn Dyadic.add(self, other: Dyadic) -> Dyadic {
+  spec common = max(@exponent, other.exponent)
+  claim @name().at(common).add(other.name().at(common)).reduces_to(result.name())
+
   exponent = max(@exponent, other.exponent)
   Dyadic.new(@numerator_at(exponent).add(other.numerator_at(exponent)), exponent)
 }
 
 // Returns -1, 0 or 1, as this number is less than, equal to or greater than the other.
 pub fn Dyadic.compare(self, other: Dyadic) -> Int {
+  spec common = max(@exponent, other.exponent)
+  spec difference = @name().at(common).n - other.name().at(common).n
+  claim result == if difference < 0 { -1 } else if difference == 0 { 0 } else { 1 }
+
   exponent = max(@exponent, other.exponent)
   @numerator_at(exponent).compare(other.numerator_at(exponent))
 }
@@ -55,28 +84,113 @@ pub fn Dyadic.compare(self, other: Dyadic) -> Int {
 // The numerator that this number has over the denominator 2^exponent.
 fn Dyadic.numerator_at(self, exponent: Size) -> big.Integer {
   require exponent >= @exponent
+  claim result.value() == @name().at(exponent).n
 
+  proof same_power(exponent - @exponent)
   @numerator.shl(exponent - @exponent)
 }
 
 // Where a player can move when this number is played as a game. A whole number is that many spare
 // moves for the player it favors, and 3/8 is {1/4|1/2}.
 internal fn Dyadic.move_for(self, player: Player) -> Dyadic? {
+  claim is_move(@name(), player, result)
+
   if @exponent == 0 and @numerator.sign() != player.sign() { return none }
   Dyadic.new(@numerator.sub_int(player.sign()), @exponent)
 }
 
 // Returns the number whose only moves are exactly these, if there is one.
 internal fn Dyadic.with_moves(left: Dyadic?, right: Dyadic?) -> Dyadic? {
+  claim if result is some(found) { has_moves(found.name(), left, right) }
+  claim every name: Name {
+    if has_moves(name, left, right) { result is not none }
+  }
+
   number = match (left, right) {
     (none, none) => Dyadic.from_int(0)
     (some(low), none) => low.add(Dyadic.from_int(1))
     (none, some(high)) => high.add(Dyadic.from_int(-1))
     (some(low), some(high)) => {
       total = low.add(high)
-      Dyadic.new(total.numerator, total.exponent + 1)
+      spec sum = total.name()
+      middle = Dyadic.new(total.numerator, total.exponent + 1)
+      prove every name: Name {
+        if has_moves(name, left, right) { middle.name() == name }
+      } by {
+        is_midpoint(name, low.name(), high.name(), sum, middle.name())
+      }
+
+      middle
     }
   }
 
-  if number.move_for(:left) == left and number.move_for(:right) == right { number } else { none }
+  prove every name: Name {
+    if has_moves(name, left, right) { number.name() == name }
+  }
+
+  (own_left, own_right) = (number.move_for(:left), number.move_for(:right))
+  proof {
+    move_is_unique(number.name(), :left, own_left, left)
+    move_is_unique(number.name(), :right, own_right, right)
+  }
+
+  if own_left == left and own_right == right { number } else { none }
+}
+
+// Whether `moved` is the player's move in the named number, or is none because they have no move.
+internal spec fn is_move(name: Name, player: Player, moved: Dyadic?) -> Bool {
+  reached = moved else return name.move_count(player) == 0
+  name.move_count(player) == 1 and name.moved(player, 0).reduces_to(reached.name())
+}
+
+internal spec fn has_moves(name: Name, left: Dyadic?, right: Dyadic?) -> Bool {
+  name.is_lowest()
+    and name.heap == 0
+    and is_move(name, :left, left)
+    and is_move(name, :right, right)
+}
+
+internal proof fn same_name(a: Dyadic, b: Dyadic) {
+  claim (a == b) == (a.name() == b.name())
+
+  a.numerator.equals_by_value(b.numerator)
+}
+
+proof fn move_is_unique(name: Name, player: Player, a: Dyadic?, b: Dyadic?) {
+  require is_move(name, player, a)
+  claim (a == b) == is_move(name, player, b)
+
+  if a is some(first) and b is some(second) {
+    same_name(first, second)
+    if is_move(name, player, b) {
+      numbers.reduction_is_unique(name.moved(player, 0), first.name(), second.name())
+    }
+  }
+}
+
+// A fraction is halfway between its two moves.
+proof fn is_midpoint(name: Name, low: Name, high: Name, total: Name, middle: Name) {
+  spec common = max(low.exponent, high.exponent)
+
+  require name.is_lowest(), middle.is_lowest(), name.heap == 0, name.exponent > 0
+  require Name { ..name, n: name.n - 1 }.reduces_to(low),
+    Name { ..name, n: name.n + 1 }.reduces_to(high)
+  require low.at(common).add(high.at(common)).reduces_to(total)
+  require Name { ..total, exponent: total.exponent + 1 }.reduces_to(middle)
+
+  claim middle == name
+
+  numbers.rescaled_twice(low, common, name.exponent)
+  numbers.rescaled_twice(high, common, name.exponent)
+  numbers.rescaled_twice(total, common, name.exponent)
+  prove total.at(name.exponent).n == 2 * name.n
+  numbers.rescaled_twice(middle, total.exponent + 1, name.exponent + 1)
+  numbers.reduction_is_unique(name.at(name.exponent + 1), middle, name)
+}
+
+proof fn same_power(count: Int) {
+  require count >= 0
+  claim big.power(2, count) == Int(2).power(count)
+
+  if count > 0 { same_power(count - 1) }
 }

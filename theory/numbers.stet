@@ -1,5 +1,5 @@
 // Numbers and heaps as trees, and the theorems that let the code treat them as arithmetic.
-part number_laws, avoidance
+part number_laws, lowest_terms, avoidance
 
 import ../core/player { Player }
 import ./games { Game, as_good, can_match, covers, equal, negative, plus }

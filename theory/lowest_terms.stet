@@ -1,0 +1,58 @@
+// A number has many names, and just one of them is in lowest terms.
+part of numbers
+
+pub spec fn Name.is_lowest(self) -> Bool { @exponent == 0 or @n % 2 != 0 }
+
+// Whether `lower` is the same number and heap, over a denominator that's no larger.
+pub spec fn Name.reduces_to(self, lower: Name) -> Bool {
+  lower.exponent <= @exponent and lower.at(@exponent) == self
+}
+
+pub spec fn Name.lowest(self) -> Name {
+  opaque
+
+  decreases @exponent
+  claim result.is_lowest() and result.game() == @game()
+
+  if @is_lowest() { return self }
+  proof doubled_simple(@n / 2, @exponent - 1, @heap)
+  Name { n: @n / 2, exponent: @exponent - 1, heap: @heap }.lowest()
+}
+
+pub proof fn rescaled_twice(name: Name, first: Int, second: Int) {
+  require name.exponent <= first <= second
+  claim name.at(first).at(second) == name.at(second)
+
+  power_of_sum(2, first - name.exponent, second - first)
+}
+
+pub proof fn reduces_if_equal(name: Name, lowest: Name) {
+  require lowest.is_lowest(), equal(name.game(), lowest.game())
+  claim name.reduces_to(lowest)
+
+  exponent = max(name.exponent, lowest.exponent)
+  rescaled(name, exponent)
+  rescaled(lowest, exponent)
+  order_of_names(:left, name.at(exponent), lowest.at(exponent))
+  order_of_names(:right, name.at(exponent), lowest.at(exponent))
+  if exponent > name.exponent { prove name.at(exponent).n == 2 * name.at(exponent - 1).n }
+}
+
+pub proof fn lowest_is_unique(a: Name, b: Name) {
+  require a.is_lowest(), b.is_lowest(), equal(a.game(), b.game())
+  claim a == b
+
+  reduces_if_equal(a, b)
+  reduces_if_equal(b, a)
+}
+
+// The same, for two reductions of one name.
+pub proof fn reduction_is_unique(name: Name, a: Name, b: Name) {
+  require a.is_lowest(), b.is_lowest(), name.reduces_to(a), name.reduces_to(b)
+  claim a == b
+
+  rescaled(a, name.exponent)
+  rescaled(b, name.exponent)
+  games.reflexive(name.game())
+  lowest_is_unique(a, b)
+}
