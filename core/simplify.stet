@@ -7,18 +7,17 @@ pub fn Store.simplify(edit self, form: Form) -> Id {
   if @recognize(form) is some(simple) { return @id_of(simple) }
 
   // Dominated moves go first, since each one would slow down every comparison with the draft.
-  var draft = Draft {
-    form: Form {
-      left: @without_dominated(:left, form.left),
-      right: @without_dominated(:right, form.right),
-    },
-  }
+  best_left = @without_dominated(:left, form.left)
+  best_right = @without_dominated(:right, form.right)
+  best = Form { left: best_left, right: best_right }
+  spec game = @game_of(best)
+  var draft = Draft { form: best, game: proof_only(game) }
 
   // No step changes the game's value, so each side can be reduced against the same draft.
   left = @standard_moves(:left, edit draft)
   right = @standard_moves(:right, edit draft)
-  standard = Form { left, right }
-  if @recognize(standard) is some(simple) { @id_of(simple) } else { @intern(:form(standard)) }
+  reduced = Form { left, right }
+  if @recognize(reduced) is some(simple) { @id_of(simple) } else { @intern(:form(reduced)) }
 }
 
 // Returns the number plus a heap that a form equals. It may miss one unless the form is standard.

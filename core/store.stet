@@ -1,9 +1,12 @@
 // Keeps each standard form once, so that two games are equal exactly when their ids are.
-part order, simplify, arithmetic
+part meaning, order, simplify, arithmetic
 
 import ./player { Player }
 import ./simple { Simple }
 import ./stamp
+import ../theory/games { Game, any_as_good, as_good, equal, negative, plus }
+import ../theory/numbers { Name }
+import ../theory/standard
 
 // The position of a standard form in its Store.
 pub type Id = u32
@@ -30,21 +33,59 @@ pub type Store {
   comparisons: Map<(Id, Id), Bool> = Map(),
   sums: Map<(Id, Id), Id> = Map(),
   negatives: Map<Id, Id> = Map(),
+  // The tree that each node stands for.
+  games: ProofOnly<List<Game>> = proof_only([]),
 }
+  claim @games.size == @nodes.size and @stamps.size == @nodes.size
+  claim every id in 0..@nodes.size { describes(@games, @nodes[id], @games[id]) }
+  // No two ids stand for equal games.
+  claim are_distinct(@games)
+  claim every id, node in @nodes { @ids.get(node) is some(found) and found == id }
+  claim every node, id in @ids { id < @nodes.size and @nodes[id] == node }
+  // What's remembered is right.
+  claim every pair, answer in @comparisons {
+    max(pair.0, pair.1) < @games.size and answer == as_good(:left, @games[pair.0], @games[pair.1])
+  }
+  claim every pair, sum in @sums {
+    max(pair.0, pair.1) < @games.size
+      and sum < @games.size
+      and equal(@games[sum], plus(@games[pair.0], @games[pair.1]))
+  }
+  claim every id, mirror in @negatives {
+    max(id, mirror) < @games.size and equal(@games[mirror], negative(@games[id]))
+  }
+  claim every method { @extends(old self) }
 
 pub fn Store.new() -> Store { Store {} }
 
-pub fn Store.id_of(edit self, take simple: Simple) -> Id { @intern(:simple(simple)) }
+pub fn Store.id_of(edit self, take simple: Simple) -> Id {
+  claim @has(result) and @game(result) == simple.game()
 
-pub fn Store.is_number(self, id: Id) -> Bool { @nodes[id] is :simple(simple) and simple.heap == 0 }
+  proof unfold describes(@games, :simple(simple), simple.game())
+  @intern(:simple(simple))
+}
+
+fn Store.is_number(self, id: Id) -> Bool { @nodes[id] is :simple(simple) and simple.heap == 0 }
 
 // The moves that a player has in a standard form.
 pub fn Store.moves(edit self, id: Id, player: Player) -> List<Id> {
+  proved require @has(id)
+  claim @has_all(result) and @games_of(result) == (old self).game(id).moves(player)
+
+  proof @node_facts(id)
+  spec before = self
   match @nodes[id] {
     :form(form) => form.moves(player)
     :simple(simple) => {
       var ids = List<Id>()
-      for move in simple.moves(player) { ids.push(@id_of(move)) }
+      moves = simple.moves(player)
+      for at, move in moves {
+        invariant @extends(before) and ids.size == at
+        invariant every i, made in ids { @has(made) and @game(made) == moves[i].game() }
+
+        ids.push(@id_of(move))
+      }
+
       ids
     }
   }
@@ -52,10 +93,33 @@ pub fn Store.moves(edit self, id: Id, player: Player) -> List<Id> {
 
 // Returns the id of a standard form, and adds the form if it's new.
 fn Store.intern(edit self, take node: Node) -> Id {
-  if @ids.get(node) is some(known) { return known }
+  proved require describes(@games, node, node_game(@games, node))
+  claim @has(result) and @game(result) == node_game(old @games, node)
+
+  if @ids.get(node) is some(known) {
+    proof unfold describes(@games, @nodes[known], @games[known])
+    return known
+  }
+
+  spec game = node_game(@games, node)
+  proof {
+    prove every at, other in @games { not equal(game, other) } by {
+      same_node(@games, node, game, @nodes[at], other)
+    }
+
+    prove every at, other in @games { describes(@games + [game], @nodes[at], other) } by {
+      still_describes(@games, game, @nodes[at], other)
+    }
+
+    still_describes(@games, game, node, game)
+    unfold are_distinct(@games)
+    unfold are_distinct(@games + [game])
+  }
+
   id = Id(@nodes.size)
   @ids[node] = id
   @stamps.push(stamp.after(@stamps.last() else 0, node))
   @nodes.push(node)
+  @games = proof_only(@games + [game])
   id
 }
