@@ -86,9 +86,7 @@ pub fn Simple.with_shared_moves(moves: [Simple]) -> Simple? {
     equal(found.game(), Game { left: games_of(moves), right: games_of(moves) })
   }
 
-  claim if moves.size > 0 and every move in moves { move.number == moves[0].number } {
-    result is not none
-  }
+  claim (result is not none) == share_a_number(moves)
 
   number = (try moves.first()).number
   if moves.any(move => move.number != number) { return none }
@@ -117,14 +115,7 @@ pub fn Simple.number_with_moves(left: [Simple], right: [Simple]) -> Simple? {
     found.game() == Game { left: games_of(left), right: games_of(right) }
   }
 
-  claim every name: Name {
-    if name.is_lowest()
-        and name.heap == 0
-        and are_moves(name, :left, left)
-        and are_moves(name, :right, right) {
-      result is not none
-    }
-  }
+  claim if are_moves_of_number(left, right) { result is not none }
 
   if left.size > 1 or right.size > 1 { return none }
   if left.any(move => move.heap > 0) or right.any(move => move.heap > 0) { return none }
@@ -137,6 +128,19 @@ pub fn Simple.number_with_moves(left: [Simple], right: [Simple]) -> Simple? {
   }
 
   Simple { number }
+}
+
+internal spec fn share_a_number(moves: [Simple]) -> Bool {
+  moves.size > 0 and every move in moves { move.number == moves[0].number }
+}
+
+internal spec fn are_moves_of_number(left: [Simple], right: [Simple]) -> Bool {
+  any name: Name {
+    name.is_lowest()
+      and name.heap == 0
+      and are_moves(name, :left, left)
+      and are_moves(name, :right, right)
+  }
 }
 
 // Whether these are the player's moves in the named number.

@@ -1,6 +1,7 @@
 // Keeps each standard form once, so that two games are equal exactly when their ids are.
-part meaning, order, simplify, arithmetic
+part meaning, simplify_lemmas, order, simplify, arithmetic
 
+import ./dyadic
 import ./player { Player }
 import ./simple { Simple }
 import ./stamp

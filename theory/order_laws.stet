@@ -73,6 +73,13 @@ pub proof fn substitute(a: Game, b: Game, other: Game) {
   transitive(:right, b, a, other)
 }
 
+pub proof fn equal_through(a: Game, b: Game, c: Game) {
+  require equal(a, b), equal(b, c)
+  claim equal(a, c)
+
+  substitute(a, b, c)
+}
+
 // Games are equal if each has a move as good as any of the other's.
 pub proof fn equal_by_moves(a: Game, b: Game) {
   require covers(:left, a.left, b.left), covers(:left, b.left, a.left)

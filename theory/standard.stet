@@ -36,6 +36,13 @@ pub spec fn can_replace(player: Player, game: Game, moves: [Game]) -> Bool {
   }
 }
 
+// Whether `moves` can stand in for the player's moves in the game, and can't be simplified further.
+pub spec fn is_final(player: Player, game: Game, moves: [Game]) -> Bool {
+  can_replace(player, game, moves)
+    and none_is_dominated(player, moves)
+    and every move in moves { not is_reversible(player, game, move) }
+}
+
 pub proof fn own_moves_replace(player: Player, game: Game) {
   claim can_replace(player, game, game.moves(player))
 
@@ -89,6 +96,53 @@ pub proof fn alike_if_covering(player: Player, a: [Game], b: [Game]) {
   }
 
   unfold are_alike(player, a, b)
+}
+
+// A move adds nothing to a list that has one as good.
+pub proof fn skipping_dominated(player: Player, best: [Game], seen: [Game], move: Game) {
+  require are_alike(player, best, seen), any_as_good(player, best, move)
+  claim are_alike(player, best, seen + [move])
+
+  unfold are_alike(player, best, seen)
+  prove every target: Game {
+    any_as_good(player, best, target) == any_as_good(player, seen + [move], target)
+  } by {
+    games.any_in_either(player, seen, [move], target)
+    covering_matches(player, best, [move], target)
+  }
+
+  unfold are_alike(player, best, seen + [move])
+}
+
+pub spec fn survivors(player: Player, moves: [Game], rival: Game) -> [Game] {
+  moves.filter(move => not as_good(player, rival, move))
+}
+
+// Any other move takes the place of those that it dominates.
+pub proof fn keeping_undominated(player: Player, best: [Game], seen: [Game], move: Game) {
+  require are_alike(player, best, seen),
+    none_is_dominated(player, best),
+    not any_as_good(player, best, move)
+
+  spec kept = survivors(player, best, move) + [move]
+  claim are_alike(player, kept, seen + [move]) and none_is_dominated(player, kept)
+
+  unfold are_alike(player, best, seen)
+  prove every target: Game {
+    any_as_good(player, kept, target) == any_as_good(player, seen + [move], target)
+  } by {
+    games.any_in_either(player, seen, [move], target)
+    games.any_in_either(player, survivors(player, best, move), [move], target)
+    prove every other in best {
+      if as_good(player, other, target) {
+        as_good(player, move, target) or survivors(player, best, move).has(other)
+      }
+    } by {
+      games.transitive(player, move, other, target)
+    }
+  }
+
+  unfold are_alike(player, kept, seen + [move])
 }
 
 pub proof fn alike_moves_replace(player: Player, game: Game, moves: [Game], kept: [Game]) {
@@ -235,6 +289,26 @@ pub proof fn name_is_reduced(player: Player, name: Name) {
   }
 
   unfold is_reduced(player, name.game())
+}
+
+// In a standard form that equals a heap, both players have the same moves.
+pub proof fn heap_has_same_moves(player: Player, game: Game, name: Name) {
+  require is_standard(game), equal(game, name.game()), name.heap > 0
+  claim every move in game.moves(player) { has_equal(game.moves(player.opponent()), move) }
+
+  opponent = player.opponent()
+  name_is_reduced(player, name)
+  name_is_reduced(opponent, name)
+  same_moves(player, game, name.game())
+  same_moves(opponent, name.game(), game)
+  unfold simple(name.n, name.exponent, name.heap)
+  prove every move in game.moves(player) { has_equal(game.moves(opponent), move) } by {
+    if name.game().left.first_where(own => equal(own, move)) is some(own) {
+      if game.moves(opponent).first_where(other => equal(other, own)) is some(other) {
+        games.equal_through(other, own, move)
+      }
+    }
+  }
 }
 
 proof fn reply_overshoots(player: Player, n: Int, exponent: Int) {
