@@ -3,47 +3,115 @@ part of store
 
 // Returns the standard form of two games played side by side.
 pub fn Store.add(edit self, a: Id, b: Id) -> Id {
+  proved require @has(a), @has(b)
+  spec total = plus((old self).game(a), (old self).game(b))
+  claim @has(result) and equal(@game(result), total)
+
+  proof @node_facts(a)
+  proof @node_facts(b)
   if @nodes[a] is :simple(first) and @nodes[b] is :simple(second) {
     return @id_of(first.add(second))
   }
 
   pair = (min(a, b), max(a, b))
-  if @sums.get(pair) is some(known) { return known }
+  proof games.commutes(@game(a), @game(b))
+  if @sums.get(pair) is some(known) {
+    proof games.substitute(total, plus(@game(b), @game(a)), @game(known))
+    return known
+  }
 
   left = @moves_in_sum(:left, a, b)
   right = @moves_in_sum(:right, a, b)
-  sum = @simplify(Form { left, right })
+  form = Form { left, right }
+  spec game = @game_of(form)
+  proof standard.equal_if_alike(total, game)
+  sum = @simplify(form)
+  proof games.equal_through(@game(sum), game, total)
+  proof games.equal_through(@game(sum), total, plus(@game(b), @game(a)))
   @sums[pair] = sum
   sum
 }
 
 fn Store.moves_in_sum(edit self, player: Player, a: Id, b: Id) -> List<Id> {
-  @moves_beside(player, a, b) + @moves_beside(player, b, a)
+  proved require @has(a), @has(b), not @are_simple([a, b])
+  spec total = plus((old self).game(a), (old self).game(b))
+  claim @has_all(result) and standard.are_alike(player, @games_of(result), total.moves(player))
+
+  first = @moves_beside(player, a, b)
+  second = @moves_beside(player, b, a)
+  proof composing.joins_moves(player, @game(a), @game(b), @games_of(first), @games_of(second))
+  prove @games_of(first + second) == @games_of(first) + @games_of(second)
+  first + second
 }
 
 // The sums that the player can reach by moving in `game`. The two games can't both be simple, since
 // this skips the moves in a number, which are never needed while there's something else to play.
 fn Store.moves_beside(edit self, player: Player, game: Id, other: Id) -> List<Id> {
+  proved require @has(game), @has(other), not @are_simple([game, other])
+  spec before = old self
+  spec first = before.game(game)
+  spec second = before.game(other)
+  claim @has_all(result) and composing.stands_beside(player, first, second, @games_of(result))
+
+  proof @node_facts(game)
+  proof @node_facts(other)
   var reached = List<Id>()
   if @is_number(game) { return reached }
-  for move in @moves(game, player) { reached.push(@add(move, other)) }
+  moves = @moves(game, player)
+  for at, move in moves {
+    invariant @extends(before) and @has_all(moves) and @games_of(moves) == first.moves(player)
+    invariant reached.size == at and @has_all(reached)
+    invariant every i, id in reached { equal(@game(id), plus(first.moves(player)[i], second)) }
+
+    prove @game(move) == first.moves(player)[at]
+    reached.push(@add(move, other))
+  }
+
   reached
 }
 
 // Returns the standard form of the same game with the players' roles swapped.
 pub fn Store.negate(edit self, id: Id) -> Id {
+  proved require @has(id)
+  spec mirror = negative((old self).game(id))
+  claim @has(result) and equal(@game(result), mirror)
+
+  proof @node_facts(id)
+  proof games.reflexive(mirror)
   if @nodes[id] is :simple(simple) { return @id_of(simple.negate()) }
   if @negatives.get(id) is some(known) { return known }
 
   left = @negated_moves(:right, id)
   right = @negated_moves(:left, id)
-  negative = @simplify(Form { left, right })
-  @negatives[id] = negative
-  negative
+  form = Form { left, right }
+  spec game = @game_of(form)
+  proof standard.equal_if_alike(mirror, game)
+  negated = @simplify(form)
+  proof games.equal_through(@game(negated), game, mirror)
+  @negatives[id] = negated
+  negated
 }
 
 fn Store.negated_moves(edit self, player: Player, id: Id) -> List<Id> {
+  proved require @has(id)
+  spec before = old self
+  spec game = before.game(id)
+  spec opponent = player.opponent()
+  claim @has_all(result)
+  claim standard.are_alike(opponent, @games_of(result), negative(game).moves(opponent))
+
   var negated = List<Id>()
-  for move in @moves(id, player) { negated.push(@negate(move)) }
+  moves = @moves(id, player)
+  for at, move in moves {
+    invariant @extends(before) and @has_all(moves) and @games_of(moves) == game.moves(player)
+    invariant negated.size == at and @has_all(negated)
+    invariant every i, made in negated { equal(@game(made), negative(game.moves(player)[i])) }
+
+    prove @game(move) == game.moves(player)[at]
+    negated.push(@negate(move))
+  }
+
+  proof games.moves_of_negative(opponent, game)
+  proof composing.alike_if_equal(opponent, @games_of(negated), negative(game).moves(opponent))
   negated
 }

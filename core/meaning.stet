@@ -17,7 +17,9 @@ pub spec fn Store.game_of(self, form: Form) -> Game { form_game(@games, form) }
 
 // Every id of the earlier store still means the same.
 pub spec fn Store.extends(self, earlier: Store) -> Bool {
-  earlier.games.is_prefix_of(@games) and earlier.stamps.is_prefix_of(@stamps)
+  earlier.games.is_prefix_of(@games)
+    and earlier.nodes.is_prefix_of(@nodes)
+    and earlier.stamps.is_prefix_of(@stamps)
 }
 
 spec fn are_within(trees: [Game], ids: [Id]) -> Bool {

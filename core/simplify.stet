@@ -16,14 +16,7 @@ pub fn Store.simplify(edit self, form: Form) -> Id {
   best_right = @without_dominated(:right, form.right)
   best = Form { left: best_left, right: best_right }
   spec game = @game_of(best)
-  proof {
-    standard.own_moves_replace(:left, given)
-    standard.own_moves_replace(:right, given)
-    standard.alike_moves_replace(:left, given, given.left, game.left)
-    standard.alike_moves_replace(:right, given, given.right, game.right)
-    standard.equal_if_replaced(given, game)
-  }
-
+  proof standard.equal_if_alike(given, game)
   var draft = Draft { form: best, game: proof_only(game) }
 
   // No step changes the game's value, so each side can be reduced against the same draft.

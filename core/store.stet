@@ -5,6 +5,7 @@ import ./dyadic
 import ./player { Player }
 import ./simple { Simple }
 import ./stamp
+import ../theory/composing
 import ../theory/games { Game, any_as_good, as_good, equal, negative, plus }
 import ../theory/numbers { Name }
 import ../theory/standard

@@ -80,33 +80,6 @@ pub proof fn equal_through(a: Game, b: Game, c: Game) {
   substitute(a, b, c)
 }
 
-// Games are equal if each has a move as good as any of the other's.
-pub proof fn equal_by_moves(a: Game, b: Game) {
-  require covers(:left, a.left, b.left), covers(:left, b.left, a.left)
-  require covers(:right, a.right, b.right), covers(:right, b.right, a.right)
-  claim equal(a, b)
-
-  as_good_by_moves(:left, a, b)
-  as_good_by_moves(:right, a, b)
-}
-
-pub proof fn as_good_by_moves(player: Player, a: Game, b: Game) {
-  require covers(player, a.moves(player), b.moves(player))
-  require covers(player.opponent(), b.moves(player.opponent()), a.moves(player.opponent()))
-  claim as_good(player, a, b)
-
-  opponent = player.opponent()
-  prove every move in b.moves(player) { not as_good(player, move, a) } by {
-    order_by_moves(player, move, a)
-  }
-
-  prove every move in a.moves(opponent) { not as_good(opponent, move, b) } by {
-    order_by_moves(opponent, move, b)
-  }
-
-  order_by_moves(player, a, b)
-}
-
 // A game is as good for a player as zero exactly when they win it by moving second.
 pub proof fn zero_decides(player: Player, game: Game) {
   decreases game.size()

@@ -213,6 +213,17 @@ pub proof fn equal_if_replaced(game: Game, other: Game) {
   prove not can_match(:left, other, other) and not can_match(:right, other, other)
 }
 
+pub proof fn equal_if_alike(game: Game, other: Game) {
+  require are_alike(:left, other.left, game.left), are_alike(:right, other.right, game.right)
+  claim equal(other, game)
+
+  own_moves_replace(:left, game)
+  own_moves_replace(:right, game)
+  alike_moves_replace(:left, game, game.left, other.left)
+  alike_moves_replace(:right, game, game.right, other.right)
+  equal_if_replaced(game, other)
+}
+
 // Moves that were reduced against one game are reduced in any game that equals it.
 pub proof fn reduced_against(player: Player, game: Game, other: Game) {
   require equal(other, game), none_is_dominated(player, other.moves(player))
