@@ -2,12 +2,16 @@
 
 pub module
 
-part regions
+part regions, meaning
 
 import ./core/dyadic
 import ./core/player as players
 import ./core/simple { Simple }
 import ./core/store { Form, Id, Store }
+import ./theory/boards { board }
+import ./theory/games { as_good, equal, negative, plus, wins_moving_first }
+import ./theory/numbers
+import ./theory/standard
 
 pub type Player = players.Player
 pub type Dyadic = dyadic.Dyadic
@@ -29,6 +33,8 @@ pub type Outcome = left_wins | right_wins | first_player_wins | second_player_wi
 // Makes values and works with them. It remembers what it has worked out, so use one for all the
 // regions of a game.
 pub type Table { store: Store }
+  // A value never changes its meaning.
+  claim every pub method { @extends(old self) }
 
 pub fn Table.new() -> Table { Table { store: Store.new() } }
 
@@ -44,53 +50,125 @@ fn Table.id(self, value: Value) -> Id {
 fn Table.value(self, id: Id) -> Value { Value { id, stamp: @store.stamps[id] } }
 
 // The value of the game in which nobody can move.
-pub fn Table.zero(edit self) -> Value { @integer(0) }
+pub fn Table.zero(edit self) -> Value {
+  claim @has(result) and @game(result) == Game {}
+
+  proof unfold numbers.number(0, 0)
+  @integer(0)
+}
 
 // The value of `n` spare moves for Left, or for Right if it's negative.
-pub fn Table.integer(edit self, n: Int) -> Value { @number(Dyadic.from_int(n)) }
+pub fn Table.integer(edit self, n: Int) -> Value {
+  claim @has(result) and @game(result) == numbers.number(n, 0)
+
+  @number(Dyadic.from_int(n))
+}
 
 pub fn Table.number(edit self, take number: Dyadic) -> Value {
+  claim @has(result) and @game(result) == number_game(number)
+
+  proof unfold numbers.simple(number.numerator.value(), number.exponent, 0)
   @value(@store.id_of(Simple { number }))
 }
 
 // The value of a Nim heap, from which either player may take any number of counters.
 pub fn Table.heap(edit self, size: HeapSize) -> Value {
+  claim @has(result) and @game(result) == heap_game(size)
+
   @value(@store.id_of(Simple { number: Dyadic.from_int(0), heap: size }))
 }
 
 // The value of the game in which Left can move to any of `left`, and Right to any of `right`.
 pub fn Table.value_of(edit self, left: [Value], right: [Value]) -> Value {
+  claim @has(result) and equal(@game(result), (old self).game_of(left, right))
+
   form = Form { left: left.map(value => @id(value)), right: right.map(value => @id(value)) }
+  prove @store.games_of(form.left) == @games_of(left)
+    and @store.games_of(form.right) == @games_of(right)
   @value(@store.simplify(form))
 }
 
 // The value of two games played side by side, where each turn is a move in one of them.
-pub fn Table.add(edit self, a: Value, b: Value) -> Value { @value(@store.add(@id(a), @id(b))) }
+pub fn Table.add(edit self, a: Value, b: Value) -> Value {
+  claim @has(result) and equal(@game(result), plus(@game(a), @game(b)))
+
+  @value(@store.add(@id(a), @id(b)))
+}
 
 pub fn Table.sum(edit self, values: [Value]) -> Value {
+  require values.all(value => @has(value))
+  spec given = (old self).games_of(values)
+  claim @has(result) and equal(@game(result), board(given))
+
+  spec before = self
+  proof games.reflexive(Game {})
   var total = @zero()
-  for value in values { total = @add(total, value) }
+  for at, value in values {
+    invariant @extends(before) and @has(total) and equal(@game(total), board(given[..at]))
+
+    sum = @add(total, value)
+    proof games.reflexive(given[at])
+    proof boards.adds_region(given, at, @game(total), given[at], @game(sum))
+    total = sum
+  }
+
   total
 }
 
 // The value of the same game with the players' roles swapped.
-pub fn Table.negate(edit self, value: Value) -> Value { @value(@store.negate(@id(value))) }
+pub fn Table.negate(edit self, value: Value) -> Value {
+  claim @has(result) and equal(@game(result), negative(@game(value)))
 
-pub fn Table.subtract(edit self, a: Value, b: Value) -> Value { @add(a, @negate(b)) }
+  @value(@store.negate(@id(value)))
+}
+
+pub fn Table.subtract(edit self, a: Value, b: Value) -> Value {
+  claim @has(result) and equal(@game(result), plus(@game(a), negative(@game(b))))
+
+  negated = @negate(b)
+  difference = @add(a, negated)
+  proof {
+    games.reflexive(@game(a))
+    games.equal_sums(@game(a), @game(negated), @game(a), negative(@game(b)))
+    games.equal_through(
+      @game(difference),
+      plus(@game(a), @game(negated)),
+      plus(@game(a), negative(@game(b))),
+    )
+  }
+
+  difference
+}
 
 pub fn Table.compare(edit self, a: Value, b: Value) -> Comparison {
-  if @id(a) == @id(b) { return :equal }
+  claim (result is :greater | :equal) == as_good(:left, @game(a), @game(b))
+  claim (result is :less | :equal) == as_good(:right, @game(a), @game(b))
+
+  if @id(a) == @id(b) {
+    proof games.reflexive(@game(a))
+    return :equal
+  }
+
+  proof @values_are_unique(a, b)
   if @is_as_good(:left, a, b) { return :greater }
   if @is_as_good(:right, a, b) { :less } else { :incomparable }
 }
 
 // Whether the player would do at least as well with `a` as with `b`, whatever else is being played.
 pub fn Table.is_as_good(edit self, player: Player, a: Value, b: Value) -> Bool {
+  claim result == as_good(player, @game(a), @game(b))
+
   @store.is_as_good(player, @id(a), @id(b))
 }
 
 pub fn Table.outcome(edit self, value: Value) -> Outcome {
-  match @compare(value, @zero()) {
+  claim (result is :left_wins | :first_player_wins) == wins_moving_first(:left, @game(value))
+  claim (result is :right_wins | :first_player_wins) == wins_moving_first(:right, @game(value))
+
+  comparison = @compare(value, @zero())
+  proof games.zero_decides(:left, @game(value))
+  proof games.zero_decides(:right, @game(value))
+  match comparison {
     :greater => :left_wins
     :less => :right_wins
     :incomparable => :first_player_wins
@@ -100,17 +178,31 @@ pub fn Table.outcome(edit self, value: Value) -> Outcome {
 
 // The values that a player can move to in the standard form, in no particular order.
 pub fn Table.options(edit self, value: Value, player: Player) -> List<Value> {
+  claim @has_all(result) and @games_of(result) == @game(value).moves(player)
+
   @store.moves(@id(value), player).map(id => @value(id))
 }
 
 // The number that a value equals, if there is one.
 pub fn Table.as_number(self, value: Value) -> Dyadic? {
+  claim if result is some(found) { @game(value) == number_game(found) }
+  claim every candidate: Dyadic {
+    if equal(@game(value), number_game(candidate)) { result == candidate }
+  }
+
+  proof if @has(value) { @numbers_are_recognized(value) }
   :simple(Simple { number, heap: 0 }) = @store.nodes[@id(value)] else return none
   number
 }
 
 // The size of the Nim heap that a value equals, if there is one. Zero is the empty heap.
 pub fn Table.as_heap(self, value: Value) -> HeapSize? {
+  claim if result is some(size) { @game(value) == heap_game(size) }
+  claim every size: HeapSize {
+    if equal(@game(value), heap_game(size)) { result == size }
+  }
+
+  proof if @has(value) { @heaps_are_recognized(value) }
   :simple(Simple { number, heap }) = @store.nodes[@id(value)] else return none
   if number.is_zero() { heap } else { none }
 }

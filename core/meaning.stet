@@ -155,3 +155,15 @@ proof fn same_ids(trees: [Game], a: [Id], b: [Id]) {
 
   same_members_sorted(a, b, (x, y) => x < y)
 }
+
+// A game that equals a number plus a heap is stored as just that.
+pub proof fn Store.is_recognized(self, id: Id, number: Dyadic, heap: HeapSize) {
+  require @has(id)
+
+  spec name = Name { n: number.numerator.value(), exponent: number.exponent, heap }
+  claim if equal(@game(id), name.game()) { @nodes[id] == :simple(Simple { number, heap }) }
+
+  @node_facts(id)
+  numbers.simple_if_equal(@game(id), name)
+  if @nodes[id] is :simple(named) { simple.is_unique(named, Simple { number, heap }) }
+}

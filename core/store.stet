@@ -1,9 +1,9 @@
 // Keeps each standard form once, so that two games are equal exactly when their ids are.
 part meaning, simplify_lemmas, order, simplify, arithmetic
 
-import ./dyadic
+import ./dyadic { Dyadic }
 import ./player { Player }
-import ./simple { Simple }
+import ./simple { HeapSize, Simple }
 import ./stamp
 import ../theory/composing
 import ../theory/games { Game, any_as_good, as_good, equal, negative, plus }

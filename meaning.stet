@@ -1,0 +1,86 @@
+// What a Table's values stand for, in the terms that its claims use. None of this is compiled.
+part of game_values
+
+// A game as the whole tree of its moves.
+pub type Game = games.Game
+
+// The tree of a value's standard form.
+pub spec fn Table.game(self, value: Value) -> Game { @store.game(value.id) }
+
+pub spec fn Table.games_of(self, values: [Value]) -> [Game] { values.map(value => @game(value)) }
+
+pub spec fn Table.game_of(self, left: [Value], right: [Value]) -> Game {
+  Game { left: @games_of(left), right: @games_of(right) }
+}
+
+pub spec fn Table.has_all(self, values: [Value]) -> Bool {
+  every value in values { @has(value) }
+}
+
+// Whether this table has all the values of the earlier one, with the same meanings.
+pub spec fn Table.extends(self, earlier: Table) -> Bool { @store.extends(earlier.store) }
+
+pub spec fn number_game(number: Dyadic) -> Game {
+  numbers.number(number.numerator.value(), number.exponent)
+}
+
+pub spec fn heap_game(size: HeapSize) -> Game { numbers.simple(0, 0, size) }
+
+// Equal games have the same value, and unequal games never do.
+pub proof fn Table.values_are_unique(self, a: Value, b: Value) {
+  require @has(a), @has(b)
+  claim (a == b) == equal(@game(a), @game(b))
+
+  @store.ids_are_unique(a.id, b.id)
+}
+
+// No value has a dominated or a reversible move.
+pub proof fn Table.values_are_standard(self, value: Value) {
+  require @has(value)
+  claim standard.is_standard(@game(value))
+
+  @store.node_facts(value.id)
+}
+
+proof fn Table.numbers_are_recognized(self, value: Value) {
+  require @has(value)
+
+  spec node = @store.nodes[value.id]
+  claim if node is :simple(Simple { number, heap: 0 }) { @game(value) == number_game(number) }
+  claim every number: Dyadic {
+    if equal(@game(value), number_game(number)) { node == :simple(Simple { number }) }
+  }
+
+  @store.node_facts(value.id)
+  prove every number: Dyadic {
+    numbers.simple(number.numerator.value(), number.exponent, 0) == number_game(number)
+      and if equal(@game(value), number_game(number)) { node == :simple(Simple { number }) }
+  } by {
+    unfold numbers.simple(number.numerator.value(), number.exponent, 0)
+    @store.is_recognized(value.id, number, 0)
+  }
+}
+
+proof fn Table.heaps_are_recognized(self, value: Value) {
+  require @has(value)
+
+  spec node = @store.nodes[value.id]
+  claim if node is :simple(named) and named.number.is_zero() {
+    @game(value) == heap_game(named.heap)
+  }
+
+  claim every size: HeapSize {
+    if equal(@game(value), heap_game(size)) {
+      node is :simple(named) and named.number.is_zero() and named.heap == size
+    }
+  }
+
+  @store.node_facts(value.id)
+  prove every size: HeapSize {
+    if equal(@game(value), heap_game(size)) {
+      node is :simple(named) and named.number.is_zero() and named.heap == size
+    }
+  } by {
+    @store.is_recognized(value.id, Dyadic.from_int(0), size)
+  }
+}
