@@ -17,6 +17,11 @@ pub spec fn Table.has_all(self, values: [Value]) -> Bool {
   every value in values { @has(value) }
 }
 
+// The trees of a board's regions, each with all the moves that were listed for it.
+pub spec fn Table.regions_of(self, regions: [Region]) -> [Game] {
+  regions.map(region => @game_of(region.left, region.right))
+}
+
 // Whether this table has all the values of the earlier one, with the same meanings.
 pub spec fn Table.extends(self, earlier: Table) -> Bool { @store.extends(earlier.store) }
 
@@ -25,6 +30,15 @@ pub spec fn number_game(number: Dyadic) -> Game {
 }
 
 pub spec fn heap_game(size: HeapSize) -> Game { numbers.simple(0, 0, size) }
+
+proof fn Table.keeps_region(self, earlier: Table, region: Region) {
+  require @extends(earlier), earlier.has_region(region)
+  claim @has_region(region)
+    and @game_of(region.left, region.right) == earlier.game_of(region.left, region.right)
+
+  prove @games_of(region.left) == earlier.games_of(region.left)
+  prove @games_of(region.right) == earlier.games_of(region.right)
+}
 
 // Equal games have the same value, and unequal games never do.
 pub proof fn Table.values_are_unique(self, a: Value, b: Value) {

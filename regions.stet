@@ -24,29 +24,73 @@ pub Repeats<Position> is Shown {
   fn text(self) -> Text { "a position can be repeated, so the game need never end" }
 }
 
+fn Table.has_region(self, region: Region) -> Bool {
+  region.left.all(value => @has(value)) and region.right.all(value => @has(value))
+}
+
 // The value of all the regions played side by side.
 pub fn Table.total(edit self, regions: [Region]) -> Value {
+  require regions.all(region => @has_region(region))
+  spec given = (old self).regions_of(regions)
+  claim @has(result) and equal(@game(result), board(given))
+
+  spec before = self
+  proof games.reflexive(Game {})
   var total = @zero()
-  for region in regions { total = @add(total, @value_of(region.left, region.right)) }
+  for at, region in regions {
+    invariant @extends(before) and @has(total) and equal(@game(total), board(given[..at]))
+
+    proof @keeps_region(before, region)
+    value = @value_of(region.left, region.right)
+    sum = @add(total, value)
+    proof boards.adds_region(given, at, @game(total), @game(value), @game(sum))
+    total = sum
+  }
+
   total
 }
 
 // Returns the first move that leaves the opponent losing against best play, or none if there's no
 // such move.
 pub fn Table.winning_move(edit self, regions: [Region], player: Player) -> Move? {
+  require regions.all(region => @has_region(region))
+  spec given = (old self).regions_of(regions)
+  claim match result {
+    some(move) => boards.is_winning_move(player, given, move.region, move.option)
+    none => not wins_moving_first(player, board(given))
+  }
+
+  spec before = self
   total = @total(regions)
+  proof games.substitute(@game(total), board(given), Game {})
+  proof games.zero_decides(player.opponent(), board(given))
   if @is_as_good(player.opponent(), total, @zero()) { return none }
 
   // The moves come from the regions, since a standard form's may not be legal on the board.
   for at, region in regions {
+    invariant @extends(before) and @has(total) and equal(@game(total), board(given))
+    invariant every earlier in 0..at { not boards.has_winning_move(player, given, earlier) }
+
     // This is the negative of all the other regions, which a move here has to make up for.
-    needed = @subtract(@value_of(region.left, region.right), total)
-    for option, value in region.options(player) {
-      if @is_as_good(player, value, needed) { return Move { region: at, option } }
+    proof @keeps_region(before, region)
+    value = @value_of(region.left, region.right)
+    needed = @subtract(value, total)
+    proof boards.difference_offsets(given, at, @game(value), @game(total), @game(needed))
+    spec so_far = self
+    for option, reached in region.options(player) {
+      invariant @extends(so_far)
+      invariant every earlier in 0..option {
+        not boards.is_winning_move(player, given, at, earlier)
+      }
+
+      prove @game(reached) == given[at].moves(player)[option]
+      proof boards.judges_move(player, given, at, option, @game(needed))
+      if @is_as_good(player, reached, needed) { return Move { region: at, option } }
     }
   }
 
-  panic("a player who wins by moving first has a move that does it")
+  proof boards.loses_without_a_move(player, given)
+  none
 }
 
 // Returns the region that begins at `start`, where `moves` lists the positions that a player can

@@ -1,9 +1,18 @@
 // A board is several regions side by side, where each turn is a move in one of them.
+import ../core/player { Player }
 import ./games { Game, as_good, equal, negative, plus, wins_moving_first }
 
 pub spec fn board(regions: [Game]) -> Game {
   last = regions.last() else return Game {}
   plus(board(regions[..regions.size - 1]), last)
+}
+
+// Whether the opponent loses against best play, once the player has made this move in this region.
+pub spec fn is_winning_move(player: Player, regions: [Game], region: Int, option: Int) -> Bool {
+  opaque
+
+  move = regions.get(region)?.moves(player).get(option) else return false
+  not wins_moving_first(player.opponent(), board(regions.with_item_at(region, move)))
 }
 
 // Adding up values that only equal the regions gives the same total.
@@ -15,4 +24,121 @@ pub proof fn adds_region(regions: [Game], at: Int, total: Game, value: Game, sum
   games.equal_sums(total, value, board(regions[..at]), regions[at])
   prove regions[..at + 1][..at] == regions[..at]
   games.equal_through(sum, plus(total, value), board(regions[..at + 1]))
+}
+
+// A board is any one of its regions plus all the others.
+proof fn splits(regions: [Game], at: Int, game: Game) {
+  require 0 <= at < regions.size
+  decreases regions.size
+  claim equal(board(regions.with_item_at(at, game)), plus(game, board(regions.without(at))))
+
+  end = regions.size - 1
+  (front, last) = (regions[..end], regions[end])
+  if at == end {
+    prove regions.with_item_at(at, game)[..end] == front and regions.without(at) == front
+    games.commutes(board(front), game)
+  } else {
+    prove regions.with_item_at(at, game)[..end] == front.with_item_at(at, game)
+    prove regions.without(at)[..end - 1] == front.without(at)
+      and regions.without(at)[end - 1] == last
+    splits(front, at, game)
+    games.reflexive(last)
+    games.equal_sums(
+      board(front.with_item_at(at, game)),
+      last,
+      plus(game, board(front.without(at))),
+      last,
+    )
+    games.associates(game, board(front.without(at)), last)
+  }
+}
+
+// Whether `needed` is the negative of all the regions but one.
+pub spec fn offsets_the_rest(needed: Game, regions: [Game], at: Int) -> Bool {
+  0 <= at < regions.size and equal(plus(needed, board(regions.without(at))), Game {})
+}
+
+pub proof fn difference_offsets(regions: [Game], at: Int, value: Game, total: Game, needed: Game) {
+  require 0 <= at < regions.size, equal(value, regions[at]), equal(total, board(regions))
+  require equal(needed, plus(value, negative(total)))
+  claim offsets_the_rest(needed, regions, at)
+
+  (rest, mirror) = (board(regions.without(at)), negative(total))
+  games.reflexive(rest)
+  games.reflexive(mirror)
+
+  // The total is the value plus the rest.
+  splits(regions, at, regions[at])
+  prove regions.with_item_at(at, regions[at]) == regions
+  games.equal_sums(regions[at], rest, value, rest)
+  games.equal_through(total, board(regions), plus(regions[at], rest))
+  games.equal_through(total, plus(regions[at], rest), plus(value, rest))
+
+  // So needed + rest = (-total + value) + rest = -total + total = 0.
+  games.commutes(value, mirror)
+  games.equal_through(needed, plus(value, mirror), plus(mirror, value))
+  games.equal_sums(needed, rest, plus(mirror, value), rest)
+  games.associates(mirror, value, rest)
+  games.equal_sums(mirror, plus(value, rest), mirror, total)
+  games.commutes(mirror, total)
+  games.inverse(total)
+  games.equal_through(plus(mirror, total), plus(total, mirror), Game {})
+  games.equal_through(plus(mirror, plus(value, rest)), plus(mirror, total), Game {})
+  games.equal_through(plus(needed, rest), plus(mirror, plus(value, rest)), Game {})
+}
+
+// A move wins exactly when it makes up for all the other regions.
+pub proof fn judges_move(player: Player, regions: [Game], region: Int, option: Int, needed: Game) {
+  require offsets_the_rest(needed, regions, region),
+    0 <= option < regions[region].moves(player).size
+
+  spec move = regions[region].moves(player)[option]
+  claim is_winning_move(player, regions, region, option) == as_good(player, move, needed)
+
+  (rest, after) = (board(regions.without(region)), board(regions.with_item_at(region, move)))
+  splits(regions, region, move)
+  games.cancels(player, move, needed, rest)
+  games.substitute(plus(needed, rest), Game {}, plus(move, rest))
+  games.substitute(after, plus(move, rest), Game {})
+  games.zero_decides(player, after)
+  unfold is_winning_move(player, regions, region, option)
+}
+
+pub spec fn has_winning_move(player: Player, regions: [Game], region: Int) -> Bool {
+  0 <= region < regions.size and any option in 0..regions[region].moves(player).size {
+    is_winning_move(player, regions, region, option)
+  }
+}
+
+// A player who has no winning move in any region loses the board.
+pub proof fn loses_without_a_move(player: Player, regions: [Game]) {
+  require every region in 0..regions.size { not has_winning_move(player, regions, region) }
+  claim not wins_moving_first(player, board(regions))
+
+  prove every at, after in board(regions).moves(player) {
+    wins_moving_first(player.opponent(), after)
+  } by {
+    (region, option) = located(player, regions, at)
+    prove not has_winning_move(player, regions, region)
+    unfold is_winning_move(player, regions, region, option)
+  }
+}
+
+// The region and the option that make one of the board's moves.
+spec fn located(player: Player, regions: [Game], at: Int) -> (Int, Int) {
+  require 0 <= at < board(regions).moves(player).size
+  decreases regions.size
+  claim 0 <= result.0 < regions.size and 0 <= result.1 < regions[result.0].moves(player).size
+  claim board(regions).moves(player)[at]
+    == board(regions.with_item_at(result.0, regions[result.0].moves(player)[result.1]))
+
+  end = regions.size - 1
+  front = regions[..end]
+  proof games.moves_of_sum(player, board(front), regions[end])
+  in_front = board(front).moves(player).size
+  (region, option) = if at < in_front { located(player, front, at) } else { (end, at - in_front) }
+  move = regions[region].moves(player)[option]
+  prove regions.with_item_at(region, move)[..end]
+    == if region < end { front.with_item_at(region, move) } else { front }
+  (region, option)
 }
