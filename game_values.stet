@@ -53,7 +53,6 @@ fn Table.value(self, id: Id) -> Value { Value { id, stamp: @store.stamps[id] } }
 pub fn Table.zero(edit self) -> Value {
   claim @has(result) and @game(result) == Game {}
 
-  proof unfold numbers.number(0, 0)
   @integer(0)
 }
 
@@ -67,7 +66,6 @@ pub fn Table.integer(edit self, n: Int) -> Value {
 pub fn Table.number(edit self, take number: Dyadic) -> Value {
   claim @has(result) and @game(result) == number_game(number)
 
-  proof unfold numbers.simple(number.numerator.value(), number.exponent, 0)
   @value(@store.id_of(Simple { number }))
 }
 
@@ -83,8 +81,6 @@ pub fn Table.value_of(edit self, left: [Value], right: [Value]) -> Value {
   claim @has(result) and equal(@game(result), (old self).game_of(left, right))
 
   form = Form { left: left.map(value => @id(value)), right: right.map(value => @id(value)) }
-  prove @store.games_of(form.left) == @games_of(left)
-    and @store.games_of(form.right) == @games_of(right)
   @value(@store.simplify(form))
 }
 
@@ -101,7 +97,6 @@ pub fn Table.sum(edit self, values: [Value]) -> Value {
   claim @has(result) and equal(@game(result), board(given))
 
   spec before = self
-  proof games.reflexive(Game {})
   var total = @zero()
   for at, value in values {
     invariant @extends(before) and @has(total) and equal(@game(total), board(given[..at]))
@@ -149,7 +144,6 @@ pub fn Table.compare(edit self, a: Value, b: Value) -> Comparison {
     return :equal
   }
 
-  proof @values_are_unique(a, b)
   if @is_as_good(:left, a, b) { return :greater }
   if @is_as_good(:right, a, b) { :less } else { :incomparable }
 }

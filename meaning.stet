@@ -35,9 +35,6 @@ proof fn Table.keeps_region(self, earlier: Table, region: Region) {
   require @extends(earlier), earlier.has_region(region)
   claim @has_region(region)
     and @game_of(region.left, region.right) == earlier.game_of(region.left, region.right)
-
-  prove @games_of(region.left) == earlier.games_of(region.left)
-  prove @games_of(region.right) == earlier.games_of(region.right)
 }
 
 // Equal games have the same value, and unequal games never do.
@@ -65,12 +62,10 @@ proof fn Table.numbers_are_recognized(self, value: Value) {
     if equal(@game(value), number_game(number)) { node == :simple(Simple { number }) }
   }
 
-  @store.node_facts(value.id)
   prove every number: Dyadic {
     numbers.simple(number.numerator.value(), number.exponent, 0) == number_game(number)
       and if equal(@game(value), number_game(number)) { node == :simple(Simple { number }) }
   } by {
-    unfold numbers.simple(number.numerator.value(), number.exponent, 0)
     @store.is_recognized(value.id, number, 0)
   }
 }
@@ -89,7 +84,6 @@ proof fn Table.heaps_are_recognized(self, value: Value) {
     }
   }
 
-  @store.node_facts(value.id)
   prove every size: HeapSize {
     if equal(@game(value), heap_game(size)) {
       node is :simple(named) and named.number.is_zero() and named.heap == size

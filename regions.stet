@@ -35,7 +35,6 @@ pub fn Table.total(edit self, regions: [Region]) -> Value {
   claim @has(result) and equal(@game(result), board(given))
 
   spec before = self
-  proof games.reflexive(Game {})
   var total = @zero()
   for at, region in regions {
     invariant @extends(before) and @has(total) and equal(@game(total), board(given[..at]))

@@ -7,8 +7,6 @@ pub fn Store.add(edit self, a: Id, b: Id) -> Id {
   spec total = plus((old self).game(a), (old self).game(b))
   claim @has(result) and equal(@game(result), total)
 
-  proof @node_facts(a)
-  proof @node_facts(b)
   if @nodes[a] is :simple(first) and @nodes[b] is :simple(second) {
     return @id_of(first.add(second))
   }
@@ -27,7 +25,6 @@ pub fn Store.add(edit self, a: Id, b: Id) -> Id {
   proof standard.equal_if_alike(total, game)
   sum = @simplify(form)
   proof games.equal_through(@game(sum), game, total)
-  proof games.equal_through(@game(sum), total, plus(@game(b), @game(a)))
   @sums[pair] = sum
   sum
 }
@@ -53,8 +50,6 @@ fn Store.moves_beside(edit self, player: Player, game: Id, other: Id) -> List<Id
   spec second = before.game(other)
   claim @has_all(result) and composing.stands_beside(player, first, second, @games_of(result))
 
-  proof @node_facts(game)
-  proof @node_facts(other)
   var reached = List<Id>()
   if @is_number(game) { return reached }
   moves = @moves(game, player)
@@ -63,7 +58,6 @@ fn Store.moves_beside(edit self, player: Player, game: Id, other: Id) -> List<Id
     invariant reached.size == at and @has_all(reached)
     invariant every i, id in reached { equal(@game(id), plus(first.moves(player)[i], second)) }
 
-    prove @game(move) == first.moves(player)[at]
     reached.push(@add(move, other))
   }
 
@@ -76,7 +70,6 @@ pub fn Store.negate(edit self, id: Id) -> Id {
   spec mirror = negative((old self).game(id))
   claim @has(result) and equal(@game(result), mirror)
 
-  proof @node_facts(id)
   proof games.reflexive(mirror)
   if @nodes[id] is :simple(simple) { return @id_of(simple.negate()) }
   if @negatives.get(id) is some(known) { return known }
@@ -107,7 +100,6 @@ fn Store.negated_moves(edit self, player: Player, id: Id) -> List<Id> {
     invariant negated.size == at and @has_all(negated)
     invariant every i, made in negated { equal(@game(made), negative(game.moves(player)[i])) }
 
-    prove @game(move) == game.moves(player)[at]
     negated.push(@negate(move))
   }
 

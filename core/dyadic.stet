@@ -124,10 +124,6 @@ internal fn Dyadic.with_moves(left: Dyadic?, right: Dyadic?) -> Dyadic? {
     }
   }
 
-  prove every name: Name {
-    if has_moves(name, left, right) { number.name() == name }
-  }
-
   (own_left, own_right) = (number.move_for(:left), number.move_for(:right))
   proof {
     move_is_unique(number.name(), :left, own_left, left)
@@ -183,7 +179,6 @@ proof fn is_midpoint(name: Name, low: Name, high: Name, total: Name, middle: Nam
   numbers.rescaled_twice(low, common, name.exponent)
   numbers.rescaled_twice(high, common, name.exponent)
   numbers.rescaled_twice(total, common, name.exponent)
-  prove total.at(name.exponent).n == 2 * name.n
   numbers.rescaled_twice(middle, total.exponent + 1, name.exponent + 1)
   numbers.reduction_is_unique(name.at(name.exponent + 1), middle, name)
 }

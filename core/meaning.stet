@@ -81,7 +81,6 @@ pub proof fn Store.ids_are_unique(self, a: Id, b: Id) {
   require @has(a), @has(b)
   claim (a == b) == equal(@game(a), @game(b))
 
-  unfold are_distinct(@games)
   games.reflexive(@game(a))
 }
 
@@ -95,7 +94,6 @@ pub proof fn Store.node_facts(self, id: Id) {
       @has_form(form) and @game(id) == @game_of(form) and not numbers.is_simple(@game(id))
   }
 
-  unfold describes(@games, @nodes[id], @games[id])
   if @nodes[id] is :simple(named) {
     standard.name_is_reduced(:left, named.name())
     standard.name_is_reduced(:right, named.name())
@@ -105,13 +103,6 @@ pub proof fn Store.node_facts(self, id: Id) {
 proof fn still_describes(trees: [Game], added: Game, node: Node, game: Game) {
   require describes(trees, node, game)
   claim describes(trees + [added], node, game)
-
-  unfold describes(trees, node, game)
-  unfold describes(trees + [added], node, game)
-  if node is :form(form) {
-    prove games_at(trees + [added], form.left) == games_at(trees, form.left)
-    prove games_at(trees + [added], form.right) == games_at(trees, form.right)
-  }
 }
 
 // Equal games are stored as the same node.
@@ -119,16 +110,9 @@ proof fn same_node(trees: [Game], a: Node, first: Game, b: Node, second: Game) {
   require are_distinct(trees), describes(trees, a, first), describes(trees, b, second)
   claim if equal(first, second) { a == b }
 
-  unfold describes(trees, a, first)
-  unfold describes(trees, b, second)
-  if a is :simple(named) { numbers.simple_if_equal(second, named.name()) }
-  if b is :simple(named) { numbers.simple_if_equal(first, named.name()) }
   if a is :simple(x) and b is :simple(y) { simple.is_unique(x, y) }
   if a is :form(x) and b is :form(y) and equal(first, second) {
     standard.same_moves(:left, first, second)
-    standard.same_moves(:left, second, first)
-    standard.same_moves(:right, first, second)
-    standard.same_moves(:right, second, first)
     same_ids(trees, x.left, y.left)
     same_ids(trees, x.right, y.right)
   }
@@ -144,16 +128,9 @@ proof fn same_ids(trees: [Game], a: [Id], b: [Id]) {
   require every move in games_at(trees, b) { standard.has_equal(games_at(trees, a), move) }
   claim a == b
 
-  unfold are_distinct(trees)
   prove every at, id in a { b.has(id) } by {
     prove standard.has_equal(games_at(trees, b), games_at(trees, a)[at])
   }
-
-  prove every at, id in b { a.has(id) } by {
-    prove standard.has_equal(games_at(trees, a), games_at(trees, b)[at])
-  }
-
-  same_members_sorted(a, b, (x, y) => x < y)
 }
 
 // A game that equals a number plus a heap is stored as just that.
@@ -163,7 +140,5 @@ pub proof fn Store.is_recognized(self, id: Id, number: Dyadic, heap: HeapSize) {
   spec name = Name { n: number.numerator.value(), exponent: number.exponent, heap }
   claim if equal(@game(id), name.game()) { @nodes[id] == :simple(Simple { number, heap }) }
 
-  @node_facts(id)
-  numbers.simple_if_equal(@game(id), name)
   if @nodes[id] is :simple(named) { simple.is_unique(named, Simple { number, heap }) }
 }

@@ -9,8 +9,6 @@ pub fn Store.is_as_good(edit self, player: Player, game: Id, other: Id) -> Bool 
   claim result == as_good(player, (old self).game(game), (old self).game(other))
 
   proof @ids_are_unique(game, other)
-  proof @node_facts(game)
-  proof @node_facts(other)
   if game == other { return true }
   if @nodes[game] is :simple(a) and @nodes[other] is :simple(b) { return a.is_as_good(player, b) }
   pair = if player is :left { (game, other) } else { (other, game) }
@@ -45,8 +43,6 @@ proof fn Store.number_is_avoided(self, player: Player, id: Id, other: Id) {
     games.can_match(player.opponent(), @game(other), @game(id))
   }
 
-  @node_facts(id)
-  @node_facts(other)
   if @nodes[id] is :simple(named) and named.heap == 0 {
     numbers.avoids_number(player, @game(other), named.name())
   }
@@ -63,7 +59,6 @@ fn Store.is_any_as_good(edit self, player: Player, ids: [Id], target: Id) -> Boo
       not as_good(player, before.games_of(ids)[i], before.game(target))
     }
 
-    prove before.games_of(ids)[at] == @game(game)
     if @is_as_good(player, game, target) { return true }
   }
 
@@ -115,7 +110,6 @@ fn Store.reversing_move(edit self, player: Player, game: Id, edit draft: Draft) 
     invariant @has_all(moves) and @games_of(moves) == options
     invariant every i in 0..at { not as_good(player, options[i], target) }
 
-    prove options[at] == @game(move)
     if @is_draft_as_good(player.opponent(), edit draft, move) { return move }
   }
 

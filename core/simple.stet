@@ -46,9 +46,7 @@ pub fn Simple.is_as_good(self, player: Player, other: Simple) -> Bool {
   proof {
     common = max(@number.exponent, other.number.exponent)
     numbers.rescaled(@name(), common)
-    numbers.rescaled(other.name(), common)
     numbers.order_of_names(player, @name().at(common), other.name().at(common))
-    games.reflexive(@game())
     is_unique(self, other)
   }
 
@@ -92,11 +90,7 @@ pub fn Simple.with_shared_moves(moves: [Simple]) -> Simple? {
   if moves.any(move => move.number != number) { return none }
   heaps = Set.of(moves.map(move => move.heap))
   var heap: HeapSize = 0
-  while heaps.has(heap) {
-    invariant every smaller in 0..heap { heaps.has(smaller) }
-
-    heap += 1
-  }
+  while heaps.has(heap) { heap += 1 }
 
   found = Simple { number, heap }
   proof {

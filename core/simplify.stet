@@ -31,12 +31,8 @@ pub fn Store.simplify(edit self, form: Form) -> Id {
     games.equal_through(outcome, game, given)
   }
 
-  if @recognize(reduced) is some(simple) {
-    proof games.equal_through(simple.game(), outcome, given)
-    return @id_of(simple)
-  }
+  if @recognize(reduced) is some(simple) { return @id_of(simple) }
 
-  proof unfold describes(@games, :form(reduced), outcome)
   @intern(:form(reduced))
 }
 
@@ -68,7 +64,6 @@ fn Store.all_simple(self, ids: [Id]) -> List<Simple>? {
       @nodes[ids[i]] == :simple(found) and @game(ids[i]) == found.game()
     }
 
-    proof @node_facts(id)
     :simple(named) = @nodes[id] else return none
     simples.push(named)
   }
@@ -88,7 +83,11 @@ fn Store.standard_moves(edit self, player: Player, edit draft: Draft) -> List<Id
   var moves: List<Id> = draft.form.moves(player)
   loop {
     invariant @extends(before) and @has_draft(draft) and draft.game == game and @has_all(moves)
+
+    // Each round keeps the game's value, and leaves no move dominated.
     invariant standard.can_replace(player, game, @games_of(moves))
+
+    // So the moves are final once a round finds nothing to bypass.
     invariant standard.none_is_dominated(player, @games_of(moves))
 
     bypassed = @bypass_reversible(player, moves, edit draft) else {
@@ -98,6 +97,7 @@ fn Store.standard_moves(edit self, player: Player, edit draft: Draft) -> List<Id
       return sorted
     }
 
+    // Dropping dominated moves leaves a list that can still stand in for the draft's.
     spec offered = @games_of(bypassed)
     moves = @without_dominated(player, bypassed)
     proof standard.alike_moves_replace(player, game, offered, @games_of(moves))
@@ -111,16 +111,15 @@ fn Store.without_dominated(edit self, player: Player, moves: [Id]) -> List<Id> {
   claim standard.are_alike(player, @games_of(result), (old self).games_of(moves))
 
   spec (before, given) = (self, @games_of(moves))
-  proof standard.alike_if_covering(player, [], [])
   var best = List<Id>()
   for at, move in moves {
     invariant @extends(before) and @has_all(best)
     invariant standard.are_alike(player, @games_of(best), given[..at])
-    invariant standard.none_is_dominated(player, @games_of(best))
 
     spec (kept, game) = (@games_of(best), @game(move))
     prove given[..at + 1] == given[..at] + [game]
     if @is_any_as_good(player, best, move) {
+      // The moves that are kept already do all that this one can.
       proof standard.skipping_dominated(player, kept, given[..at], game)
       continue
     }

@@ -13,31 +13,14 @@ proof fn sorting_keeps_final(trees: [Game], player: Player, game: Game, moves: [
 
   (before, after) = (games_at(trees, moves), games_at(trees, sorted))
   prove every at, id in moves { equal(before[at], before[at]) and after.has(before[at]) } by {
-    games.reflexive(before[at])
     prove sorted.has(id)
-  }
-
-  prove every at, id in sorted { before.has(after[at]) } by { prove moves.has(id) }
-  prove every j in 0..moves.size {
-    every i in 0..j { moves[i] != moves[j] }
-  } by {
-    prove equal(before[i], before[i])
-  }
-
-  prove every j in 0..sorted.size {
-    every i in 0..j { sorted[i] != sorted[j] }
   }
 
   prove every i, a in after {
     every j, b in after { i == j or not as_good(player, a, b) }
-  } by {
-    if moves.find(sorted[i]) is some(first) and moves.find(sorted[j]) is some(second) {
-      prove before[first] == a and before[second] == b
-    }
   }
 
   standard.alike_if_covering(player, after, before)
-  standard.alike_moves_replace(player, game, before, after)
 }
 
 spec fn Store.is_standard(self, form: Form) -> Bool {
@@ -63,7 +46,6 @@ proof fn Store.is_recognizable(self, form: Form) {
   claim @looks_simple(form)
 
   game = @game_of(form)
-  unfold numbers.is_simple(game)
   prove every name: Name { not equal(game, name.game()) or @looks_simple(form) } by {
     @has_moves_of(form, name.lowest())
   }
@@ -85,7 +67,6 @@ proof fn Store.has_moves_of(self, form: Form, name: Name) {
   @side_has_moves_of(:right, form.right, game, name)
   if name.heap > 0 {
     standard.heap_has_same_moves(:left, game, name)
-    standard.heap_has_same_moves(:right, game, name)
     same_ids(@games, form.left, form.right)
   }
 }
@@ -111,10 +92,8 @@ proof fn Store.side_has_moves_of(self, player: Player, ids: [Id], game: Game, na
     prove standard.has_equal(own, game.moves(player)[at])
     if own.find_where(move => equal(move, @game(id))) is some(found) {
       @node_facts(id)
-      numbers.simple_if_equal(@game(id), name.moved(player, found))
       if @nodes[id] is :simple(named) {
         numbers.reduces_if_equal(name.moved(player, found), named.name())
-        numbers.rescaled(named.name(), name.exponent)
         if name.heap > 0 {
           numbers.lowest_is_unique(name.moved(player, found), named.name())
         }
@@ -122,16 +101,13 @@ proof fn Store.side_has_moves_of(self, player: Player, ids: [Id], game: Game, na
     }
   }
 
-  if own.size > 0 { prove standard.has_equal(game.moves(player), own[0]) }
   if name.heap > 0 {
     prove every move in @simples_of(ids) { move.number == @simples_of(ids)[0].number } by {
       dyadic.same_name(move.number, @simples_of(ids)[0].number)
     }
   } else if ids.size > 1 {
     (first, second) = (game.moves(player)[0], game.moves(player)[1])
-    prove standard.has_equal(own, first) and standard.has_equal(own, second)
     games.equal_through(first, own[0], second)
-    unfold standard.is_reduced(player, game)
   }
 }
 

@@ -63,7 +63,6 @@ pub fn Store.new() -> Store { Store {} }
 pub fn Store.id_of(edit self, take simple: Simple) -> Id {
   claim @has(result) and @game(result) == simple.game()
 
-  proof unfold describes(@games, :simple(simple), simple.game())
   @intern(:simple(simple))
 }
 
@@ -98,10 +97,7 @@ fn Store.intern(edit self, take node: Node) -> Id {
   proved require describes(@games, node, node_game(@games, node))
   claim @has(result) and @game(result) == node_game(old @games, node)
 
-  if @ids.get(node) is some(known) {
-    proof unfold describes(@games, @nodes[known], @games[known])
-    return known
-  }
+  if @ids.get(node) is some(known) { return known }
 
   spec game = node_game(@games, node)
   proof {
@@ -112,10 +108,6 @@ fn Store.intern(edit self, take node: Node) -> Id {
     prove every at, other in @games { describes(@games + [game], @nodes[at], other) } by {
       still_describes(@games, game, @nodes[at], other)
     }
-
-    still_describes(@games, game, node, game)
-    unfold are_distinct(@games)
-    unfold are_distinct(@games + [game])
   }
 
   id = Id(@nodes.size)

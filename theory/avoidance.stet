@@ -11,10 +11,7 @@ pub proof fn avoids_number(player: Player, game: Game, name: Name) {
   moves_of_name(player, name)
   if can_match(player, name.game(), game) {
     moved = name.moved(player, 0)
-    move_of_name(player, name, 0)
-    prove as_good(player, moved.game(), game)
     simple_if_equal(game, moved)
-    games.order_by_moves(player, game, moved.game())
     avoids_number(player, game, moved)
     order_of_names(player, name, moved)
     prove every move in game.moves(opponent) {
@@ -27,8 +24,6 @@ pub proof fn avoids_number(player: Player, game: Game, name: Name) {
 
 pub proof fn simple_if_equal(game: Game, name: Name) {
   claim if equal(game, name.game()) { is_simple(game) }
-
-  unfold is_simple(game)
 }
 
 // The number translation theorem: in such a sum, some move in the game is as good as the number's.
@@ -44,7 +39,6 @@ pub proof fn translates(player: Player, game: Game, name: Name) {
     high = bound(player, game, name.exponent)
     low = bound(player.opponent(), game, name.exponent)
     is_bounded(player, game, name.exponent)
-    is_bounded(player.opponent(), game, name.exponent)
     descends(player, game, name, high, low)
   }
 }
@@ -62,19 +56,15 @@ proof fn descends(player: Player, game: Game, name: Name, high: Name, low: Name)
   decreases max(toward(player, high.n - low.n) + loss(player, name.n, name.exponent), 0)
   claim has_better_move(player, game, name.game(), plus(game, name.moved(player, 0).game()))
 
-  games.transitive(player, high.game(), game, low.game())
   order_of_names(player, high, low)
   moved = name.moved(player, 0)
   lower = Name { ..high, n: high.n + moved.n - name.n }
   avoids_number(player.opponent(), game, lower)
-  games.order_by_moves(player, lower.game(), game)
   if as_good(player, lower.game(), game) {
     descends(player, game, name, lower, low)
   } else {
     sum_of_names(lower, name)
     sum_of_names(high, moved)
-    games.reflexive(name.game())
-    games.reflexive(moved.game())
     games.monotonic(player, high.game(), moved.game(), game, moved.game())
     (total, target) = (high.add(moved).game(), plus(game, moved.game()))
     games.transitive(player, total, plus(high.game(), moved.game()), target)
@@ -110,12 +100,7 @@ proof fn is_below(player: Player, game: Game, whole: Name) {
   claim as_good(player, whole.game(), game)
 
   moved = whole.moved(player, 0)
-  move_of_name(player, whole, 0)
   prove every move in game.moves(player) { not as_good(player, move, whole.game()) } by {
     is_below(player, move, moved)
-    games.matched(player, whole.game(), moved.game(), move)
   }
-
-  moves_of_name(player.opponent(), whole)
-  games.order_by_moves(player, whole.game(), game)
 }

@@ -22,8 +22,6 @@ pub proof fn adds_region(regions: [Game], at: Int, total: Game, value: Game, sum
   claim equal(sum, board(regions[..at + 1]))
 
   games.equal_sums(total, value, board(regions[..at]), regions[at])
-  prove regions[..at + 1][..at] == regions[..at]
-  games.equal_through(sum, plus(total, value), board(regions[..at + 1]))
 }
 
 // A board is any one of its regions plus all the others.
@@ -35,12 +33,8 @@ proof fn splits(regions: [Game], at: Int, game: Game) {
   end = regions.size - 1
   (front, last) = (regions[..end], regions[end])
   if at == end {
-    prove regions.with_item_at(at, game)[..end] == front and regions.without(at) == front
     games.commutes(board(front), game)
   } else {
-    prove regions.with_item_at(at, game)[..end] == front.with_item_at(at, game)
-    prove regions.without(at)[..end - 1] == front.without(at)
-      and regions.without(at)[end - 1] == last
     splits(front, at, game)
     games.reflexive(last)
     games.equal_sums(
@@ -65,25 +59,20 @@ pub proof fn difference_offsets(regions: [Game], at: Int, value: Game, total: Ga
 
   (rest, mirror) = (board(regions.without(at)), negative(total))
   games.reflexive(rest)
-  games.reflexive(mirror)
 
   // The total is the value plus the rest.
   splits(regions, at, regions[at])
-  prove regions.with_item_at(at, regions[at]) == regions
   games.equal_sums(regions[at], rest, value, rest)
-  games.equal_through(total, board(regions), plus(regions[at], rest))
   games.equal_through(total, plus(regions[at], rest), plus(value, rest))
 
   // So needed + rest = (-total + value) + rest = -total + total = 0.
   games.commutes(value, mirror)
-  games.equal_through(needed, plus(value, mirror), plus(mirror, value))
   games.equal_sums(needed, rest, plus(mirror, value), rest)
   games.associates(mirror, value, rest)
   games.equal_sums(mirror, plus(value, rest), mirror, total)
   games.commutes(mirror, total)
   games.inverse(total)
   games.equal_through(plus(mirror, total), plus(total, mirror), Game {})
-  games.equal_through(plus(mirror, plus(value, rest)), plus(mirror, total), Game {})
   games.equal_through(plus(needed, rest), plus(mirror, plus(value, rest)), Game {})
 }
 
@@ -101,7 +90,6 @@ pub proof fn judges_move(player: Player, regions: [Game], region: Int, option: I
   games.substitute(plus(needed, rest), Game {}, plus(move, rest))
   games.substitute(after, plus(move, rest), Game {})
   games.zero_decides(player, after)
-  unfold is_winning_move(player, regions, region, option)
 }
 
 pub spec fn has_winning_move(player: Player, regions: [Game], region: Int) -> Bool {

@@ -12,14 +12,6 @@ pub proof fn alike_if_equal(player: Player, a: [Game], b: [Game]) {
   require are_equal(a, b)
   claim are_alike(player, a, b)
 
-  prove every at, game in a { any_as_good(player, b, game) } by {
-    prove as_good(player, b[at], game)
-  }
-
-  prove every at, game in b { any_as_good(player, a, game) } by {
-    prove as_good(player, a[at], game)
-  }
-
   standard.alike_if_covering(player, a, b)
 }
 
@@ -45,13 +37,10 @@ pub proof fn joins_moves(player: Player, a: Game, b: Game, first: [Game], second
   prove every target: Game {
     any_as_good(player, first + second, target) == can_match(player, plus(a, b), target)
   } by {
-    games.any_in_either(player, first, second, target)
     match_beside(player, a, b, target)
     one_side(player, a, b, first, target)
     one_side(player, b, a, second, target)
   }
-
-  unfold are_alike(player, first + second, plus(a, b).moves(player))
 }
 
 proof fn one_side(player: Player, game: Game, other: Game, reached: [Game], target: Game) {
@@ -64,10 +53,11 @@ proof fn one_side(player: Player, game: Game, other: Game, reached: [Game], targ
       and not numbers.is_simple(other)
       and any_as_good(player, beside(player, other, game), target))
 
-  if are_equal(reached, beside(player, game, other)) {
-    alike_if_equal(player, reached, beside(player, game, other))
-    unfold are_alike(player, reached, beside(player, game, other))
-  } else if any_as_good(player, beside(player, game, other), target) {
+  if are_equal(reached, beside(player, game, other)) {} else if any_as_good(
+    player,
+    beside(player, game, other),
+    target,
+  ) {
     prove every name: Name {
       if name.heap == 0 and game == name.game() {
         numbers.is_simple(game) and any_as_good(player, beside(player, other, game), target)
@@ -85,7 +75,6 @@ proof fn skips_number(player: Player, name: Name, other: Game, target: Game) {
     and any_as_good(player, beside(player, other, name.game()), target)
 
   games.reflexive(name.game())
-  numbers.simple_if_equal(name.game(), name)
   numbers.translates(player, other, name)
   numbers.moves_of_name(player, name)
   move = name.game().moves(player)[0]
@@ -111,7 +100,5 @@ proof fn match_beside(player: Player, a: Game, b: Game, target: Game) {
   }
 
   alike_if_equal(player, second, beside(player, b, a))
-  unfold are_alike(player, second, beside(player, b, a))
   games.moves_of_sum(player, a, b)
-  games.any_in_either(player, beside(player, a, b), second, target)
 }

@@ -22,8 +22,6 @@ pub spec fn Name.lowest(self) -> Name {
 pub proof fn rescaled_twice(name: Name, first: Int, second: Int) {
   require name.exponent <= first <= second
   claim name.at(first).at(second) == name.at(second)
-
-  power_of_sum(2, first - name.exponent, second - first)
 }
 
 pub proof fn reduces_if_equal(name: Name, lowest: Name) {
@@ -32,10 +30,8 @@ pub proof fn reduces_if_equal(name: Name, lowest: Name) {
 
   exponent = max(name.exponent, lowest.exponent)
   rescaled(name, exponent)
-  rescaled(lowest, exponent)
   order_of_names(:left, name.at(exponent), lowest.at(exponent))
   order_of_names(:right, name.at(exponent), lowest.at(exponent))
-  if exponent > name.exponent { prove name.at(exponent).n == 2 * name.at(exponent - 1).n }
 }
 
 pub proof fn lowest_is_unique(a: Name, b: Name) {
@@ -43,7 +39,6 @@ pub proof fn lowest_is_unique(a: Name, b: Name) {
   claim a == b
 
   reduces_if_equal(a, b)
-  reduces_if_equal(b, a)
 }
 
 // The same, for two reductions of one name.

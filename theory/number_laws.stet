@@ -25,8 +25,6 @@ pub spec fn after_move(player: Player, n: Int, exponent: Int) -> Int {
 pub proof fn doubled(n: Int, exponent: Int) {
   require exponent >= 0
   claim number(2 * n, exponent + 1) == number(n, exponent)
-
-  unfold number(2 * n, exponent + 1)
 }
 
 pub proof fn moves_of_number(player: Player, n: Int, exponent: Int) {
@@ -37,22 +35,9 @@ pub proof fn moves_of_number(player: Player, n: Int, exponent: Int) {
   claim number(n, exponent).moves(player)
     == if loss(player, n, exponent) > 0 { [moved] } else { [] }
 
-  unfold number(n, exponent)
   if exponent > 0 {
-    if n % 2 == 0 {
-      moves_of_number(player, n / 2, exponent - 1)
-      doubled(after_move(player, n / 2, exponent - 1), exponent - 1)
-    } else {
-      doubled((n - 1) / 2, exponent - 1)
-      doubled((n + 1) / 2, exponent - 1)
-    }
+    if n % 2 == 0 { moves_of_number(player, n / 2, exponent - 1) }
   }
-}
-
-proof fn lists_smaller_heaps(n: Int, exponent: Int, heap: Int) {
-  require heap >= 0
-  claim smaller_heaps(n, exponent, heap).size == heap
-  claim every at, move in smaller_heaps(n, exponent, heap) { move == simple(n, exponent, at) }
 }
 
 // The name of the player's move at position `at`.
@@ -71,9 +56,6 @@ pub proof fn moves_of_name(player: Player, name: Name) {
   claim name.game().moves(player).size == name.move_count(player)
   claim every at, move in name.game().moves(player) { move == name.moved(player, at).game() }
 
-  unfold simple(name.n, name.exponent, name.heap)
-  unfold simple(after_move(player, name.n, name.exponent), name.exponent, 0)
-  lists_smaller_heaps(name.n, name.exponent, name.heap)
   moves_of_number(player, name.n, name.exponent)
 }
 
@@ -83,7 +65,6 @@ pub proof fn move_of_name(player: Player, name: Name, at: Int) {
   claim name.moved(player, at).game().size() < name.game().size()
 
   moves_of_name(player, name)
-  prove name.game().moves(player)[at] == name.moved(player, at).game()
 }
 
 // Between two different numbers, one of them has a move that doesn't go past the other.
@@ -122,8 +103,6 @@ pub proof fn order_of_names(player: Player, a: Name, b: Name) {
     prove every at, move in b.game().moves(player) { not as_good(player, move, a.game()) } by {
       order_of_names(player, b.moved(player, at), a)
     }
-
-    games.order_by_moves(player, a.game(), b.game())
   } else {
     if a.n != b.n { moves_between(player, a.n, b.n, a.exponent) }
     in_a = if a.n == b.n { b.heap } else { 0 }
@@ -131,11 +110,9 @@ pub proof fn order_of_names(player: Player, a: Name, b: Name) {
     if in_a < a.move_count(opponent) and a.moved(opponent, in_a).is_as_good(opponent, b) {
       move_of_name(opponent, a, in_a)
       order_of_names(opponent, a.moved(opponent, in_a), b)
-      games.matched(opponent, a.game(), a.moved(opponent, in_a).game(), b.game())
     } else {
       move_of_name(player, b, in_b)
       order_of_names(player, b.moved(player, in_b), a)
-      games.matched(player, b.game(), b.moved(player, in_b).game(), a.game())
     }
   }
 }
@@ -211,7 +188,6 @@ proof fn sum_is_as_good(player: Player, a: Name, b: Name) {
   }
 
   games.match_in_sum(opponent, a.game(), b.game(), total.game())
-  games.order_by_moves(player, sum, total.game())
 }
 
 proof fn total_is_matched(player: Player, a: Name, b: Name, at: Int) {
@@ -220,9 +196,7 @@ proof fn total_is_matched(player: Player, a: Name, b: Name, at: Int) {
   claim not as_good(player, a.add(b).moved(player, at).game(), plus(a.game(), b.game()))
 
   target = a.add(b).moved(player, at)
-  xor_cancels(a.heap, b.heap)
   xor_cancels(at, a.heap)
-  xor_cancels(at, b.heap)
   if a.add(b).heap > 0 {
     smaller_total(a.heap, b.heap, at)
   } else {
@@ -284,7 +258,6 @@ pub proof fn rescaled(name: Name, exponent: Int) {
 
   if exponent > name.exponent {
     rescaled(name, exponent - 1)
-    prove name.at(exponent).n == 2 * name.at(exponent - 1).n
     doubled_simple(name.at(exponent - 1).n, exponent - 1, name.heap)
   }
 }
@@ -294,24 +267,14 @@ pub proof fn doubled_simple(n: Int, exponent: Int, heap: Int) {
   decreases heap
   claim simple(2 * n, exponent + 1, heap) == simple(n, exponent, heap)
 
-  doubled(n, exponent)
   prove every at in 0..heap { simple(2 * n, exponent + 1, at) == simple(n, exponent, at) } by {
     doubled_simple(n, exponent, at)
   }
-
-  lists_smaller_heaps(2 * n, exponent + 1, heap)
-  lists_smaller_heaps(n, exponent, heap)
-  unfold simple(2 * n, exponent + 1, heap)
-  unfold simple(n, exponent, heap)
 }
 
 pub proof fn zero_is_empty(exponent: Int) {
   require exponent >= 0
   claim simple(0, exponent, 0) == Game {}
-
-  rescaled(Name { n: 0, exponent: 0, heap: 0 }, exponent)
-  unfold simple(0, 0, 0)
-  unfold number(0, 0)
 }
 
 pub proof fn negative_of_name(name: Name) {
@@ -332,9 +295,6 @@ pub proof fn negative_of_name(name: Name) {
   prove every at, move in name.game().right { negative(move) == mirror.game().left[at] } by {
     negative_of_name(name.moved(:right, at))
   }
-
-  games.moves_of_negative(:left, name.game())
-  games.moves_of_negative(:right, name.game())
 }
 
 proof fn mirrored_loss(n: Int, exponent: Int) {

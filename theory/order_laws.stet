@@ -4,33 +4,20 @@ part of games
 pub proof fn order_by_moves(player: Player, a: Game, b: Game) {
   claim as_good(player, a, b)
     == (not can_match(player.opponent(), a, b) and not can_match(player, b, a))
-
-  unfold as_good(player, a, b)
 }
 
 pub proof fn flips(player: Player, a: Game, b: Game) {
   about as_good(player, a, b)
   claim as_good(player, a, b) == as_good(player.opponent(), b, a)
-
-  order_by_moves(player, a, b)
-  order_by_moves(player.opponent(), b, a)
 }
 
 pub proof fn reflexive(game: Game) {
   decreases game.size()
   claim equal(game, game)
 
-  prove every move in game.left { not as_good(:left, move, game) } by {
-    reflexive(move)
-    order_by_moves(:left, move, game)
-  }
+  prove every move in game.left { not as_good(:left, move, game) } by { reflexive(move) }
 
-  prove every move in game.right { not as_good(:right, move, game) } by {
-    reflexive(move)
-    order_by_moves(:right, move, game)
-  }
-
-  order_by_moves(:left, game, game)
+  prove every move in game.right { not as_good(:right, move, game) } by { reflexive(move) }
 }
 
 pub proof fn transitive(player: Player, a: Game, b: Game, c: Game) {
@@ -39,9 +26,6 @@ pub proof fn transitive(player: Player, a: Game, b: Game, c: Game) {
 
   if as_good(player, a, b) and as_good(player, b, c) {
     opponent = player.opponent()
-    order_by_moves(player, a, b)
-    order_by_moves(player, b, c)
-    order_by_moves(player, a, c)
     prove every move in c.moves(player) { not as_good(player, move, a) } by {
       transitive(player, move, a, b)
     }
@@ -57,8 +41,6 @@ pub proof fn matched(player: Player, game: Game, move: Game, target: Game) {
   claim if game.moves(player).has(move) and as_good(player, move, target) {
     not as_good(player, target, game)
   }
-
-  order_by_moves(player, target, game)
 }
 
 // Equal games compare alike with any other.
@@ -68,9 +50,6 @@ pub proof fn substitute(a: Game, b: Game, other: Game) {
   claim as_good(:right, a, other) == as_good(:right, b, other)
 
   transitive(:left, a, b, other)
-  transitive(:left, b, a, other)
-  transitive(:right, a, b, other)
-  transitive(:right, b, a, other)
 }
 
 pub proof fn equal_through(a: Game, b: Game, c: Game) {
@@ -91,6 +70,4 @@ pub proof fn zero_decides(player: Player, game: Game) {
   } by {
     zero_decides(opponent, move)
   }
-
-  order_by_moves(player, game, Game {})
 }

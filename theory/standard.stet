@@ -47,16 +47,6 @@ pub proof fn own_moves_replace(player: Player, game: Game) {
   claim can_replace(player, game, game.moves(player))
 
   games.reflexive(game)
-  games.order_by_moves(player, game, game)
-  prove every other: Game {
-    can_match(player, game, other)
-      or can_match(player.opponent(), other, game)
-      or as_good(player, other, game)
-  } by {
-    games.order_by_moves(player, other, game)
-  }
-
-  unfold can_replace(player, game, game.moves(player))
 }
 
 pub proof fn covering_matches(player: Player, moves: [Game], others: [Game], target: Game) {
@@ -92,10 +82,7 @@ pub proof fn alike_if_covering(player: Player, a: [Game], b: [Game]) {
     any_as_good(player, a, target) == any_as_good(player, b, target)
   } by {
     covering_matches(player, a, b, target)
-    covering_matches(player, b, a, target)
   }
-
-  unfold are_alike(player, a, b)
 }
 
 // A move adds nothing to a list that has one as good.
@@ -103,15 +90,11 @@ pub proof fn skipping_dominated(player: Player, best: [Game], seen: [Game], move
   require are_alike(player, best, seen), any_as_good(player, best, move)
   claim are_alike(player, best, seen + [move])
 
-  unfold are_alike(player, best, seen)
   prove every target: Game {
     any_as_good(player, best, target) == any_as_good(player, seen + [move], target)
   } by {
-    games.any_in_either(player, seen, [move], target)
     covering_matches(player, best, [move], target)
   }
-
-  unfold are_alike(player, best, seen + [move])
 }
 
 pub spec fn survivors(player: Player, moves: [Game], rival: Game) -> [Game] {
@@ -127,12 +110,9 @@ pub proof fn keeping_undominated(player: Player, best: [Game], seen: [Game], mov
   spec kept = survivors(player, best, move) + [move]
   claim are_alike(player, kept, seen + [move]) and none_is_dominated(player, kept)
 
-  unfold are_alike(player, best, seen)
   prove every target: Game {
     any_as_good(player, kept, target) == any_as_good(player, seen + [move], target)
   } by {
-    games.any_in_either(player, seen, [move], target)
-    games.any_in_either(player, survivors(player, best, move), [move], target)
     prove every other in best {
       if as_good(player, other, target) {
         as_good(player, move, target) or survivors(player, best, move).has(other)
@@ -141,17 +121,11 @@ pub proof fn keeping_undominated(player: Player, best: [Game], seen: [Game], mov
       games.transitive(player, move, other, target)
     }
   }
-
-  unfold are_alike(player, kept, seen + [move])
 }
 
 pub proof fn alike_moves_replace(player: Player, game: Game, moves: [Game], kept: [Game]) {
   require can_replace(player, game, moves), are_alike(player, kept, moves)
   claim can_replace(player, game, kept)
-
-  unfold are_alike(player, kept, moves)
-  unfold can_replace(player, game, moves)
-  unfold can_replace(player, game, kept)
 }
 
 pub proof fn bypassing_replaces(
@@ -169,37 +143,18 @@ pub proof fn bypassing_replaces(
   claim can_replace(player, game, bypassed)
 
   opponent = player.opponent()
-  unfold can_replace(player, game, done + [move] + rest)
-  any_in_three(player, done, [move], rest, game)
-  any_in_three(player, done, reply.moves(player), rest, game)
-  games.order_by_moves(player, game, reply)
   prove every other: Game {
     any_as_good(player, bypassed, other)
       or can_match(opponent, other, game)
       or as_good(player, other, game)
   } by {
-    any_in_three(player, done, [move], rest, other)
-    any_in_three(player, done, reply.moves(player), rest, other)
     games.matched(opponent, move, reply, other)
-    games.order_by_moves(opponent, reply, other)
     prove every answer in other.moves(opponent) {
       if as_good(opponent, answer, reply) { as_good(opponent, answer, game) }
     } by {
       games.transitive(opponent, answer, reply, game)
     }
   }
-
-  unfold can_replace(player, game, bypassed)
-}
-
-proof fn any_in_three(player: Player, a: [Game], b: [Game], c: [Game], target: Game) {
-  claim any_as_good(player, a + b + c, target)
-    == (any_as_good(player, a, target)
-      or any_as_good(player, b, target)
-      or any_as_good(player, c, target))
-
-  games.any_in_either(player, a, b, target)
-  games.any_in_either(player, a + b, c, target)
 }
 
 pub proof fn equal_if_replaced(game: Game, other: Game) {
@@ -207,10 +162,6 @@ pub proof fn equal_if_replaced(game: Game, other: Game) {
   claim equal(other, game)
 
   games.reflexive(other)
-  games.order_by_moves(:left, other, other)
-  unfold can_replace(:left, game, other.left)
-  unfold can_replace(:right, game, other.right)
-  prove not can_match(:left, other, other) and not can_match(:right, other, other)
 }
 
 pub proof fn equal_if_alike(game: Game, other: Game) {
@@ -218,10 +169,6 @@ pub proof fn equal_if_alike(game: Game, other: Game) {
   claim equal(other, game)
 
   own_moves_replace(:left, game)
-  own_moves_replace(:right, game)
-  alike_moves_replace(:left, game, game.left, other.left)
-  alike_moves_replace(:right, game, game.right, other.right)
-  equal_if_replaced(game, other)
 }
 
 // Moves that were reduced against one game are reduced in any game that equals it.
@@ -236,8 +183,6 @@ pub proof fn reduced_against(player: Player, game: Game, other: Game) {
       games.transitive(opponent, reply, other, game)
     }
   }
-
-  unfold is_reduced(player, other)
 }
 
 pub spec fn has_equal(moves: [Game], move: Game) -> Bool {
@@ -249,14 +194,11 @@ pub proof fn same_moves(player: Player, a: Game, b: Game) {
   require equal(a, b), is_reduced(player, a), is_reduced(player, b)
   claim every move in a.moves(player) { has_equal(b.moves(player), move) }
 
-  is_covered(player, a, b)
   is_covered(player, b, a)
-  unfold is_reduced(player, a)
   prove every move in a.moves(player) { has_equal(b.moves(player), move) } by {
     if b.moves(player).first_where(other => as_good(player, other, move)) is some(other) {
       if a.moves(player).first_where(back => as_good(player, back, other)) is some(back) {
         games.transitive(player, back, other, move)
-        prove back == move
       }
     }
   }
@@ -267,10 +209,7 @@ proof fn is_covered(player: Player, a: Game, b: Game) {
   claim covers(player, b.moves(player), a.moves(player))
 
   opponent = player.opponent()
-  unfold is_reduced(player, a)
-  games.order_by_moves(player, b, a)
   prove every move in a.moves(player) { can_match(player, b, move) } by {
-    games.order_by_moves(player, move, b)
     prove every reply in move.moves(opponent) { not as_good(opponent, reply, b) } by {
       games.transitive(opponent, reply, b, a)
     }
@@ -298,8 +237,6 @@ pub proof fn name_is_reduced(player: Player, name: Name) {
       numbers.order_of_names(opponent, moved.moved(opponent, j), name)
     }
   }
-
-  unfold is_reduced(player, name.game())
 }
 
 // In a standard form that equals a heap, both players have the same moves.
@@ -350,11 +287,6 @@ pub proof fn smallest_missing(player: Player, game: Game, heaps: [Int], name: Na
   numbers.moves_of_name(player, name)
   prove every at, move in name.game().moves(player) { not as_good(player, move, game) } by {
     ours = Name { ..name, heap: if name.heap > 0 { at } else { heaps[0] } }
-    prove heaps.has(ours.heap)
-    prove game.left.has(ours.game())
     numbers.order_of_names(player, ours, name.moved(player, at))
-    games.matched(player, game, ours.game(), move)
   }
-
-  games.order_by_moves(player, game, name.game())
 }

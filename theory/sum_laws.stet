@@ -7,7 +7,6 @@ pub proof fn moves_of_sum(player: Player, a: Game, b: Game) {
 
   first_is_a_map(player, a, b, a.moves(player).size)
   second_is_a_map(player, a, b, b.moves(player).size)
-  unfold plus(a, b)
 }
 
 proof fn first_is_a_map(player: Player, a: Game, b: Game, count: Int) {
@@ -29,11 +28,6 @@ pub proof fn match_in_sum(player: Player, a: Game, b: Game, target: Game) {
   claim can_match(player, plus(a, b), target) == can_match_in_sum(player, a, b, target)
 
   moves_of_sum(player, a, b)
-  first = a.moves(player).map(move => plus(move, b))
-  second = b.moves(player).map(move => plus(a, move))
-  any_in_either(player, first, second, target)
-  prove every at, move in a.moves(player) { first[at] == plus(move, b) }
-  prove every at, move in b.moves(player) { second[at] == plus(a, move) }
 }
 
 pub proof fn any_in_either(player: Player, first: [Game], second: [Game], target: Game) {
@@ -47,9 +41,7 @@ proof fn order_of_sums(player: Player, a: Game, b: Game, c: Game, d: Game) {
     or can_match_in_sum(player, c, d, plus(a, b))
   claim as_good(player, plus(a, b), plus(c, d)) == not has_answer
 
-  order_by_moves(player, plus(a, b), plus(c, d))
   match_in_sum(player.opponent(), a, b, plus(c, d))
-  match_in_sum(player, c, d, plus(a, b))
 }
 
 // `matched`, for a move in either part of a sum.
@@ -62,7 +54,6 @@ pub proof fn matched_in_sum(player: Player, a: Game, b: Game, move: Game, target
     not as_good(player, target, plus(a, b))
   }
 
-  order_by_moves(player, target, plus(a, b))
   match_in_sum(player, a, b, target)
 }
 
@@ -70,7 +61,6 @@ pub proof fn commutes(a: Game, b: Game) {
   claim equal(plus(a, b), plus(b, a))
 
   commutes_for(:left, a, b)
-  commutes_for(:right, a, b)
 }
 
 proof fn commutes_for(player: Player, a: Game, b: Game) {
@@ -131,7 +121,6 @@ pub proof fn cancels(player: Player, a: Game, b: Game, c: Game) {
     }
   }
 
-  order_by_moves(player, a, b)
   order_of_sums(player, a, c, b, c)
 }
 
@@ -139,13 +128,10 @@ pub proof fn monotonic(player: Player, a: Game, b: Game, c: Game, d: Game) {
   require as_good(player, a, c), as_good(player, b, d)
   claim as_good(player, plus(a, b), plus(c, d))
 
-  cancels(player, a, c, b)
   cancels(player, b, d, c)
   commutes(c, b)
-  commutes(d, c)
   transitive(player, plus(a, b), plus(c, b), plus(b, c))
   transitive(player, plus(a, b), plus(b, c), plus(d, c))
-  transitive(player, plus(a, b), plus(d, c), plus(c, d))
 }
 
 pub proof fn equal_sums(a: Game, b: Game, c: Game, d: Game) {
@@ -153,7 +139,6 @@ pub proof fn equal_sums(a: Game, b: Game, c: Game, d: Game) {
   claim equal(plus(a, b), plus(c, d))
 
   monotonic(:left, a, b, c, d)
-  monotonic(:right, a, b, c, d)
 }
 
 pub proof fn zero_adds_nothing(game: Game) {
@@ -171,9 +156,6 @@ pub proof fn zero_adds_nothing(game: Game) {
   }
 
   moves_of_sum(:left, game, Game {})
-  moves_of_sum(:right, game, Game {})
-  moves_of_sum(:left, Game {}, game)
-  moves_of_sum(:right, Game {}, game)
 }
 
 pub proof fn associates(a: Game, b: Game, c: Game) {
@@ -192,13 +174,9 @@ proof fn moves_associate(player: Player, a: Game, b: Game, c: Game) {
     associates(move, b, c)
   }
 
-  prove every move in b.moves(player) { plus(plus(a, move), c) == plus(a, plus(move, c)) } by {
-    associates(a, move, c)
-  }
+  prove every move in b.moves(player) { plus(plus(a, move), c) == plus(a, plus(move, c)) }
 
-  prove every move in c.moves(player) { plus(plus(a, b), move) == plus(a, plus(b, move)) } by {
-    associates(a, b, move)
-  }
+  prove every move in c.moves(player) { plus(plus(a, b), move) == plus(a, plus(b, move)) }
 
   moves_of_sum(player, a, b)
   moves_of_sum(player, b, c)
@@ -208,8 +186,6 @@ proof fn moves_associate(player: Player, a: Game, b: Game, c: Game) {
 
 pub proof fn moves_of_negative(player: Player, game: Game) {
   claim negative(game).moves(player) == game.moves(player.opponent()).map(move => negative(move))
-
-  unfold negative(game)
 }
 
 // Any game plus its negative is zero, since the second player can copy each move.
@@ -226,7 +202,6 @@ proof fn inverse_for(player: Player, game: Game) {
 
   opponent = player.opponent()
   mirror = negative(game)
-  moves_of_negative(player, game)
   moves_of_negative(opponent, game)
   prove every at, move in game.moves(opponent) {
     not as_good(opponent, plus(move, mirror), Game {})
@@ -239,11 +214,9 @@ proof fn inverse_for(player: Player, game: Game) {
     not as_good(opponent, plus(game, move), Game {})
   } by {
     inverse_for(player, game.moves(player)[at])
-    matched_in_sum(player, game, move, game.moves(player)[at], Game {})
   }
 
   match_in_sum(opponent, game, mirror, Game {})
-  order_by_moves(player, plus(game, mirror), Game {})
 }
 
 // One game is as good for a player as another exactly when they win the difference by moving
