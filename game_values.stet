@@ -47,6 +47,12 @@ fn Table.id(self, value: Value) -> Id {
   value.id
 }
 
+fn Table.check(self, values: [Value]) {
+  claim @has_all(values)
+
+  for value in values { _ = @id(value) }
+}
+
 fn Table.value(self, id: Id) -> Value { Value { id, stamp: @store.stamps[id] } }
 
 // The value of the game in which nobody can move.
@@ -92,10 +98,10 @@ pub fn Table.add(edit self, a: Value, b: Value) -> Value {
 }
 
 pub fn Table.sum(edit self, values: [Value]) -> Value {
-  require values.all(value => @has(value))
   spec given = (old self).games_of(values)
   claim @has(result) and equal(@game(result), board(given))
 
+  @check(values)
   spec before = self
   var total = @zero()
   for at, value in values {

@@ -22,6 +22,10 @@ pub spec fn Table.regions_of(self, regions: [Region]) -> [Game] {
   regions.map(region => @game_of(region.left, region.right))
 }
 
+spec fn Table.has_region(self, region: Region) -> Bool {
+  @has_all(region.left) and @has_all(region.right)
+}
+
 // Whether this table has all the values of the earlier one, with the same meanings.
 pub spec fn Table.extends(self, earlier: Table) -> Bool { @store.extends(earlier.store) }
 

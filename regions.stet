@@ -24,16 +24,21 @@ pub Repeats<Position> is Shown {
   fn text(self) -> Text { "a position can be repeated, so the game need never end" }
 }
 
-fn Table.has_region(self, region: Region) -> Bool {
-  region.left.all(value => @has(value)) and region.right.all(value => @has(value))
+fn Table.check_regions(self, regions: [Region]) {
+  claim every region in regions { @has_region(region) }
+
+  for region in regions {
+    @check(region.left)
+    @check(region.right)
+  }
 }
 
 // The value of all the regions played side by side.
 pub fn Table.total(edit self, regions: [Region]) -> Value {
-  require regions.all(region => @has_region(region))
   spec given = (old self).regions_of(regions)
   claim @has(result) and equal(@game(result), board(given))
 
+  @check_regions(regions)
   spec before = self
   var total = @zero()
   for at, region in regions {
@@ -52,13 +57,13 @@ pub fn Table.total(edit self, regions: [Region]) -> Value {
 // Returns the first move that leaves the opponent losing against best play, or none if there's no
 // such move.
 pub fn Table.winning_move(edit self, regions: [Region], player: Player) -> Move? {
-  require regions.all(region => @has_region(region))
   spec given = (old self).regions_of(regions)
   claim match result {
     some(move) => boards.is_winning_move(player, given, move.region, move.option)
     none => not wins_moving_first(player, board(given))
   }
 
+  @check_regions(regions)
   spec before = self
   total = @total(regions)
   proof games.substitute(@game(total), board(given), Game {})

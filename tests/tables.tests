@@ -1,4 +1,4 @@
-import game_values { Table }
+import game_values { Region, Table }
 import sim
 import tasks
 
@@ -13,7 +13,7 @@ test "a value from another table isn't taken for a different game" {
   expect ours.has(switch) and not ours.has(foreign) and not ours.has(two) and switch != foreign
   expect not Table.new().has(zero)
 
-  sim.allow_panics(3)
+  sim.allow_panics(4)
   expect tasks.isolated(() => ours.text(foreign)) fails tasks.StopReport { .. }
   expect tasks.isolated(() => {
     var table = copy ours
@@ -23,6 +23,11 @@ test "a value from another table isn't taken for a different game" {
   expect tasks.isolated(() => {
     var table = copy ours
     table.compare(foreign, foreign)
+  }) fails tasks.StopReport { .. }
+
+  expect tasks.isolated(() => {
+    var table = copy ours
+    table.winning_move([Region { left: [zero], right: [foreign] }], :left)
   }) fails tasks.StopReport { .. }
 }
 
