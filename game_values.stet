@@ -214,6 +214,7 @@ pub fn Table.text(self, value: Value) -> Text { text_of(@store, @id(value)) }
 fn text_of(games: Store, id: Id) -> Text {
   match games.nodes[id] {
     :simple(named) => "{named}"
+    // allow(may-not-terminate): a form's options were all stored before it.
     :form(form) => "\{{list_of(games, form.left)}|{list_of(games, form.right)}}"
   }
 }

@@ -18,6 +18,7 @@ pub fn Store.add(edit self, a: Id, b: Id) -> Id {
     return known
   }
 
+  // allow(may-not-terminate): each level makes a move in one of two finite games.
   left = @moves_in_sum(:left, a, b)
   right = @moves_in_sum(:right, a, b)
   form = Form { left, right }
@@ -74,6 +75,7 @@ pub fn Store.negate(edit self, id: Id) -> Id {
   if @nodes[id] is :simple(simple) { return @id_of(simple.negate()) }
   if @negatives.get(id) is some(known) { return known }
 
+  // allow(may-not-terminate): each level makes a move in a finite game.
   left = @negated_moves(:right, id)
   right = @negated_moves(:left, id)
   form = Form { left, right }

@@ -20,6 +20,7 @@ pub fn Store.is_as_good(edit self, player: Player, game: Id, other: Id) -> Bool 
     games.order_by_moves(player, @game(game), @game(other))
   }
 
+  // allow(may-not-terminate): each level makes a move in one of two finite games.
   answer = not @can_match(player.opponent(), game, other) and not @can_match(player, other, game)
   @comparisons[pair] = answer
   answer
@@ -86,6 +87,8 @@ fn Store.is_draft_as_good(edit self, player: Player, edit draft: Draft, other: I
   if draft.comparisons.get((player, other)) is some(known) { return known }
 
   opponent = player.opponent()
+
+  // allow(may-not-terminate): each level makes a move in `other`, which is finite.
   answer = not @is_any_as_good(opponent, draft.form.moves(opponent), other)
     and @reversing_move(player, other, edit draft) is none
   draft.comparisons[(player, other)] = answer
