@@ -11,3 +11,9 @@
 4. A comparison tells the truth, including when neither game is greater and they aren't equal.
 5. A recommended move is one that I listed, and leaves my opponent losing against best play. If I have such a move, I'm given one.
 6. A game that equals a number or a heap is always recognized as one, exactly.
+
+## Other rules
+- A position counts as repeated if any run of moves leads back to it, even one in which a player moves twice running, since the other may be playing elsewhere. So passing isn't allowed.
+- Zero is both a number and the empty heap. A number plus a heap, such as `1*`, is neither.
+- `text` sorts each player's options by their bytes, so `{*,0|0}` has the star first. Only numbers and heaps get short names, so "up" is written `{0|*}`.
+- `explore` remembers positions for one call only. A second call asks the rules again.

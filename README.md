@@ -1,2 +1,94 @@
 # game_values
-Conway's values for two-player games without chance, where the player left without a move loses.
+Conway's values for two-player games without chance, where the player left without a move loses. Describe each separate region of a board by the positions that Left and Right can move to. The package reduces each to its standard form, recognizes numbers and Nim heaps, adds the regions up, and says who wins and with which move.
+
+Add it with `stet add PATH games/game_values`, where PATH is this folder.
+
+```stet
+import games/game_values { Player, Table }
+
+// From a pile of counters, Left may take one or three, and Right one or two.
+fn moves(pile: Int, player: Player) -> List<Int> {
+  takes = if player is :left { [1, 3] } else { [1, 2] }
+  takes.map(taken => pile - taken).filter(rest => rest >= 0)
+}
+
+fn main() {
+  var table = Table.new()
+  piles = [1, 2]
+  regions = piles.map(pile => table.explore(pile, moves))
+  for region in regions {
+    value = table.total([region])
+    Console.print(table.text(value))
+  }
+
+  total = table.total(regions)
+  Console.print("{table.outcome(total)}")
+  if table.winning_move(regions, :left) is some(move) {
+    pile = piles[move.region]
+    Console.print("Left cuts the pile of {pile} to {moves(pile, :left)[move.option]}")
+  }
+}
+```
+That prints:
+```
+*
+{*|0}
+first_player_wins
+Left cuts the pile of 2 to 1
+```
+
+demo/ is a larger program, which analyzes Domineering endings. Build it with `stet build demo/main.stet -o tmp/demo`. Then run `tmp/demo` for a sample, or give it a board's rows, as in `tmp/demo '..#..' '..#.#'`.
+
+## The calls
+All of these are methods of a `Table`, which keeps the values and remembers what it has worked out.
+
+| Call | What it returns |
+|-|-|
+| `explore(start, moves)` | The `Region` that begins at a position of your own type. It fails with `Repeats` if a position can come up again, and passes on any failure of `moves`. |
+| `explore_parts(start, moves)` | The same, where each move is the list of separate parts that it leaves. Use it if moves can split a region, since it's much faster. |
+| `total(regions)` | The `Value` of the regions side by side. You can also write a region yourself, as `Region { left, right }`. |
+| `winning_move(regions, player)` | The first winning `Move`, or none. It's an index into the regions, and one into the moves that you listed there. |
+| `value_of(left, right)` | The value of the game with these options. |
+| `zero()`, `integer(n)`, `number(x)`, `heap(size)` | A number or a Nim heap. A `Dyadic` is an exact fraction of any size, as from `Dyadic.fraction(3, 8)`. |
+| `add(a, b)`, `sum(values)`, `negate(a)`, `subtract(a, b)` | Sums, and the game with the roles swapped. |
+| `compare(a, b)` | `:less`, `:equal`, `:greater` or `:incomparable`. Greater is better for Left. `is_as_good(player, a, b)` asks one way only. |
+| `outcome(value)` | `:left_wins`, `:right_wins`, `:first_player_wins` or `:second_player_wins`. |
+| `as_number(value)`, `as_heap(value)` | The number or the heap's size that a value equals, or none. |
+| `options(value, player)` | The player's options in the standard form. |
+| `text(value)` | The standard form, such as `3/4`, `*2`, `1*` or `{2\|{0\|*}}`. `1*2` means the number 1 plus a heap of 2. |
+
+Values from one table are `==` exactly when their games are equal. A value only works with the table that made it, or a later copy of that table. Any other panics, and `has(value)` asks first.
+
+## What it costs
+`explore` visits every position that can be reached, and a table frees nothing until it's dropped. These were timed on one core:
+
+| Job | Time | Memory |
+|-|-|-|
+| Exploring Nim heaps of 1000, 999 and 500, and finding the move | 0.1 s | 50 MB |
+| Exploring a game that lasts a million moves | 0.7 s | 360 MB |
+| An empty Domineering board of 5 by 5 | 5 s | 60 MB |
+| Both players' moves among 30 regions like `{9\|-4}` | 1 s | 160 MB |
+| The same among 10, or 12, regions like `{{9\|2}\|{-1\|-7}}` | 3 s, or 18 s | 340 MB, or 1.6 GB |
+
+- The standard form of a sum of many urgent regions grows exponentially, as the last row shows, and its `text` grows faster still.
+- Numbers of any size are cheap. So are heaps, as long as they're only added to or compared with numbers and heaps. Anywhere else a heap's moves are played out, so `{0|*}` plus a heap of 300 takes 6 s.
+- A standard form that's nested 100,000 deep works, but one that's 300,000 deep overflows the stack, which panics. Numbers and heaps don't count as nested.
+
+## What's proved
+The claims compare each answer with the whole tree of the game's moves. theory/games.stet, numbers.stet and boards.stet define the terms. They cover every call that returns.
+
+- Simplifying gives an equal game, with no dominated or reversible move. Equal games have the same winner, whatever is played beside them.
+- Two values from one table are `==` exactly when their games are equal, and later calls never change what a value means.
+- Sums, totals and negatives are right, and any game plus its negative is zero.
+- `compare` agrees with who wins the difference of the two games, and `outcome` with who wins against best play.
+- A recommended move is one that was listed, and leaves the opponent losing against best play. If none is recommended, the player loses.
+- `as_number` and `as_heap` answer exactly when the game equals a number or a heap, and say which.
+
+These are only tested, against a search of every line of play and against published values:
+
+- Turning your rules into a `Region`, by `explore` and `explore_parts`. The proofs start from the values in that region.
+- That the recommended move is the first of those that win.
+- `text`, reading and printing fractions, and the demo.
+- That calls end, and don't panic.
+
+A value from another table is caught at run time, by a 64-bit hash.
