@@ -2,6 +2,9 @@
 pub type Player = left | right
 
 pub fn Player.opponent(self) -> Player {
+  // The code and the definitions in theory/ both rely on this.
+  claim result != self
+
   match self {
     :left => :right
     :right => :left
