@@ -7,9 +7,15 @@ pub fn any_game_plus_its_negative_is_zero(edit table: Table, value: Value) -> Bo
 
   negated = table.negate(value)
   sum = table.add(value, negated)
+  spec before = table
   zero = table.zero()
   proof {
     game = table.game(value)
+
+    // Making zero didn't change what the other three mean.
+    prove game == before.game(value)
+      and table.game(negated) == before.game(negated)
+      and table.game(sum) == before.game(sum)
     games.reflexive(game)
     games.equal_sums(game, table.game(negated), game, games.negative(game))
     games.inverse(game)

@@ -80,16 +80,21 @@ pub fn Table.winning_move(edit self, regions: [Region], player: Player) -> Move?
     value = @value_of(region.left, region.right)
     needed = @subtract(value, total)
     proof boards.difference_offsets(given, at, @game(value), @game(total), @game(needed))
-    spec so_far = self
+    spec (so_far, target) = (self, @game(needed))
     for option, reached in region.options(player) {
       invariant @extends(so_far)
       invariant every earlier in 0..option {
         not boards.is_winning_move(player, given, at, earlier)
       }
 
-      prove @game(reached) == given[at].moves(player)[option]
-      proof boards.judges_move(player, given, at, option, @game(needed))
-      if @is_as_good(player, reached, needed) { return Move { region: at, option } }
+      // Naming the two trees once keeps the proof quick.
+      prove @game(reached) == given[at].moves(player)[option] and @game(needed) == target
+      proof boards.judges_move(player, given, at, option, target)
+      wins = @is_as_good(player, reached, needed)
+
+      // Stating the answer here spares the prover a long search at the top of the loop.
+      prove wins == boards.is_winning_move(player, given, at, option)
+      if wins { return Move { region: at, option } }
     }
   }
 
