@@ -4,6 +4,10 @@ part of game_values
 // A game as the whole tree of its moves.
 pub type Game = games.Game
 
+// Positions with their moves and their trees.
+pub type Listing<Position> = charts.Listing<Position>
+pub type Chart<Position: Key> = charts.Chart<Position>
+
 // The tree of a value's standard form.
 pub spec fn Table.game(self, value: Value) -> Game { @store.game(value.id) }
 
@@ -24,6 +28,33 @@ pub spec fn Table.regions_of(self, regions: [Region]) -> [Game] {
 
 spec fn Table.has_region(self, region: Region) -> Bool {
   @has_all(region.left) and @has_all(region.right)
+}
+
+// Whether each of the region's values equals the tree of that move, in the order listed.
+pub spec fn Table.is_region_of(self, region: Region, tree: Game) -> Bool {
+  @has_region(region)
+    and are_equal(@games_of(region.left), tree.left)
+    and are_equal(@games_of(region.right), tree.right)
+}
+
+pub spec fn Table.stands_for<Position: Key>(
+  self,
+  region: Region,
+  chart: Chart<Position>,
+  start: Position,
+) -> Bool {
+  chart.is_valid() and chart.has(start) and @is_region_of(region, chart.tree(start))
+}
+
+// Whether each of these positions has been given the value of its tree.
+spec fn Table.agrees_with<Position: Key>(
+  self,
+  chart: Chart<Position>,
+  values: Map<Position, Value>,
+) -> Bool {
+  every position, value in values {
+    chart.has(position) and @has(value) and equal(@game(value), chart.tree(position))
+  }
 }
 
 // Whether this table has all the values of the earlier one, with the same meanings.

@@ -109,6 +109,12 @@ pub fn Table.explore<Position: Key + Copy + Owned, E>(
   start: Position,
   moves: fn(Position, Player) -> List<Position> fails E,
 ) -> Region fails Repeats<Position> | E {
+  claim if succeeds {
+    any chart: Chart<Position> {
+      follow_unsplit(chart.listings, moves) and @stands_for(result, chart, start)
+    }
+  }
+
   @explore_parts(start, (position, player) => moves(position, player).map(next => [next].list()))
 }
 
@@ -120,24 +126,54 @@ pub fn Table.explore_parts<Position: Key + Copy + Owned, E>(
   start: Position,
   moves: fn(Position, Player) -> List<List<Position>> fails E,
 ) -> Region fails Repeats<Position> | E {
+  claim if succeeds {
+    any chart: Chart<Position> {
+      follow(chart.listings, moves) and @stands_for(result, chart, start)
+    }
+  }
+
   // The line of play is kept in a list, since a long game would overflow the call stack.
   var line = List<Visit<Position>>(), visit = Visit.new(start, moves)
   var entered = Set.of([start]), values = Map<Position, Value>()
+  spec before = self
+  spec var chart = Chart<Position> {}
+  spec var path: [Listing<Position>] = [visit.listing()]
   loop {
+    invariant @extends(before) and chart.is_valid() and @agrees_with(chart, values)
+    invariant follow(chart.listings, moves) and follow(path, moves)
+    invariant path.size == line.size + 1
+      and path[line.size] == visit.listing()
+      and path[0].position == start
+    invariant every i, step in line { path[i] == step.listing() }
+    invariant every listing in chart.listings { values.has(listing.position) }
+    invariant every step in path { entered.has(step.position) and not values.has(step.position) }
+    invariant every j in 0..path.size {
+      every i in 0..j { path[i].position != path[j].position }
+    }
+
     if visit.unexplored.pop() is some(next) {
       if values.has(next) { continue }
       if entered.has(next) { fail Repeats { position: next } }
       entered.add(next)
       line.push(replace(edit visit, Visit.new(next, moves)))
+      spec path = path + [visit.listing()]
       continue
     }
 
-    left = @values_after(visit.left, values)
-    right = @values_after(visit.right, values)
+    left = @values_after(visit.left, values, proof_only(chart))
+    right = @values_after(visit.right, values, proof_only(chart))
+    proof chart.grows(visit.listing())
+    spec chart = chart.adding(visit.listing())
+    prove @stands_for(Region { left, right }, chart, visit.position)
     earlier = line.pop() else return Region { left, right }
     _ = entered.swap_remove(visit.position)
-    values[visit.position] = @value_of(left, right)
+    spec given = @game_of(left, right)
+    value = @value_of(left, right)
+    proof composing.equal_if_moves_are(given, chart.tree(visit.position))
+    proof games.equal_through(@game(value), given, chart.tree(visit.position))
+    values[visit.position] = value
     visit = earlier
+    spec path = path[..path.size - 1]
   }
 }
 
@@ -147,6 +183,10 @@ type Visit<Position: Owned> {
   left: List<List<Position>>,
   right: List<List<Position>>,
   unexplored: List<Position>,
+}
+
+spec fn Visit.listing(self) -> Listing<Position> {
+  Listing { position: @position, left: @left, right: @right }
 }
 
 fn Visit.new<Position: Copy + Owned, E>(
@@ -163,9 +203,45 @@ fn Table.values_after<Position: Key + Owned>(
   edit self,
   moves: [List<Position>],
   values: Map<Position, Value>,
+  chart: ProofOnly<Chart<Position>>,
 ) -> List<Value> {
-  moves.map(parts => match parts {
-    [whole] => values[whole]
-    else => @sum(parts.map(part => values[part]))
-  })
+  proved require @agrees_with(chart, values)
+  claim @extends(old self) and @has_all(result)
+  claim chart.covers(moves) and are_equal(@games_of(result), chart.after(moves))
+
+  spec before = self
+  var reached = List<Value>()
+  for at, parts in moves {
+    invariant @extends(before) and reached.size == at and @has_all(reached)
+    invariant every i, value in reached {
+      chart.has_all(moves[i]) and equal(@game(value), board(chart.trees_of(moves[i])))
+    }
+
+    reached.push(@value_after(parts, values, chart))
+  }
+
+  reached
+}
+
+fn Table.value_after<Position: Key + Owned>(
+  edit self,
+  parts: [Position],
+  values: Map<Position, Value>,
+  chart: ProofOnly<Chart<Position>>,
+) -> Value {
+  proved require @agrees_with(chart, values)
+  claim @extends(old self) and @has(result)
+  claim chart.has_all(parts) and equal(@game(result), board(chart.trees_of(parts)))
+
+  if parts is [only] {
+    proof boards.one_region(chart.tree(only))
+    return values[only]
+  }
+
+  each_part = parts.map(part => values[part])
+  spec given = @games_of(each_part)
+  proof boards.equal_boards(given, chart.trees_of(parts))
+  sum = @sum(each_part)
+  proof games.equal_through(@game(sum), board(given), board(chart.trees_of(parts)))
+  sum
 }

@@ -1,5 +1,6 @@
 // A board is several regions side by side, where each turn is a move in one of them.
 import ../core/player { Player }
+import ./composing { are_equal }
 import ./games { Game, as_good, equal, negative, plus, wins_moving_first }
 
 pub spec fn board(regions: [Game]) -> Game {
@@ -129,4 +130,25 @@ spec fn located(player: Player, regions: [Game], at: Int) -> (Int, Int) {
   prove regions.with_item_at(region, move)[..end]
     == if region < end { front.with_item_at(region, move) } else { front }
   (region, option)
+}
+
+// Boards are equal if their regions are.
+pub proof fn equal_boards(a: [Game], b: [Game]) {
+  require are_equal(a, b)
+  decreases a.size
+  claim equal(board(a), board(b))
+
+  if a.size == 0 {
+    games.reflexive(Game {})
+  } else {
+    end = a.size - 1
+    equal_boards(a[..end], b[..end])
+    games.equal_sums(board(a[..end]), a[end], board(b[..end]), b[end])
+  }
+}
+
+pub proof fn one_region(game: Game) {
+  claim board([game]) == game
+
+  games.zero_adds_nothing(game)
 }

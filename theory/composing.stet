@@ -15,6 +15,15 @@ pub proof fn alike_if_equal(player: Player, a: [Game], b: [Game]) {
   standard.alike_if_covering(player, a, b)
 }
 
+pub proof fn equal_if_moves_are(a: Game, b: Game) {
+  require are_equal(a.left, b.left), are_equal(a.right, b.right)
+  claim equal(a, b)
+
+  alike_if_equal(:left, a.left, b.left)
+  alike_if_equal(:right, a.right, b.right)
+  standard.equal_if_alike(b, a)
+}
+
 // The sums that the player can reach by moving in `game`.
 pub spec fn beside(player: Player, game: Game, other: Game) -> [Game] {
   game.moves(player).map(move => plus(move, other))
