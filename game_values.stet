@@ -9,7 +9,7 @@ import ./core/player as players
 import ./core/simple { Simple }
 import ./core/store { Form, Id, Store }
 import ./theory/boards { board }
-import ./theory/charts { follow, follow_unsplit }
+import ./theory/charts { Line, follow, follow_unsplit }
 import ./theory/composing { are_equal }
 import ./theory/games { as_good, equal, negative, plus, wins_moving_first }
 import ./theory/numbers

@@ -37,6 +37,7 @@ pub spec fn Table.is_region_of(self, region: Region, tree: Game) -> Bool {
     and are_equal(@games_of(region.right), tree.right)
 }
 
+// Whether this is the region that begins at `start`, by a valid chart.
 pub spec fn Table.stands_for<Position: Key>(
   self,
   region: Region,
@@ -55,6 +56,26 @@ spec fn Table.agrees_with<Position: Key>(
   every position, value in values {
     chart.has(position) and @has(value) and equal(@game(value), chart.tree(position))
   }
+}
+
+spec fn Visit.listing(self) -> Listing<Position> {
+  Listing { position: @position, left: @left, right: @right }
+}
+
+spec fn Visit.awaits_own_parts<Position: Key + Owned>(self) -> Bool {
+  every next in @unexplored { @listing().leads_to(next) }
+}
+
+// Whether `path` describes the visits in `line`, and then the latest one.
+spec fn are_listings_of<Position: Key + Owned>(
+  path: [Listing<Position>],
+  line: [Visit<Position>],
+  latest: Visit<Position>,
+) -> Bool {
+  path.size == line.size + 1
+    and path[line.size] == latest.listing()
+    and latest.awaits_own_parts()
+    and every at, visit in line { path[at] == visit.listing() and visit.awaits_own_parts() }
 }
 
 // Whether this table has all the values of the earlier one, with the same meanings.

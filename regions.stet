@@ -115,6 +115,12 @@ pub fn Table.explore<Position: Key + Copy + Owned, E>(
     }
   }
 
+  claim if fails Repeats { position } {
+    any line: Line<Position> {
+      follow_unsplit(line.listings, moves) and line.repeats(start, position)
+    }
+  }
+
   @explore_parts(start, (position, player) => moves(position, player).map(next => [next].list()))
 }
 
@@ -132,30 +138,37 @@ pub fn Table.explore_parts<Position: Key + Copy + Owned, E>(
     }
   }
 
+  claim if fails Repeats { position } {
+    any line: Line<Position> {
+      follow(line.listings, moves) and line.repeats(start, position)
+    }
+  }
+
   // The line of play is kept in a list, since a long game would overflow the call stack.
   var line = List<Visit<Position>>(), visit = Visit.new(start, moves)
   var entered = Set.of([start]), values = Map<Position, Value>()
   spec before = self
   spec var chart = Chart<Position> {}
   spec var path: [Listing<Position>] = [visit.listing()]
+  proof charts.path_begins(visit.listing(), entered)
   loop {
-    invariant @extends(before) and chart.is_valid() and @agrees_with(chart, values)
     invariant follow(chart.listings, moves) and follow(path, moves)
-    invariant path.size == line.size + 1
-      and path[line.size] == visit.listing()
-      and path[0].position == start
-    invariant every i, step in line { path[i] == step.listing() }
-    invariant every listing in chart.listings { values.has(listing.position) }
-    invariant every step in path { entered.has(step.position) and not values.has(step.position) }
-    invariant every j in 0..path.size {
-      every i in 0..j { path[i].position != path[j].position }
-    }
 
+    // The chart has the positions that are finished, and the path has those that aren't.
+    invariant @extends(before) and chart.is_valid() and @agrees_with(chart, values)
+    invariant every listing in chart.listings { values.has(listing.position) }
+    invariant every listing in path { not values.has(listing.position) }
+    invariant are_listings_of(path, line, visit) and charts.is_path(path, start, entered)
+
+    spec was_entered = entered
+    proof charts.path_ends(path, start, entered)
     if visit.unexplored.pop() is some(next) {
       if values.has(next) { continue }
+      proof charts.path_repeats(path, start, entered, next)
       if entered.has(next) { fail Repeats { position: next } }
       entered.add(next)
       line.push(replace(edit visit, Visit.new(next, moves)))
+      proof charts.path_advances(path, start, was_entered, visit.listing(), entered)
       spec path = path + [visit.listing()]
       continue
     }
@@ -173,6 +186,7 @@ pub fn Table.explore_parts<Position: Key + Copy + Owned, E>(
     proof games.equal_through(@game(value), given, chart.tree(visit.position))
     values[visit.position] = value
     visit = earlier
+    proof charts.path_retreats(path, start, was_entered, entered)
     spec path = path[..path.size - 1]
   }
 }
@@ -185,14 +199,12 @@ type Visit<Position: Owned> {
   unexplored: List<Position>,
 }
 
-spec fn Visit.listing(self) -> Listing<Position> {
-  Listing { position: @position, left: @left, right: @right }
-}
-
-fn Visit.new<Position: Copy + Owned, E>(
+fn Visit.new<Position: Key + Copy + Owned, E>(
   position: Position,
   moves: fn(Position, Player) -> List<List<Position>> fails E,
 ) -> Visit<Position> fails E {
+  claim if succeeds { result.awaits_own_parts() }
+
   left = moves(position, :left)
   right = moves(position, :right)
   Visit { position, left, right, unexplored: left.flatten() + right.flatten() }

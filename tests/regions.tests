@@ -71,6 +71,10 @@ test "a game that can repeat a position is refused" {
   }) fails Repeats { position: 0 }
 }
 
+test "a refusal says why" {
+  expect "{Repeats { position: 0 }}" == "a position can be repeated, so the game need never end"
+}
+
 data TooFar {}
 
 test "the rules can stop an endless search by failing" {

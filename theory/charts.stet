@@ -1,4 +1,6 @@
 // What a user's rules mean: the whole tree of moves that they give each position.
+part paths
+
 import ../core/player { Player }
 import ./boards { board }
 import ./games { Game }
@@ -8,6 +10,27 @@ pub spec data Listing<Position: Exact> {
   position: Position,
   left: List<List<Position>>,
   right: List<List<Position>>,
+}
+
+// Whether a move by either player leaves this part.
+pub spec fn Listing.leads_to<Position: Key>(self, next: Position) -> Bool {
+  (any parts in @left { parts.has(next) }) or any parts in @right { parts.has(next) }
+}
+
+// A run of positions, each of which is left by a move from the one before.
+pub spec data Line<Position: Key> { listings: List<Listing<Position>> }
+
+pub spec fn Line.is_played_from(self, start: Position) -> Bool {
+  @listings.size > 0
+    and @listings[0].position == start
+    and every at in 1..@listings.size { @listings[at - 1].leads_to(@listings[at].position) }
+}
+
+// Whether the line begins at `start`, goes through the position, and has a move back to it.
+pub spec fn Line.repeats(self, start: Position, position: Position) -> Bool {
+  @is_played_from(start)
+    and (any listing in @listings { listing.position == position })
+    and @listings[@listings.size - 1].leads_to(position)
 }
 
 // Whether each listing is just what the rules say of its position.
