@@ -87,7 +87,7 @@ pub spec fn number_game(number: Dyadic) -> Game {
 
 pub spec fn heap_game(size: HeapSize) -> Game { numbers.simple(0, 0, size) }
 
-proof fn Table.keeps_region(self, earlier: Table, region: Region) {
+internal proof fn Table.keeps_region(self, earlier: Table, region: Region) {
   require @extends(earlier), earlier.has_region(region)
   claim @has_region(region)
     and @game_of(region.left, region.right) == earlier.game_of(region.left, region.right)

@@ -1,6 +1,8 @@
 // The laws that span several calls. This file is only here for its proofs.
-import ./game_values { Table, Value }
-import ./theory/games { Game, plus }
+import ./game_values { Move, Player, Region, Table, Value }
+import ./theory/boards { board }
+import ./theory/charts { Chart, Line, follow }
+import ./theory/games { Game, equal, plus, wins_moving_first }
 
 pub fn any_game_plus_its_negative_is_zero(edit table: Table, value: Value) -> Bool {
   claim result
@@ -29,4 +31,123 @@ pub fn any_game_plus_its_negative_is_zero(edit table: Table, value: Value) -> Bo
   }
 
   sum == zero
+}
+
+// The rules of any game that has finitely many positions, once those are numbered.
+pub data Rules { left: List<List<List<Int>>>, right: List<List<List<Int>>> }
+
+fn Rules.moves(self, position: Int, player: Player) -> List<List<Int>> {
+  listed = if player is :left { @left } else { @right }
+  listed.get(position) else []
+}
+
+pub spec fn Rules.are_charted(self, chart: Chart<Int>) -> Bool {
+  chart.is_valid() and follow(chart.listings, (position, player) => @moves(position, player))
+}
+
+// If the rules give a position a tree at all, exploring it succeeds, and finds that very tree.
+pub fn a_region_is_found(
+  edit table: Table,
+  rules: Rules,
+  start: Int,
+  chart: ProofOnly<Chart<Int>>,
+) -> Region {
+  proved require rules.are_charted(chart), chart.has(start)
+  claim table.extends(old table)
+  claim succeeds and table.is_region_of(result, chart.tree(start))
+
+  region = table.explore_parts(
+    start,
+    (position, player) => rules.moves(position, player),
+  ) catch problem {
+    prove every line: Line<Int> {
+      if charts.agree(chart.listings, line.listings) { not line.repeats(start, problem.position) }
+    } by {
+      charts.never_repeats(chart, line, start, problem.position)
+    }
+
+    fail problem
+  }
+
+  prove every found: Chart<Int> {
+    if charts.agree(found.listings, chart.listings) and table.stands_for(region, found, start) {
+      table.is_region_of(region, chart.tree(start))
+    }
+  } by {
+    charts.trees_are_unique(found, chart, start)
+  }
+
+  region
+}
+
+fn regions_are_found(
+  edit table: Table,
+  rules: Rules,
+  starts: [Int],
+  chart: ProofOnly<Chart<Int>>,
+) -> List<Region> {
+  proved require rules.are_charted(chart), chart.has_all(starts)
+  spec trees = chart.trees_of(starts)
+  claim succeeds and boards.have_equal_moves(table.regions_of(result), trees)
+
+  var regions = List<Region>()
+  for at, start in starts {
+    invariant regions.size == at
+    invariant every i, region in regions { table.is_region_of(region, trees[i]) }
+
+    spec before = table
+    region = a_region_is_found(edit table, rules, start, chart)
+    prove every i, earlier in regions { table.is_region_of(earlier, trees[i]) } by {
+      table.keeps_region(before, earlier)
+    }
+
+    regions.push(region)
+  }
+
+  regions
+}
+
+// Explored regions add up to the board that the rules describe.
+pub fn the_total_follows_the_rules(
+  edit table: Table,
+  rules: Rules,
+  starts: [Int],
+  chart: ProofOnly<Chart<Int>>,
+) -> Value {
+  proved require rules.are_charted(chart), chart.has_all(starts)
+  spec trees = chart.trees_of(starts)
+  claim succeeds and equal(table.game(result), board(trees))
+
+  regions = regions_are_found(edit table, rules, starts, chart)
+  spec given = table.regions_of(regions)
+  total = table.total(regions)
+  proof {
+    boards.equal_regions(given, trees)
+    boards.equal_boards(given, trees)
+    games.equal_through(table.game(total), board(given), board(trees))
+  }
+
+  total
+}
+
+// The recommended move wins on that board, and there's none only if the board is lost.
+pub fn the_advice_wins_by_the_rules(
+  edit table: Table,
+  rules: Rules,
+  starts: [Int],
+  player: Player,
+  chart: ProofOnly<Chart<Int>>,
+) -> Move? {
+  proved require rules.are_charted(chart), chart.has_all(starts)
+  spec trees = chart.trees_of(starts)
+  claim succeeds and match result {
+    some(move) => boards.is_winning_move(player, trees, move.region, move.option)
+    none => not wins_moving_first(player, board(trees))
+  }
+
+  regions = regions_are_found(edit table, rules, starts, chart)
+  spec given = table.regions_of(regions)
+  advice = table.winning_move(regions, player)
+  proof boards.play_alike(player, given, trees, advice?.region else 0, advice?.option else 0)
+  advice
 }

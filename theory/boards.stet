@@ -152,3 +152,57 @@ pub proof fn one_region(game: Game) {
 
   games.zero_adds_nothing(game)
 }
+
+pub proof fn holds_its_regions(regions: [Game]) {
+  decreases regions.size
+  claim every region in regions { region.size() <= board(regions).size() }
+
+  if regions.last() is some(last) {
+    front = regions[..regions.size - 1]
+    holds_its_regions(front)
+    games.sum_is_larger(board(front), last)
+  }
+}
+
+// Whether the two boards have the same moves in the same order, or moves that equal them.
+pub spec fn have_equal_moves(a: [Game], b: [Game]) -> Bool {
+  a.size == b.size and every at, region in a {
+    are_equal(region.left, b[at].left) and are_equal(region.right, b[at].right)
+  }
+}
+
+pub proof fn equal_regions(a: [Game], b: [Game]) {
+  require have_equal_moves(a, b)
+  claim are_equal(a, b)
+
+  prove every at, game in a { equal(game, b[at]) } by { composing.equal_if_moves_are(game, b[at]) }
+}
+
+// Such boards have the same winner, and the same winning moves.
+pub proof fn play_alike(player: Player, a: [Game], b: [Game], region: Int, option: Int) {
+  require have_equal_moves(a, b)
+  claim wins_moving_first(player, board(a)) == wins_moving_first(player, board(b))
+  claim is_winning_move(player, a, region, option) == is_winning_move(player, b, region, option)
+
+  equal_regions(a, b)
+  same_winner(player, a, b)
+  unfold is_winning_move(player, a, region, option)
+  unfold is_winning_move(player, b, region, option)
+  if 0 <= region < a.size and 0 <= option < a[region].moves(player).size {
+    same_winner(
+      player.opponent(),
+      a.with_item_at(region, a[region].moves(player)[option]),
+      b.with_item_at(region, b[region].moves(player)[option]),
+    )
+  }
+}
+
+proof fn same_winner(player: Player, a: [Game], b: [Game]) {
+  require are_equal(a, b)
+  claim wins_moving_first(player, board(a)) == wins_moving_first(player, board(b))
+
+  equal_boards(a, b)
+  games.substitute(board(a), board(b), Game {})
+  games.zero_decides(player.opponent(), board(a))
+  games.zero_decides(player.opponent(), board(b))
+}

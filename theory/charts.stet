@@ -1,5 +1,5 @@
 // What a user's rules mean: the whole tree of moves that they give each position.
-part paths
+part paths, chart_laws
 
 import ../core/player { Player }
 import ./boards { board }

@@ -241,3 +241,20 @@ pub proof fn equal_games_play_alike(player: Player, a: Game, b: Game, rest: Game
   zero_decides(player.opponent(), plus(a, rest))
   zero_decides(player.opponent(), plus(b, rest))
 }
+
+// A sum's tree is no smaller than either game's.
+pub proof fn sum_is_larger(a: Game, b: Game) {
+  decreases a.size() + b.size()
+  claim a.size() <= plus(a, b).size() and b.size() <= plus(a, b).size()
+
+  prove every move in a.left { move.size() <= plus(move, b).size() } by { sum_is_larger(move, b) }
+  prove every move in a.right { move.size() <= plus(move, b).size() } by { sum_is_larger(move, b) }
+  prove every move in b.left { move.size() <= plus(a, move).size() } by { sum_is_larger(a, move) }
+  prove every move in b.right { move.size() <= plus(a, move).size() } by { sum_is_larger(a, move) }
+
+  moves_of_sum(:left, a, b)
+  moves_of_sum(:right, a, b)
+  unfold plus(a, b).size()
+  unfold a.size()
+  unfold b.size()
+}
