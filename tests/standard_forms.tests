@@ -74,5 +74,6 @@ test "there are 1, 4, 22 and 1474 games that last at most 0, 1, 2 and 3 moves" {
 
     expect born.size == count
     values = born.keys()
+    expect Set.of(values.map(value => table.text(value))).size == count
   }
 }
