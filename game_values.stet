@@ -211,14 +211,8 @@ pub fn Table.as_heap(self, value: Value) -> HeapSize? {
 
 // Writes the standard form, as in 3/4, *2, 1* or {2|{0|*}}. Each player's options are sorted as
 // text, so equal games are written alike in any table.
-pub fn Table.text(self, value: Value) -> Text { text_of(@store, @id(value)) }
+pub fn Table.text(self, value: Value) -> Text {
+  claim result == @spelling(value)
 
-fn text_of(games: Store, id: Id) -> Text {
-  match games.nodes[id] {
-    :simple(named) => "{named}"
-    // allow(may-not-terminate): a form's options were all stored before it.
-    :form(form) => "\{{list_of(games, form.left)}|{list_of(games, form.right)}}"
-  }
+  @store.text(@id(value))
 }
-
-fn list_of(games: Store, ids: [Id]) -> Text { ids.map(id => text_of(games, id)).sorted().join(",") }

@@ -11,6 +11,9 @@ pub type Chart<Position: Key> = charts.Chart<Position>
 // The tree of a value's standard form.
 pub spec fn Table.game(self, value: Value) -> Game { @store.game(value.id) }
 
+// The text of a value's standard form, as theory/notation.stet defines it.
+pub spec fn Table.spelling(self, value: Value) -> [u8] { @store.spelling(value.id) }
+
 pub spec fn Table.games_of(self, values: [Value]) -> [Game] { values.map(value => @game(value)) }
 
 pub spec fn Table.game_of(self, left: [Value], right: [Value]) -> Game {
@@ -99,6 +102,19 @@ pub proof fn Table.values_are_unique(self, a: Value, b: Value) {
   claim (a == b) == equal(@game(a), @game(b))
 
   @store.ids_are_unique(a.id, b.id)
+}
+
+// Equal games are written alike and unequal games never are, in one table or in two.
+pub proof fn Table.texts_are_unique(self, value: Value, other: Table, other_value: Value) {
+  require @has(value), other.has(other_value)
+  claim (@spelling(value) == other.spelling(other_value))
+    == equal(@game(value), other.game(other_value))
+
+  if @spelling(value) == other.spelling(other_value) {
+    @store.equal_if_written_alike(value.id, other.store, other_value.id)
+  } else if equal(@game(value), other.game(other_value)) {
+    @store.written_alike_if_equal(value.id, other.store, other_value.id)
+  }
 }
 
 // No value has a dominated or a reversible move.

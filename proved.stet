@@ -33,6 +33,14 @@ pub fn any_game_plus_its_negative_is_zero(edit table: Table, value: Value) -> Bo
   sum == zero
 }
 
+pub fn text_shows_whether_games_are_equal(ours: Table, a: Value, theirs: Table, b: Value) -> Bool {
+  claim result == equal(ours.game(a), theirs.game(b))
+
+  are_alike = ours.text(a) == theirs.text(b)
+  proof ours.texts_are_unique(a, theirs, b)
+  are_alike
+}
+
 // The rules of any game that has finitely many positions, once those are numbered.
 pub data Rules { left: List<List<List<Int>>>, right: List<List<List<Int>>> }
 

@@ -1,6 +1,7 @@
 // The numbers that a finite game can be worth: fractions whose denominator is a power of two.
 import big
 import ./player { Player }
+import ../theory/notation
 import ../theory/numbers { Name }
 
 // The number numerator / 2^exponent, of any size. It's always in lowest terms, so `==` compares
@@ -12,6 +13,9 @@ pub Dyadic is Equal
 
 pub Dyadic is Shown {
   fn text(self) -> Text {
+    claim result == notation.of_number(@numerator.value(), @exponent)
+
+    proof same_power(@exponent)
     if @exponent == 0 { return "{@numerator}" }
     "{@numerator}/{big.Integer.from_int(1).shl(@exponent)}"
   }

@@ -3,6 +3,7 @@
 import ./dyadic { Dyadic }
 import ./player { Player }
 import ../theory/games { Game, as_good, equal, negative, plus }
+import ../theory/notation
 import ../theory/numbers { Name }
 import ../theory/standard
 
@@ -19,6 +20,8 @@ internal spec fn games_of(simples: [Simple]) -> [Game] { simples.map(simple => s
 // Writes 3/4, *, *2 or 1*2, as the books do.
 pub Simple is Shown {
   fn text(self) -> Text {
+    claim result == notation.of_name(@name())
+
     if @heap == 0 { return "{@number}" }
     star = if @heap == 1 { "*" } else { "*{@heap}" }
     if @number.is_zero() { star } else { "{@number}{star}" }

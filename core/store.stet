@@ -1,5 +1,5 @@
 // Keeps each standard form once, so that two games are equal exactly when their ids are.
-part meaning, simplify_lemmas, order, simplify, arithmetic
+part meaning, simplify_lemmas, order, simplify, arithmetic, writing_lemmas, writing
 
 import ./dyadic { Dyadic }
 import ./player { Player }
@@ -7,6 +7,7 @@ import ./simple { HeapSize, Simple }
 import ./stamp
 import ../theory/composing
 import ../theory/games { Game, any_as_good, as_good, equal, negative, plus }
+import ../theory/notation
 import ../theory/numbers { Name }
 import ../theory/standard
 
