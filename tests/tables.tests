@@ -1,4 +1,5 @@
-import game_values { Region, Table }
+import big
+import game_values { Dyadic, Region, Table, Value }
 import sim
 import tasks
 
@@ -38,4 +39,74 @@ test "a copy of a table keeps the values that were made before it" {
   one = original.integer(1)
   expect copied.text(copied.add(star, copied.integer(2))) == "2*"
   expect not copied.has(one)
+}
+
+// Makes the value of each choice in its own copy of the table, and offers it to all the copies.
+fn expect_told_apart<Choice>(
+  table: Table,
+  choices: [Choice],
+  make: fn(edit Table, Choice) -> Value,
+) {
+  made = choices.map(choice => {
+    var own = copy table
+    value = make(edit own, choice)
+    (own, value)
+  })
+
+  for (theirs, value) in made {
+    for (ours, _) in made {
+      if ours.has(value) { expect ours.text(value) == theirs.text(value) }
+    }
+  }
+}
+
+// These differ in their sign, their denominator, or any one of their 64-bit digits.
+fn similar_numbers() -> List<Dyadic> {
+  var numbers = List<Dyadic>()
+  for low in [-3, -1, 0, 1, 3] {
+    for shift in [0, 64, 128] {
+      numerator = big.Integer.from_int(low).shl(shift)
+      for exponent in [0, 1, 2] {
+        numbers.push(Dyadic.new(numerator, exponent))
+        numbers.push(Dyadic.new(numerator.add_int(1), exponent))
+      }
+    }
+  }
+
+  numbers
+}
+
+test "another table's number isn't taken for a different one" {
+  expect_told_apart(Table.new(), similar_numbers(), (edit table, number) => table.number(number))
+}
+
+test "another table's heap isn't taken for a different one" {
+  sizes = [0, 1, 2, 3, 257, (1 << 32) + 1, Int.max_value()]
+  expect_told_apart(Table.new(), sizes, (edit table, size) => table.heap(size))
+}
+
+test "another table's number plus a heap isn't taken for a different one" {
+  var shared = Table.new()
+  numbers = [-2, -1, 0, 1, 2].map(n => shared.integer(n))
+  pairs = numbers.flat_map(number => [1, 2, 3].map(size => (number, shared.heap(size))))
+  expect_told_apart(shared, pairs, (edit table, (number, heap)) => table.add(number, heap))
+}
+
+test "another table's form isn't taken for one with other options, or with one on the other side" {
+  var shared = Table.new(), sides: List<List<Value>> = [[]]
+  _ = shared.integer(1)
+  heaps = [0, 1, 2].map(size => shared.heap(size))
+  _ = shared.integer(-1)
+  for heap in heaps { sides += sides.map(side => side + [heap]) }
+  sides += [[shared.integer(1)], [shared.integer(-1)]]
+  pairs = sides.flat_map(left => sides.map(right => (left, right)))
+  expect_told_apart(shared, pairs, (edit table, (left, right)) => table.value_of(left, right))
+}
+
+test "another table's form isn't taken for ours, however long ago their options differed" {
+  expect_told_apart(Table.new(), [1, 2], (edit table, n) => {
+    first = table.integer(n)
+    for size in 1..300 { _ = table.heap(size) }
+    table.value_of([first], [table.zero()])
+  })
 }
