@@ -41,7 +41,8 @@ pub type Table { store: Store }
 pub fn Table.new() -> Table { Table { store: Store.new() } }
 
 // Whether a value came from this table. Every other method panics on one that didn't, rather than
-// answer for some other game. It goes by a 64-bit hash.
+// answer for some other game, so each one claims that the table had the values that it was given.
+// It goes by a 64-bit hash.
 pub fn Table.has(self, value: Value) -> Bool { @store.stamps.get(value.id) == value.stamp }
 
 fn Table.id(self, value: Value) -> Id {
@@ -49,6 +50,7 @@ fn Table.id(self, value: Value) -> Id {
   value.id
 }
 
+// A call checks its values before it makes any, since it might make one of those very values.
 fn Table.check(self, values: [Value]) {
   claim @has_all(values)
 
@@ -86,6 +88,7 @@ pub fn Table.heap(edit self, size: HeapSize) -> Value {
 
 // The value of the game in which Left can move to any of `left`, and Right to any of `right`.
 pub fn Table.value_of(edit self, left: [Value], right: [Value]) -> Value {
+  claim (old self).has_all(left) and (old self).has_all(right)
   claim @has(result) and equal(@game(result), (old self).game_of(left, right))
 
   form = Form { left: left.map(value => @id(value)), right: right.map(value => @id(value)) }
@@ -94,6 +97,7 @@ pub fn Table.value_of(edit self, left: [Value], right: [Value]) -> Value {
 
 // The value of two games played side by side, where each turn is a move in one of them.
 pub fn Table.add(edit self, a: Value, b: Value) -> Value {
+  claim (old self).has(a) and (old self).has(b)
   claim @has(result) and equal(@game(result), plus(@game(a), @game(b)))
 
   @value(@store.add(@id(a), @id(b)))
@@ -101,6 +105,7 @@ pub fn Table.add(edit self, a: Value, b: Value) -> Value {
 
 pub fn Table.sum(edit self, values: [Value]) -> Value {
   spec given = (old self).games_of(values)
+  claim (old self).has_all(values)
   claim @has(result) and equal(@game(result), board(given))
 
   @check(values)
@@ -120,14 +125,17 @@ pub fn Table.sum(edit self, values: [Value]) -> Value {
 
 // The value of the same game with the players' roles swapped.
 pub fn Table.negate(edit self, value: Value) -> Value {
+  claim (old self).has(value)
   claim @has(result) and equal(@game(result), negative(@game(value)))
 
   @value(@store.negate(@id(value)))
 }
 
 pub fn Table.subtract(edit self, a: Value, b: Value) -> Value {
+  claim (old self).has(a) and (old self).has(b)
   claim @has(result) and equal(@game(result), plus(@game(a), negative(@game(b))))
 
+  @check([a, b])
   negated = @negate(b)
   difference = @add(a, negated)
   proof {
@@ -144,6 +152,7 @@ pub fn Table.subtract(edit self, a: Value, b: Value) -> Value {
 }
 
 pub fn Table.compare(edit self, a: Value, b: Value) -> Comparison {
+  claim (old self).has(a) and (old self).has(b)
   claim (result is :greater | :equal) == as_good(:left, @game(a), @game(b))
   claim (result is :less | :equal) == as_good(:right, @game(a), @game(b))
 
@@ -158,15 +167,18 @@ pub fn Table.compare(edit self, a: Value, b: Value) -> Comparison {
 
 // Whether the player would do at least as well with `a` as with `b`, whatever else is being played.
 pub fn Table.is_as_good(edit self, player: Player, a: Value, b: Value) -> Bool {
+  claim (old self).has(a) and (old self).has(b)
   claim result == as_good(player, @game(a), @game(b))
 
   @store.is_as_good(player, @id(a), @id(b))
 }
 
 pub fn Table.outcome(edit self, value: Value) -> Outcome {
+  claim (old self).has(value)
   claim (result is :left_wins | :first_player_wins) == wins_moving_first(:left, @game(value))
   claim (result is :right_wins | :first_player_wins) == wins_moving_first(:right, @game(value))
 
+  @check([value])
   comparison = @compare(value, @zero())
   proof games.zero_decides(:left, @game(value))
   proof games.zero_decides(:right, @game(value))
@@ -180,6 +192,7 @@ pub fn Table.outcome(edit self, value: Value) -> Outcome {
 
 // The values that a player can move to in the standard form, in no particular order.
 pub fn Table.options(edit self, value: Value, player: Player) -> List<Value> {
+  claim (old self).has(value)
   claim @has_all(result) and @games_of(result) == @game(value).moves(player)
 
   @store.moves(@id(value), player).map(id => @value(id))
@@ -187,6 +200,7 @@ pub fn Table.options(edit self, value: Value, player: Player) -> List<Value> {
 
 // The number that a value equals, if there is one.
 pub fn Table.as_number(self, value: Value) -> Dyadic? {
+  claim @has(value)
   claim if result is some(found) { @game(value) == number_game(found) }
   claim every candidate: Dyadic {
     if equal(@game(value), number_game(candidate)) { result == candidate }
@@ -199,6 +213,7 @@ pub fn Table.as_number(self, value: Value) -> Dyadic? {
 
 // The size of the Nim heap that a value equals, if there is one. Zero is the empty heap.
 pub fn Table.as_heap(self, value: Value) -> HeapSize? {
+  claim @has(value)
   claim if result is some(size) { @game(value) == heap_game(size) }
   claim every size: HeapSize {
     if equal(@game(value), heap_game(size)) { result == size }
@@ -212,6 +227,7 @@ pub fn Table.as_heap(self, value: Value) -> HeapSize? {
 // Writes the standard form, as in 3/4, *2, 1* or {2|{0|*}}. Each player's options are sorted as
 // text, so equal games are written alike in any table.
 pub fn Table.text(self, value: Value) -> Text {
+  claim @has(value)
   claim result == @spelling(value)
 
   @store.text(@id(value))

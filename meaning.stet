@@ -29,7 +29,7 @@ pub spec fn Table.regions_of(self, regions: [Region]) -> [Game] {
   regions.map(region => @game_of(region.left, region.right))
 }
 
-spec fn Table.has_region(self, region: Region) -> Bool {
+pub spec fn Table.has_region(self, region: Region) -> Bool {
   @has_all(region.left) and @has_all(region.right)
 }
 

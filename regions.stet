@@ -36,6 +36,7 @@ fn Table.check_regions(self, regions: [Region]) {
 // The value of all the regions played side by side.
 pub fn Table.total(edit self, regions: [Region]) -> Value {
   spec given = (old self).regions_of(regions)
+  claim every region in regions { (old self).has_region(region) }
   claim @has(result) and equal(@game(result), board(given))
 
   @check_regions(regions)
@@ -58,6 +59,7 @@ pub fn Table.total(edit self, regions: [Region]) -> Value {
 // such move.
 pub fn Table.winning_move(edit self, regions: [Region], player: Player) -> Move? {
   spec given = (old self).regions_of(regions)
+  claim every region in regions { (old self).has_region(region) }
   claim match result {
     some(move) => boards.is_winning_move(player, given, move.region, move.option)
     none => not wins_moving_first(player, board(given))

@@ -32,6 +32,67 @@ test "a value from another table isn't taken for a different game" {
   }) fails tasks.StopReport { .. }
 }
 
+type Call =
+  | add_to
+  | add
+  | subtract_from
+  | subtract
+  | negate
+  | sum
+  | left_option
+  | right_option
+  | total
+  | winning_move
+  | compare
+  | compare_with
+  | is_as_good
+  | is_as_good_as
+  | outcome
+  | options
+  | as_number
+  | as_heap
+  | text
+
+fn make_call(take table: Table, call: Call, own: Value, given: Value) {
+  region = Region { left: [own], right: [given] }
+  match call {
+    :add_to => _ = table.add(given, own)
+    :add => _ = table.add(own, given)
+    :subtract_from => _ = table.subtract(given, own)
+    :subtract => _ = table.subtract(own, given)
+    :negate => _ = table.negate(given)
+    :sum => _ = table.sum([own, given])
+    :left_option => _ = table.value_of([given], [own])
+    :right_option => _ = table.value_of([own], [given])
+    :total => _ = table.total([region])
+    :winning_move => _ = table.winning_move([region], :left)
+    :compare => _ = table.compare(given, own)
+    :compare_with => _ = table.compare(own, given)
+    :is_as_good => _ = table.is_as_good(:left, given, own)
+    :is_as_good_as => _ = table.is_as_good(:left, own, given)
+    :outcome => _ = table.outcome(given)
+    :options => _ = table.options(given, :left)
+    :as_number => _ = table.as_number(given)
+    :as_heap => _ = table.as_heap(given)
+    :text => _ = table.text(given)
+  }
+}
+
+// On the way to their answers, `outcome` makes 0 and `subtract` makes -1.
+test "every call refuses a value that the table doesn't have" {
+  var ours = Table.new()
+  one = ours.integer(1)
+  var theirs = copy ours
+  foreign = theirs.integer(each(2, 0, -1))
+  if each(false, true) { _ = ours.heap(1) }
+  call = each(Call.all)
+  make_call(ours, call, one, one)
+
+  sim.allow_panics(1)
+  expect not ours.has(foreign)
+  expect tasks.isolated(() => make_call(ours, call, one, foreign)) fails tasks.StopReport { .. }
+}
+
 test "a copy of a table keeps the values that were made before it" {
   var original = Table.new()
   star = original.heap(1)
@@ -92,7 +153,7 @@ test "another table's number plus a heap isn't taken for a different one" {
   expect_told_apart(shared, pairs, (edit table, (number, heap)) => table.add(number, heap))
 }
 
-test "another table's form isn't taken for one with other options, or with one on the other side" {
+test "another table's form isn't taken for one with other options" {
   var shared = Table.new(), sides: List<List<Value>> = [[]]
   _ = shared.integer(1)
   heaps = [0, 1, 2].map(size => shared.heap(size))
