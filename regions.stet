@@ -65,6 +65,13 @@ pub fn Table.winning_move(edit self, regions: [Region], player: Player) -> Move?
     none => not wins_moving_first(player, board(given))
   }
 
+  claim if result is some(move) {
+    (every region in 0..move.region { not boards.has_winning_move(player, given, region) })
+      and every option in 0..move.option {
+        not boards.is_winning_move(player, given, move.region, option)
+      }
+  }
+
   @check_regions(regions)
   spec before = self
   total = @total(regions)
