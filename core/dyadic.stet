@@ -51,8 +51,22 @@ pub fn Dyadic.from_int(n: Int) -> Dyadic {
 
 // Returns numerator / denominator, or none unless the denominator is 1, 2, 4, 8 and so on.
 pub fn Dyadic.fraction(numerator: Int, denominator: Int) -> Dyadic? {
+  claim (result is not none) == any exponent in 0..63 { denominator == 1 << exponent }
+  claim if result is some(found) {
+    found.numerator.value() * denominator == numerator * Int(2).power(found.exponent)
+  }
+
   if denominator <= 0 or u64(denominator).count_ones() != 1 { return none }
-  Dyadic.new(big.Integer.from_int(numerator), u64(denominator).trailing_zeros())
+  exponent = u64(denominator).trailing_zeros()
+  reduced = Dyadic.new(big.Integer.from_int(numerator), exponent)
+  proof {
+    prove denominator == 1 << exponent
+    prove denominator == Int(2).power(exponent)
+    prove Int(2).power(exponent)
+      == Int(2).power(exponent - reduced.exponent) * Int(2).power(reduced.exponent)
+  }
+
+  reduced
 }
 
 pub fn Dyadic.is_zero(self) -> Bool {
