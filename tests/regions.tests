@@ -58,6 +58,19 @@ test "the rules are asked once for each player in each position" {
   expect asked.size == 42 and Set.of(asked).size == 42
 }
 
+test "a part is asked about once in each call, however many moves leave it" {
+  var table = Table.new()
+  for _ in 0..2 {
+    var asked = List<(Int, Player)>()
+    _ = table.explore_parts(9, (n, player) => {
+      asked.push((n, player))
+      kayles(n)
+    })
+
+    expect asked.size == 18 and Set.of(asked).size == 18
+  }
+}
+
 test "a game that can repeat a position is refused" {
   var table = Table.new()
   expect table.explore(0, (n, _) => [n]) fails Repeats { position: 0 }

@@ -1,0 +1,35 @@
+// Runs the largest games that README.md says will work, on a real stack.
+import game_values { Move, Table }
+
+fn confirm(is_right: Bool, what: Str) {
+  if not is_right { panic("wrong: {what}") }
+}
+
+fn a_million_moves() {
+  var table = Table.new()
+  region = table.explore(1_000_001, (n, _) => if n > 0 { [n - 1] } else { [] })
+  confirm(table.as_heap(table.total([region])) == 1, "a game of a million moves")
+}
+
+fn large_heaps() {
+  var table = Table.new()
+  regions = [1000, 999, 500].map(size => table.explore(size, (n, _) => List.filled_by(n, i => i)))
+  move = table.winning_move(regions, :left)
+  confirm(move == Move { region: 0, option: 999 ^ 500 }, "the move among large heaps")
+}
+
+fn a_deep_form() {
+  depth = 100_000
+  var table = Table.new()
+  zero = table.zero()
+  var value = table.heap(1)
+  for _ in 0..depth { value = table.value_of([zero], [value]) }
+  confirm(table.text(value) == "\{0|".repeat(depth) + "*" + "}".repeat(depth), "a deep form's text")
+  confirm(table.outcome(table.negate(value)) == :right_wins, "a deep form's negative")
+}
+
+fn main() {
+  a_million_moves()
+  large_heaps()
+  a_deep_form()
+}
