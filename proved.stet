@@ -132,7 +132,6 @@ pub fn the_total_follows_the_rules(
   proof {
     boards.equal_regions(given, trees)
     boards.equal_boards(given, trees)
-    games.equal_through(table.game(total), board(given), board(trees))
   }
 
   total

@@ -263,6 +263,5 @@ fn Table.value_after<Position: Key + Owned>(
   spec given = @games_of(each_part)
   proof boards.equal_boards(given, chart.trees_of(parts))
   sum = @sum(each_part)
-  proof games.equal_through(@game(sum), board(given), board(chart.trees_of(parts)))
   sum
 }

@@ -5,7 +5,6 @@ pub fn Store.text(self, id: Id) -> Text {
   proved require @has(id)
   claim result == @spelling(id)
 
-  proof @node_facts(id)
   proof @spelling_facts(id)
   match @nodes[id] {
     :simple(named) => "{named}"
@@ -19,11 +18,7 @@ fn Store.list_text(self, ids: [Id]) -> Text {
   claim result == notation.of_options(@spellings(ids))
 
   var texts = List<Text>()
-  for at, id in ids {
-    invariant texts.size == at and every i, text in texts { text == @spelling(ids[i]) }
-
-    texts.push(@text(id))
-  }
+  for id in ids { texts.push(@text(id)) }
 
   texts.sort()
   proof permutation_sorted(notation.in_order(@spellings(ids)), texts, (a, b) => a.less(b))

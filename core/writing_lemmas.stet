@@ -47,21 +47,16 @@ proof fn Store.spelling_facts(self, id: Id) {
   }
 
   @node_facts(id)
-  unfold @spelling(id)
   if @nodes[id] is :simple(named) { notation.name_is_term(named.name()) }
   if @nodes[id] is :form(form) {
     prove every at, option in form.left { notation.is_term(@spelling(option)) } by {
-      prove @game(option) == @game(id).left[at]
       @spelling_facts(option)
     }
 
     prove every at, option in form.right { notation.is_term(@spelling(option)) } by {
-      prove @game(option) == @game(id).right[at]
       @spelling_facts(option)
     }
 
-    prove every at, option in form.left { @game(option) == @game(id).left[at] }
-    prove every at, option in form.right { @game(option) == @game(id).right[at] }
     @none_is_blank(id, form.left)
     @none_is_blank(id, form.right)
     notation.form_is_term(@spellings(form.left), @spellings(form.right))
@@ -80,7 +75,6 @@ pub proof fn Store.equal_if_written_alike(self, id: Id, other: Store, other_id: 
   other.spelling_facts(other_id)
   if @nodes[id] is :simple(a) and other.nodes[other_id] is :simple(b) {
     notation.names_differ(a.name(), b.name())
-    games.reflexive(@game(id))
   }
 
   if @nodes[id] is :form(a) and other.nodes[other_id] is :form(b) {
@@ -113,16 +107,7 @@ proof fn Store.moves_are_alike(self, player: Player, form: Form, other: Store, o
       }
     }
   } by {
-    prove @game(a) == @game_of(form).moves(player)[i]
     @equal_if_written_alike(a, other, b)
-  }
-
-  prove every i, a in @games_of(ours) { any_as_good(player, other.games_of(theirs), a) } by {
-    prove other.spellings(theirs).has(@spellings(ours)[i])
-  }
-
-  prove every j, b in other.games_of(theirs) { any_as_good(player, @games_of(ours), b) } by {
-    prove @spellings(ours).has(other.spellings(theirs)[j])
   }
 
   standard.alike_if_covering(player, @games_of(ours), other.games_of(theirs))
@@ -139,7 +124,6 @@ pub proof fn Store.written_alike_if_equal(self, id: Id, other: Store, other_id: 
   @spelling_facts(id)
   other.spelling_facts(other_id)
   if @nodes[id] is :simple(a) { other.is_recognized(other_id, a.number, a.heap) }
-  if other.nodes[other_id] is :simple(b) { @is_recognized(id, b.number, b.heap) }
   if @nodes[id] is :form(a) and other.nodes[other_id] is :form(b) {
     @options_are_written_alike(:left, a, other, b)
     @options_are_written_alike(:right, a, other, b)
@@ -169,7 +153,6 @@ proof fn Store.options_are_written_alike(
       }
     }
   } by {
-    prove @game(a) == game.moves(player)[i]
     @written_alike_if_equal(a, other, b)
   }
 
@@ -179,12 +162,7 @@ proof fn Store.options_are_written_alike(
     prove standard.has_equal(other_game.moves(player), game.moves(player)[i])
   }
 
-  prove every j, text in other.spellings(theirs) { @spellings(ours).has(text) } by {
-    prove standard.has_equal(game.moves(player), other_game.moves(player)[j])
-  }
-
   @options_are_written_apart(player, form)
-  other.options_are_written_apart(player, other_form)
   notation.order_is_ignored(@spellings(ours), other.spellings(theirs))
 }
 
@@ -195,13 +173,11 @@ proof fn Store.options_are_written_apart(self, player: Player, form: Form) {
 
   claim @spellings(options).all_distinct(text => text)
 
-  prove standard.none_is_dominated(player, @games_of(options))
   prove every i, a in options {
     every j, b in options {
       if @spelling(a) == @spelling(b) { i == j }
     }
   } by {
     @equal_if_written_alike(a, self, b)
-    prove as_good(player, @games_of(options)[i], @games_of(options)[j])
   }
 }

@@ -138,9 +138,7 @@ pub proof fn equal_boards(a: [Game], b: [Game]) {
   decreases a.size
   claim equal(board(a), board(b))
 
-  if a.size == 0 {
-    games.reflexive(Game {})
-  } else {
+  if a.size > 0 {
     end = a.size - 1
     equal_boards(a[..end], b[..end])
     games.equal_sums(board(a[..end]), a[end], board(b[..end]), b[end])
@@ -175,6 +173,7 @@ pub proof fn equal_regions(a: [Game], b: [Game]) {
   require have_equal_moves(a, b)
   claim are_equal(a, b)
 
+  // Games with equal moves are equal.
   prove every at, game in a { equal(game, b[at]) } by { composing.equal_if_moves_are(game, b[at]) }
 }
 
@@ -185,9 +184,9 @@ pub proof fn play_alike(player: Player, a: [Game], b: [Game], region: Int, optio
   claim is_winning_move(player, a, region, option) == is_winning_move(player, b, region, option)
 
   equal_regions(a, b)
+
+  // The boards are equal now, and again after the move.
   same_winner(player, a, b)
-  unfold is_winning_move(player, a, region, option)
-  unfold is_winning_move(player, b, region, option)
   if 0 <= region < a.size and 0 <= option < a[region].moves(player).size {
     same_winner(
       player.opponent(),

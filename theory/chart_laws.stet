@@ -17,10 +17,6 @@ proof fn Chart.descends(self, listing: Listing<Position>, next: Position) {
   require @is_valid(), @listings.has(listing), listing.leads_to(next)
   claim @has(next) and @tree(next).size() < @tree(listing.position).size()
 
-  prove @tree(listing.position) == @tree_with(listing)
-    and @covers(listing.left)
-    and @covers(listing.right)
-
   @parts_are_smaller(listing.left, next)
   @parts_are_smaller(listing.right, next)
 }
@@ -49,12 +45,10 @@ pub proof fn trees_are_unique<Position: Key>(
 
   if a.listings.first_where(listing => listing.position == position) is some(first) {
     if b.listings.first_where(listing => listing.position == position) is some(second) {
-      prove first.left == second.left and first.right == second.right
       prove every next: Position {
         if first.leads_to(next) { a.tree(next) == b.tree(next) }
       } by {
         a.descends(first, next)
-        b.descends(second, next)
         trees_are_unique(a, b, next)
       }
 

@@ -132,21 +132,16 @@ pub proof fn Chart.grows(self, added: Listing<Position>) {
   claim grown.is_valid() and grown.extends(self)
   claim grown.has(added.position) and grown.tree(added.position) == @tree_with(added)
 
-  prove grown.extends(self)
-  prove grown.tree(added.position) == @tree_with(added)
   prove every listing in grown.listings {
     grown.covers(listing.left)
       and grown.covers(listing.right)
       and grown.tree_with(listing) == @tree_with(listing)
   } by {
     grown.keeps_moves(self, listing.left)
-    grown.keeps_moves(self, listing.right)
   }
 }
 
 proof fn Chart.keeps_moves(self, earlier: Chart<Position>, moves: [List<Position>]) {
   require @extends(earlier), earlier.covers(moves)
   claim @covers(moves) and @after(moves) == earlier.after(moves)
-
-  prove every parts in moves { @trees_of(parts) == earlier.trees_of(parts) }
 }

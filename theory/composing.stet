@@ -19,6 +19,7 @@ pub proof fn equal_if_moves_are(a: Game, b: Game) {
   require are_equal(a.left, b.left), are_equal(a.right, b.right)
   claim equal(a, b)
 
+  // Equal moves are worth the same to each player.
   alike_if_equal(:left, a.left, b.left)
   alike_if_equal(:right, a.right, b.right)
   standard.equal_if_alike(b, a)

@@ -1,15 +1,6 @@
 // Different names and forms are written differently.
 part of notation
 
-spec fn is_numeral(text: [u8]) -> Bool {
-  text.size > 0 and every c in text { c == '-' or '0' <= c <= '9' }
-}
-
-proof fn numerals(a: Int, b: Int) {
-  claim is_numeral(signed_decimal(a)) and is_numeral(signed_decimal(b))
-  claim (signed_decimal(a) == signed_decimal(b)) == (a == b)
-}
-
 proof fn powers_differ(low: Int, high: Int) {
   require 0 <= low < high
   claim Int(2).power(low) < Int(2).power(high)
@@ -18,8 +9,6 @@ proof fn powers_differ(low: Int, high: Int) {
 proof fn number_has_no_marks(n: Int, exponent: Int) {
   claim of_number(n, exponent).size > 0
   claim every c in of_number(n, exponent) { c == '-' or '/' <= c <= '9' }
-
-  numerals(n, Int(2).power(max(exponent, 0)))
 }
 
 proof fn numbers_differ(a: Name, b: Name) {
@@ -27,18 +16,6 @@ proof fn numbers_differ(a: Name, b: Name) {
     a.n == b.n and a.exponent == b.exponent
   }
 
-  (below_a, below_b) = (Int(2).power(a.exponent), Int(2).power(b.exponent))
-  numerals(a.n, b.n)
-  numerals(below_a, below_b)
-  prove of_number(a.n, a.exponent).has('/') == (a.exponent > 0)
-  prove of_number(b.n, b.exponent).has('/') == (b.exponent > 0)
-  joined_parts_match(
-    signed_decimal(a.n),
-    signed_decimal(below_a),
-    '/',
-    signed_decimal(b.n),
-    signed_decimal(below_b),
-  )
   if a.exponent != b.exponent {
     powers_differ(min(a.exponent, b.exponent), max(a.exponent, b.exponent))
   }
@@ -49,12 +26,7 @@ pub proof fn names_differ(a: Name, b: Name) {
   claim if of_name(a) == of_name(b) { a == b }
 
   numbers_differ(a, b)
-  numerals(a.heap, b.heap)
   number_has_no_marks(a.n, a.exponent)
-  number_has_no_marks(b.n, b.exponent)
-  prove of_name(a).has('*') == (a.heap > 0)
-  prove of_name(b).has('*') == (b.heap > 0)
-  joined_parts_match(before_star(a), after_star(a), '*', before_star(b), after_star(b))
 }
 
 // How many braces are open at the end of the text.
@@ -80,10 +52,6 @@ pub proof fn name_is_term(name: Name) {
   claim is_term(of_name(name)) and of_name(name)[0] != '{'
 
   number_has_no_marks(name.n, name.exponent)
-  numerals(name.heap, name.heap)
-  text = of_name(name)
-  prove every c in text { c == '*' or c == '-' or '/' <= c <= '9' }
-  prove every at in 0..=text.size { depth(text[..at]) == 0 }
 }
 
 proof fn hides_fewer(text: [u8], marks: [u8], fewer: [u8]) {
@@ -98,12 +66,6 @@ proof fn hides_both(a: [u8], between: u8, b: [u8], marks: [u8]) {
   text = a + [between] + b
   prove every at, c in text {
     depth(text[..at]) >= if marks.has(c) { 1 } else { 0 }
-  } by {
-    if at <= a.size {
-      prove text[..at] == a[..at]
-    } else {
-      prove text[..at] == a + [between] + b[..at - a.size - 1]
-    }
   }
 }
 
@@ -112,9 +74,7 @@ proof fn braces_hide(inner: [u8]) {
   claim hides("\{" + inner + "}", ",|")
 
   text = "\{" + inner + "}"
-  prove every at in 1..text.size { depth(text[..at]) >= 1 } by {
-    prove text[..at] == "\{" + inner[..at - 1]
-  }
+  prove every at in 1..text.size { depth(text[..at]) >= 1 }
 }
 
 proof fn list_hides_bars(terms: [[u8]]) {
@@ -125,7 +85,6 @@ proof fn list_hides_bars(terms: [[u8]]) {
   if terms.last() is some(last) {
     front = terms[..terms.size - 1]
     list_hides_bars(front)
-    hides_fewer(last, ",|", "|")
     hides_both(front.join(","), ',', last, "|")
   }
 }
@@ -141,10 +100,8 @@ pub proof fn form_is_term(left: [[u8]], right: [[u8]]) {
   require are_terms(left), are_terms(right)
   claim is_term(of_form(left, right))
 
-  options_hide_bars(left)
   options_hide_bars(right)
   hides_fewer(of_options(left), "|", "")
-  hides_fewer(of_options(right), "|", "")
   hides_both(of_options(left), '|', of_options(right), "")
   braces_hide(of_options(left) + "|" + of_options(right))
 }
@@ -153,8 +110,6 @@ pub proof fn form_is_term(left: [[u8]], right: [[u8]]) {
 proof fn has_no_cut(text: [u8], marks: [u8], head: [u8], mark: u8, tail: [u8]) {
   require hides(text, marks), marks.has(mark), depth(head) == 0
   claim text != head + [mark] + tail
-
-  if text == head + [mark] + tail { prove text[head.size] == mark and text[..head.size] == head }
 }
 
 // So a text has only one last mark that's outside all braces.
@@ -167,6 +122,7 @@ proof fn cut_is_unique(a: [u8], after_a: [u8], b: [u8], after_b: [u8], mark: u8,
   if b.size < a.size { is_not_earlier(b, after_b, a, after_a, mark, marks) }
 }
 
+// If `b` were longer, `after_a` would have the mark outside its braces.
 proof fn is_not_earlier(a: [u8], after_a: [u8], b: [u8], after_b: [u8], mark: u8, marks: [u8]) {
   require hides(a, "|"), hides(b, "|"), hides(after_a, marks)
   require marks.has(mark), mark != '{', mark != '}', a + [mark] + after_a == b + [mark] + after_b
@@ -175,7 +131,6 @@ proof fn is_not_earlier(a: [u8], after_a: [u8], b: [u8], after_b: [u8], mark: u8
   if a.size < b.size {
     between = b[a.size + 1..]
     prove b == a + [mark] + between and after_a == between + [mark] + after_b
-    has_no_cut(after_a, marks, between, mark, after_b)
   }
 }
 
@@ -184,8 +139,6 @@ proof fn lists_differ(a: [[u8]], b: [[u8]]) {
   decreases a.size
   claim a == b
 
-  list_hides_bars(a)
-  list_hides_bars(b)
   if a.last() is some(last_a) and b.last() is some(last_b) {
     (front_a, front_b) = (a[..a.size - 1], b[..b.size - 1])
     list_hides_bars(front_a)
@@ -210,9 +163,6 @@ pub proof fn forms_differ(left: [[u8]], right: [[u8]], other_left: [[u8]], other
   claim have_same_members(left, other_left) and have_same_members(right, other_right)
 
   options_hide_bars(left)
-  options_hide_bars(right)
-  options_hide_bars(other_left)
-  options_hide_bars(other_right)
   cut_is_unique(
     of_options(left),
     of_options(right),
@@ -231,6 +181,5 @@ pub proof fn order_is_ignored(a: [[u8]], b: [[u8]]) {
   claim of_options(a) == of_options(b)
 
   permutation_distinct(in_order(a), a, text => text)
-  permutation_distinct(in_order(b), b, text => text)
   same_members_sorted(in_order(a), in_order(b), (x, y) => x.less(y))
 }
