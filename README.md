@@ -57,7 +57,7 @@ All of these are methods of a `Table`, which keeps the values and remembers what
 | `options(value, player)` | The player's options in the standard form. |
 | `text(value)` | The standard form, such as `3/4`, `*2`, `1*` or `{2\|{0\|*}}`. `1*2` means the number 1 plus a heap of 2. |
 
-Values from one table are `==` exactly when their games are equal. A value only works with the table that made it, or a later copy of that table. Any other panics, and `has(value)` asks first.
+Values from one table are `==` exactly when their games are equal. To compare games from two tables, compare their `text`. A value works with the table that made it, or a later copy of that table. A call panics on a value that its table doesn't have, and `has(value)` asks first.
 
 ## What it costs
 `explore` visits every position that can be reached, and a table frees nothing until it's dropped. These were timed on one core:
@@ -75,20 +75,31 @@ Values from one table are `==` exactly when their games are equal. A value only 
 - A standard form that's nested 100,000 deep works, but one that's 300,000 deep overflows the stack, which panics. Numbers and heaps don't count as nested.
 
 ## What's proved
-The claims compare each answer with the whole tree of the game's moves. theory/games.stet, numbers.stet and boards.stet define the terms. They cover every call that returns.
+The claims compare each answer with the whole tree of the game's moves. theory/games.stet, numbers.stet, boards.stet, charts.stet and notation.stet define the terms. They cover the calls that return or fail, and rely on the claims of Stet's `big` package.
 
+- Each move in an explored region has the value of the parts that your rules say it leaves, played side by side. The moves are all there, in your order.
+- A game in which a position can come up again never gets a region. One is only refused with `Repeats` if the position that's named can come up again.
 - Simplifying gives an equal game, with no dominated or reversible move. Equal games have the same winner, whatever is played beside them.
 - Two values from one table are `==` exactly when their games are equal, and later calls never change what a value means.
+- Two values have the same `text` exactly when their games are equal, even if they're from different tables. The text is the standard form, with each player's options sorted.
 - Sums, totals and negatives are right, and any game plus its negative is zero.
 - `compare` agrees with who wins the difference of the two games, and `outcome` with who wins against best play.
-- A recommended move is one that was listed, and leaves the opponent losing against best play. If none is recommended, the player loses.
+- A recommended move is the first one listed that leaves the opponent losing against best play. If none is recommended, the player loses.
 - `as_number` and `as_heap` answer exactly when the game equals a number or a heap, and say which.
+- `Dyadic.fraction` gives just that fraction, for any denominator that's a power of two and for no other.
 
-These are only tested, against a search of every line of play and against published values:
+proved.stet joins these up, from the rules that are given to `explore_parts` to the board's total and the recommended move.
 
-- Turning your rules into a `Region`, by `explore` and `explore_parts`. The proofs start from the values in that region.
-- That the recommended move is the first of those that win.
-- `text`, reading and printing fractions, and the demo.
-- That calls end, and don't panic.
+### Where the proofs stop
+- Exploring is proved for positions that are Ints, with any rules, and for the demo's positions and rules. The code is the same for your own type of position, but Stet proves it for each type separately.
+- Those proofs take your rules to depend on nothing but the position and the player, and to change nothing.
 
-A value from another table is caught at run time, by a 64-bit hash.
+### Checked at run time
+A value from another table is caught by a 64-bit hash of all that its table had made by then. It's proved that no call returns if `has` is false for one of its values, and that the words which are hashed for a value leave out nothing that the table stores of it. Hashing those words, and `has` itself, are only tested, and two hashes could agree by chance.
+
+### Only tested
+- That calls end, and don't panic on a table's own values. test/large.stet runs the Nim heaps, the million moves and the form that's 100,000 deep.
+- That the rules are asked just once for each player in each position, and that their failure is passed on.
+- The demo's rules for Domineering, and its report.
+
+The tests also check the proved rules, against a search of every line of play and against published values.
