@@ -75,3 +75,13 @@ test "a move is one that was listed, even if the standard form doesn't have it" 
   expect table.total([region]) == table.integer(1)
   expect table.winning_move([region], :left) == Move { region: 0, option: 1 }
 }
+
+test "a move is found in a region that lasts a thousand moves" {
+  var table = Table.new()
+
+  // Left can stop and take n spare moves, or Right can cut that prize to n - 1.
+  var rest = table.zero()
+  for prize in 1..1000 { rest = table.value_of([table.integer(prize)], [rest]) }
+  region = Region { left: [table.integer(1000)], right: [rest] }
+  expect table.winning_move([region], :left) == Move { region: 0, option: 0 }
+}
