@@ -1,0 +1,31 @@
+// What the calls cost. Work is counted in the values that a table makes, which no machine's speed
+// can change.
+import random
+
+// A run of threats by one player. After each, the other may stop and take a prize.
+fn Table.run_of_threats(edit self, edit rng: random.Rng, length: Int) -> Region {
+  taker = Player.all[rng.below(2)]
+  var region = Region { left: [], right: [] }, prize = 0
+  for _ in 0..length {
+    prize += 1 + rng.below(3)
+    (stop, go_on) = ([@integer(taker.sign() * prize)].list(), [@total([region])].list())
+    region = match taker {
+      :left => Region { left: stop, right: go_on }
+      :right => Region { left: go_on, right: stop }
+    }
+  }
+
+  region
+}
+
+test "finding a move costs at most a few totals for each region, however long one is" (seed: u64) {
+  var table = Table.new(), rng = random.new(seed)
+  var regions = List.filled_by(rng.below(5), _ => table.run_of_threats(edit rng, 1))
+  regions.push(table.run_of_threats(edit rng, 1 + rng.below(40)))
+  rng.shuffle(edit regions)
+  _ = table.total(regions)
+  cost_of_total = table.store.nodes.size
+
+  for player in Player.all { _ = table.winning_move(regions, player) }
+  expect table.store.nodes.size <= 4 * regions.size * cost_of_total
+}
