@@ -96,6 +96,18 @@ internal proof fn Table.keeps_region(self, earlier: Table, region: Region) {
     and @game_of(region.left, region.right) == earlier.game_of(region.left, region.right)
 }
 
+proof fn Table.keeps_regions(self, earlier: Table, regions: [Region]) {
+  require @extends(earlier), every region in regions { earlier.has_region(region) }
+  claim every region in regions { @has_region(region) }
+  claim @regions_of(regions) == earlier.regions_of(regions)
+
+  prove every at, region in regions {
+    @has_region(region) and @regions_of(regions)[at] == earlier.regions_of(regions)[at]
+  } by {
+    @keeps_region(earlier, region)
+  }
+}
+
 // Equal games have the same value, and unequal games never do.
 pub proof fn Table.values_are_unique(self, a: Value, b: Value) {
   require @has(a), @has(b)

@@ -79,16 +79,15 @@ pub fn Table.winning_move(edit self, regions: [Region], player: Player) -> Move?
   proof games.zero_decides(player.opponent(), board(given))
   if @is_as_good(player.opponent(), total, @zero()) { return none }
 
+  board_size = @board_size(regions)
+
   // The moves come from the regions, since a standard form's may not be legal on the board.
   for at, region in regions {
     invariant @extends(before) and @has(total) and equal(@game(total), board(given))
     invariant every earlier in 0..at { not boards.has_winning_move(player, given, earlier) }
 
-    // This is the negative of all the other regions, which a move here has to make up for.
-    proof @keeps_region(before, region)
-    value = @value_of(region.left, region.right)
-    needed = @subtract(value, total)
-    proof boards.difference_offsets(given, at, @game(value), @game(total), @game(needed))
+    proof @keeps_regions(before, regions)
+    needed = @needed_in(regions, at, total, board_size)
     spec (so_far, target) = (self, @game(needed))
     for option, reached in region.options(player) {
       invariant @extends(so_far)
@@ -109,6 +108,56 @@ pub fn Table.winning_move(edit self, regions: [Region], player: Player) -> Move?
 
   proof boards.loses_without_a_move(player, given)
   none
+}
+
+// The negative of all the regions but one, which a move in that one has to make up for.
+fn Table.needed_in(
+  edit self,
+  regions: [Region],
+  at: Size,
+  total: Value,
+  board_size: i128,
+) -> Value {
+  proved require at < regions.size, every region in regions { @has_region(region) }
+  proved require @has(total), equal(@game(total), board(@regions_of(regions)))
+  spec given = (old self).regions_of(regions)
+  claim @extends(old self) and @has(result) and boards.offsets_the_rest(@game(result), given, at)
+
+  spec before = self
+  value = @value_of(regions[at].left, regions[at].right)
+
+  // One subtraction is the quick way among many small regions. But it plays the region against its
+  // own copy in the total, which for a large one costs far more than adding up the others again.
+  // Large means over a quarter of the board, so at most three regions go that way.
+  if 4 * @store.size_of(value.id) <= board_size or 4 * @store.size_of(total.id) <= board_size {
+    needed = @subtract(value, total)
+    proof boards.difference_offsets(given, at, @game(value), @game(total), @game(needed))
+    return needed
+  }
+
+  others = regions[..at] + regions[at + 1..]
+  proof @keeps_regions(before, regions)
+  prove @regions_of(others) == given.without(at)
+  rest = @total(others)
+  needed = @negate(rest)
+  proof boards.negative_offsets(given, at, @game(rest), @game(needed))
+  needed
+}
+
+// The sizes of all the regions' standard forms, added up.
+fn Table.board_size(edit self, regions: [Region]) -> i128 {
+  claim @extends(old self)
+
+  spec before = self
+  var size: i128 = 0
+  for region in regions {
+    invariant @extends(before)
+
+    value = @value_of(region.left, region.right)
+    size += @store.size_of(value.id)
+  }
+
+  size
 }
 
 // Returns the region that begins at `start`, where `moves` lists the positions that a player can

@@ -93,6 +93,22 @@ pub fn Store.moves(edit self, id: Id, player: Player) -> List<Id> {
   }
 }
 
+// Roughly how many positions a sum has to play out in this game. It's only a guide to cost.
+pub fn Store.size_of(self, id: Id) -> i128 {
+  var size: i128 = 0, seen = Set<Id>(), waiting = [id].list()
+  while waiting.pop() is some(next) {
+    if seen.has(next) { continue }
+    seen.add(next)
+    size += 1
+    match @nodes[next] {
+      :simple(simple) => size += simple.heap
+      :form(form) => waiting += form.left + form.right
+    }
+  }
+
+  size
+}
+
 // Returns the id of a standard form, and adds the form if it's new.
 fn Store.intern(edit self, take node: Node) -> Id {
   proved require describes(@games, node, node_game(@games, node))

@@ -1,5 +1,5 @@
 // Runs the largest games that README.md says will work, on a real stack.
-import game_values { Move, Table }
+import game_values { Move, Region, Table }
 
 fn confirm(is_right: Bool, what: Str) {
   if not is_right { panic("wrong: {what}") }
@@ -26,6 +26,9 @@ fn a_deep_form() {
   for _ in 0..depth { value = table.value_of([zero], [value]) }
   confirm(table.text(value) == "\{0|".repeat(depth) + "*" + "}".repeat(depth), "a deep form's text")
   confirm(table.outcome(table.negate(value)) == :right_wins, "a deep form's negative")
+
+  move = table.winning_move([Region { left: [zero], right: [value] }], :left)
+  confirm(move == Move { region: 0, option: 0 }, "the move in a deep form")
 }
 
 fn main() {

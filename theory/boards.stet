@@ -77,6 +77,19 @@ pub proof fn difference_offsets(regions: [Game], at: Int, value: Game, total: Ga
   games.equal_through(plus(needed, rest), plus(mirror, plus(value, rest)), Game {})
 }
 
+pub proof fn negative_offsets(regions: [Game], at: Int, rest: Game, needed: Game) {
+  require 0 <= at < regions.size, equal(rest, board(regions.without(at)))
+  require equal(needed, negative(rest))
+  claim offsets_the_rest(needed, regions, at)
+
+  (others, mirror) = (board(regions.without(at)), negative(rest))
+  games.equal_sums(needed, others, mirror, rest)
+  games.commutes(mirror, rest)
+  games.inverse(rest)
+  games.equal_through(plus(mirror, rest), plus(rest, mirror), Game {})
+  games.equal_through(plus(needed, others), plus(mirror, rest), Game {})
+}
+
 // A move wins exactly when it makes up for all the other regions.
 pub proof fn judges_move(player: Player, regions: [Game], region: Int, option: Int, needed: Game) {
   require offsets_the_rest(needed, regions, region),
