@@ -100,3 +100,12 @@ test "a game can last longer than the call stack is deep" {
   region = table.explore(100_001, (n, _) => take_up_to(1, n))
   expect table.as_heap(table.total([region])) == 1
 }
+
+test "a large heap is recognized when the players list its moves in opposite orders" {
+  var table = Table.new()
+  region = table.explore(1000, (n, player) => {
+    if player is :left { take_up_to(n, n) } else { take_up_to(n, n).reversed() }
+  })
+
+  expect table.as_heap(table.total([region])) == 1000
+}
