@@ -29,3 +29,22 @@ test "finding a move costs at most a few totals for each region, however long on
   for player in Player.all { _ = table.winning_move(regions, player) }
   expect table.store.nodes.size <= 4 * regions.size * cost_of_total
 }
+
+// The same moves in a new order, with some of them twice.
+fn relisted(edit rng: random.Rng, moves: [Value]) -> List<Value> {
+  var listed = moves.flat_map(move => List.filled(1 + rng.below(2), move))
+  rng.shuffle(edit listed)
+  listed
+}
+
+test "a choice of heaps that both players have isn't played out, however each lists it" (
+  sizes: List<u8>,
+  whole: i8,
+  seed: u64,
+) {
+  var table = Table.new(), rng = random.new(seed)
+  heaps = sizes.map(size => table.add(table.integer(whole), table.heap(size)))
+  made = table.store.nodes.size
+  _ = table.value_of(relisted(edit rng, heaps), relisted(edit rng, heaps))
+  expect table.store.nodes.size <= made + 1
+}
