@@ -40,6 +40,41 @@ spec fn Store.simples_of(self, ids: [Id]) -> [Simple] {
   })
 }
 
+spec fn have_same_ids(a: [Id], b: [Id]) -> Bool {
+  (every id in a { b.has(id) }) and every id in b { a.has(id) }
+}
+
+// If the players have the same moves, Left's list can stand for both.
+proof fn Store.shares_moves(self, form: Form) {
+  require @has_form(form), have_same_ids(form.left, form.right)
+
+  spec left = @games_of(form.left)
+  spec alike = Game { left, right: left }
+  claim every game: Game {
+    if equal(game, alike) { equal(game, @game_of(form)) }
+  }
+
+  right = @games_of(form.right)
+  prove every at, id in form.left { equal(left[at], left[at]) and right.has(left[at]) } by {
+    prove form.right.has(id)
+    games.reflexive(left[at])
+  }
+
+  prove every at, id in form.right { equal(right[at], right[at]) and left.has(right[at]) } by {
+    prove form.left.has(id)
+    games.reflexive(right[at])
+  }
+
+  standard.alike_if_covering(:left, left, left)
+  standard.alike_if_covering(:right, left, right)
+  standard.equal_if_alike(@game_of(form), alike)
+  prove every game: Game {
+    if equal(game, alike) { equal(game, @game_of(form)) }
+  } by {
+    games.equal_through(game, alike, @game_of(form))
+  }
+}
+
 // A standard form that equals a number plus a heap has the moves that `recognize` looks for.
 proof fn Store.is_recognizable(self, form: Form) {
   require @has_form(form), @is_standard(form), numbers.is_simple(@game_of(form))
