@@ -1,3 +1,4 @@
+import big
 import game_values { Dyadic, Table, Value }
 import ./model
 
@@ -116,4 +117,12 @@ test "standard forms are written as in the books, whichever was made first" {
     table.value_of([one], [up]),
   ]
   expect values.map(value => table.text(value)).join(" ") == `0 * *2 1* 1*2 {*,0|0} {1|{0|*}}`
+}
+
+test "two fractions with millions of binary digits add up to a whole number" {
+  var table = Table.new()
+  (digits, one) = (4_000_000, big.Integer.from_int(1))
+  tiny = table.number(Dyadic.new(one, digits))
+  rest = table.number(Dyadic.new(one.shl(digits).sub(one), digits))
+  expect table.add(tiny, rest) == table.integer(1)
 }
