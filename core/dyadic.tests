@@ -1,3 +1,5 @@
+import random
+
 fn over(numerator: Int, denominator: Int) -> Dyadic {
   Dyadic.fraction(numerator, denominator) else panic("the tests only use powers of two")
 }
@@ -39,4 +41,16 @@ test "no number has other moves" {
   expect Dyadic.with_moves(over(0, 1), over(2, 1)) is none
   expect Dyadic.with_moves(over(1, 2), none) is none
   expect Dyadic.with_moves(none, over(1, 1)) is none
+}
+
+// At these lengths, only a reduction that takes many digits at a time can finish.
+test "a long fraction is reduced, however many of its digits cancel" (seed: u64) {
+  var rng = random.new(seed)
+  odd = big.Integer.from_int(2 * rng.below(1000) - 999)
+  zeros = rng.below(1_000_000)
+  for exponent in [0, rng.below(1_000_000), zeros, zeros + 1, 1 << 50] {
+    reduced = Dyadic.new(odd.shl(zeros), exponent)
+    expect reduced.numerator == odd.shl(max(zeros - exponent, 0))
+    expect reduced.exponent == max(exponent - zeros, 0)
+  }
 }
