@@ -31,13 +31,26 @@ pub fn Dyadic.new(take numerator: big.Integer, exponent: Size) -> Dyadic {
 
   spec given = numerator.value()
   if numerator.is_zero() { return Dyadic { numerator, exponent: 0 } }
-  var top = numerator, halvings = exponent
+
+  // Zeros are dropped many at a time, since each shift copies the number. `trailing_zeros` would
+  // count them, but it has no claim to prove this by.
+  var top = numerator, halvings = exponent, step = exponent
   while halvings > 0 and not top.magnitude.is_odd() {
     invariant halvings <= exponent and top.value() * Int(2).power(exponent - halvings) == given
-    decreases halvings
+    invariant step > 0 or halvings == 0
+    decreases halvings + step
 
-    top = top.shr(1)
-    halvings -= 1
+    step = min(step, halvings)
+    proof same_power(step)
+    if top.magnitude.low_bits(step).is_zero() {
+      spec longer = top.value()
+      top = top.shr(step)
+      proof divides_exactly(longer, Int(2).power(step), top.value())
+      proof powers_multiply(step, exponent - halvings)
+      halvings -= step
+    } else {
+      step /= 2
+    }
   }
 
   Dyadic { numerator: top, exponent: halvings }
@@ -62,8 +75,7 @@ pub fn Dyadic.fraction(numerator: Int, denominator: Int) -> Dyadic? {
   proof {
     prove denominator == 1 << exponent
     prove denominator == Int(2).power(exponent)
-    prove Int(2).power(exponent)
-      == Int(2).power(exponent - reduced.exponent) * Int(2).power(reduced.exponent)
+    powers_multiply(exponent - reduced.exponent, reduced.exponent)
   }
 
   reduced
@@ -206,4 +218,18 @@ proof fn same_power(count: Int) {
   claim big.power(2, count) == Int(2).power(count)
 
   if count > 0 { same_power(count - 1) }
+}
+
+proof fn powers_multiply(a: Int, b: Int) {
+  require a >= 0, b >= 0
+  claim Int(2).power(a + b) == Int(2).power(a) * Int(2).power(b)
+
+  if a > 0 { powers_multiply(a - 1, b) }
+}
+
+// Rounding down loses nothing from a multiple of the divisor.
+proof fn divides_exactly(n: Int, divisor: Int, quotient: Int) {
+  require divisor > 0, max(n, -n) % divisor == 0
+  require quotient * divisor <= n < (quotient + 1) * divisor
+  claim quotient * divisor == n
 }
