@@ -3,6 +3,8 @@
 ## Open questions
 - SPEC.md doesn't say what a game that can repeat a position is worth. Conway's values need play to end, so such a region is refused.
 - "Simple take-away heaps" is read as Nim heaps, whose values are `*`, `*2` and so on. Any game in which both players have the same moves gets one of those values.
+- SPEC.md gives no sizes. Are heaps of more than a few hundred needed beside games that aren't numbers or heaps, or forms that are nested over 100,000 deep? The first are slow and the second can panic, as README.md says. They'd need new theorems about heaps, and sums and comparisons that don't recurse.
+- Does rule 7 have to hold against someone who picks numbers to break it? Today it only holds against accidents. A cryptographic hash would close that, but make each value larger and slower to create.
 
 ## Rules that must always hold
 1. Simplifying a region never changes what it's worth, whatever is added to it.
@@ -11,7 +13,7 @@
 4. A comparison tells the truth, including when neither game is greater and they aren't equal.
 5. A recommended move is one that I listed, and leaves my opponent losing against best play. If I have such a move, I'm given one.
 6. A game that equals a number or a heap is always recognized as one, exactly.
-7. A value from another table is never taken for a different game.
+7. A value from another table is never taken for a different game, unless two 64-bit hashes agree.
 
 ## Other rules
 - A position counts as repeated if any run of moves leads back to it, even one in which a player moves twice running, since the other may be playing elsewhere. So passing isn't allowed.

@@ -71,11 +71,12 @@ Values from one table are `==` exactly when their games are equal. To compare ga
 | The same among 10, or 12, regions like `{{9\|2}\|{-1\|-7}}` | 3 s, or 18 s | 340 MB, or 1.6 GB |
 
 - The standard form of a sum of many urgent regions grows exponentially, as the last row shows, and its `text` grows faster still.
-- Numbers of any size are cheap. So are heaps, as long as they're only added to or compared with numbers and heaps. Anywhere else a heap's moves are played out, so `{0|*}` plus a heap of 300 takes 6 s.
-- A standard form that's nested 100,000 deep works, but one that's 300,000 deep overflows the stack, which panics. Numbers and heaps don't count as nested.
+- Whole numbers of any size are cheap, and so are fractions of up to some 10,000 binary digits. Simplifying a game can play out a fraction's moves, which at 100,000 digits takes 1.2 GB.
+- Heaps are cheap as long as they're only added to or compared with numbers and heaps. Anywhere else a heap's moves are played out. So `{0|*}` plus a heap of 300 takes 6 s, which grows as the cube of the heap, and a heap of a trillion runs out of memory.
+- A standard form that's nested 100,000 deep works, but one that's 300,000 deep overflows the stack, which panics. Whole numbers and heaps don't count as nested. A sum visits each pair of positions, so two deep forms cost far more than one: at 1,000 deep, a form minus itself takes 2 s.
 
 ## What's proved
-The claims compare each answer with the whole tree of the game's moves. theory/games.stet, numbers.stet, boards.stet, charts.stet and notation.stet define the terms. They cover the calls that return or fail, and rely on the claims of Stet's `big` package.
+The claims compare each answer with the whole tree of the game's moves. theory/games.stet, numbers.stet, standard.stet, boards.stet, charts.stet and notation.stet define the terms. They cover the calls that return or fail, and rely on the claims of Stet's `big` package.
 
 - Each move in an explored region has the value of the parts that your rules say it leaves, played side by side. The moves are all there, in your order.
 - A game in which a position can come up again never gets a region. One is only refused with `Repeats` if the position that's named can come up again.
@@ -93,9 +94,10 @@ proved.stet joins these up, from the rules that are given to `explore_parts` to 
 ### Where the proofs stop
 - Exploring is proved for positions that are Ints, with any rules, and for the demo's positions and rules. The code is the same for your own type of position, but Stet proves it for each type separately.
 - Those proofs take your rules to depend on nothing but the position and the player, and to change nothing.
+- They don't cover rules that fail with a `Repeats` of their own, as by exploring another game. That's passed on like any failure, so it names a position of that other game.
 
 ### Checked at run time
-A value from another table is caught by a 64-bit hash of all that its table had made by then. It's proved that no call returns if `has` is false for one of its values, and that the words which are hashed for a value leave out nothing that the table stores of it. Hashing those words, and `has` itself, are only tested, and two hashes could agree by chance.
+A value from another table is caught by a 64-bit hash of all that its table had made by then. It's proved that no call returns if `has` is false for one of its values, and that the words which are hashed for a value leave out nothing that the table stores of it. Hashing those words, and `has` itself, are only tested, and two hashes could agree by chance. The hash is there to catch mistakes: someone who chooses the numbers can easily make two agree.
 
 ### Only tested
 - That calls end, and don't panic on a table's own values. test/large.stet runs the Nim heaps, the million moves and the form that's 100,000 deep.

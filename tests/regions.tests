@@ -95,6 +95,14 @@ test "the rules can stop an endless search by failing" {
   expect table.explore(0, (n, _) => if n < 100 { [n + 1] } else { fail TooFar {} }) fails TooFar {}
 }
 
+test "a Repeats that the rules fail with is passed on as it is" {
+  var table = Table.new(), other = Table.new()
+  expect table.explore(0, (_, _) => {
+    _ = other.explore(77, (n, _) => [n])
+    List<Int>()
+  }) fails Repeats { position: 77 }
+}
+
 test "a game can last longer than the call stack is deep" {
   var table = Table.new()
   region = table.explore(100_001, (n, _) => take_up_to(1, n))
