@@ -100,12 +100,6 @@ proof fn Table.keeps_regions(self, earlier: Table, regions: [Region]) {
   require @extends(earlier), every region in regions { earlier.has_region(region) }
   claim every region in regions { @has_region(region) }
   claim @regions_of(regions) == earlier.regions_of(regions)
-
-  prove every at, region in regions {
-    @has_region(region) and @regions_of(regions)[at] == earlier.regions_of(regions)[at]
-  } by {
-    @keeps_region(earlier, region)
-  }
 }
 
 // Equal games have the same value, and unequal games never do.

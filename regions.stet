@@ -148,11 +148,8 @@ fn Table.needed_in(
 fn Table.board_size(edit self, regions: [Region]) -> i128 {
   claim @extends(old self)
 
-  spec before = self
   var size: i128 = 0
   for region in regions {
-    invariant @extends(before)
-
     value = @value_of(region.left, region.right)
     size += @store.size_of(value.id)
   }

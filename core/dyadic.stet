@@ -37,6 +37,8 @@ pub fn Dyadic.new(take numerator: big.Integer, exponent: Size) -> Dyadic {
   var top = numerator, halvings = exponent, step = exponent
   while halvings > 0 and not top.magnitude.is_odd() {
     invariant halvings <= exponent and top.value() * Int(2).power(exponent - halvings) == given
+
+    // An even number always allows a step of one, so the step never falls to zero.
     invariant step > 0 or halvings == 0
     decreases halvings + step
 

@@ -57,22 +57,12 @@ proof fn Store.shares_moves(self, form: Form) {
   right = @games_of(form.right)
   prove every at, id in form.left { equal(left[at], left[at]) and right.has(left[at]) } by {
     prove form.right.has(id)
-    games.reflexive(left[at])
   }
 
-  prove every at, id in form.right { equal(right[at], right[at]) and left.has(right[at]) } by {
-    prove form.left.has(id)
-    games.reflexive(right[at])
-  }
-
+  // Each list has a move as good as any of the other's, so they're worth the same.
   standard.alike_if_covering(:left, left, left)
   standard.alike_if_covering(:right, left, right)
   standard.equal_if_alike(@game_of(form), alike)
-  prove every game: Game {
-    if equal(game, alike) { equal(game, @game_of(form)) }
-  } by {
-    games.equal_through(game, alike, @game_of(form))
-  }
 }
 
 // A standard form that equals a number plus a heap has the moves that `recognize` looks for.

@@ -83,6 +83,8 @@ pub proof fn negative_offsets(regions: [Game], at: Int, rest: Game, needed: Game
   claim offsets_the_rest(needed, regions, at)
 
   (others, mirror) = (board(regions.without(at)), negative(rest))
+
+  // needed + others = -rest + rest = 0.
   games.equal_sums(needed, others, mirror, rest)
   games.commutes(mirror, rest)
   games.inverse(rest)
