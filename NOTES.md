@@ -1,10 +1,7 @@
 # Notes
 
 ## Open questions
-- SPEC.md doesn't say what a game that can repeat a position is worth. Conway's values need play to end, so such a region is refused.
-- "Simple take-away heaps" is read as Nim heaps, whose values are `*`, `*2` and so on. Any game in which both players have the same moves gets one of those values.
-- SPEC.md gives no sizes. Are heaps of more than a few hundred needed beside games that aren't numbers or heaps, or forms that are nested over 100,000 deep? The first are slow and the second can panic, as README.md says. They'd need new theorems about heaps, and sums and comparisons that don't recurse.
-- Does rule 7 have to hold against someone who picks numbers to break it? Today it only holds against accidents. A cryptographic hash would close that, but make each value larger and slower to create.
+None.
 
 ## Rules that must always hold
 1. Simplifying a region never changes what it's worth, whatever is added to it.
@@ -13,7 +10,10 @@
 4. A comparison tells the truth, including when neither game is greater and they aren't equal.
 5. A recommended move is one that I listed, and leaves my opponent losing against best play. If I have such a move, I'm given one.
 6. A game that equals a number or a heap is always recognized as one, exactly.
-7. A value from another table is never taken for a different game, unless two 64-bit hashes agree.
+7. A value from another table is never taken for a different game, unless two 64-bit hashes agree. That only has to guard against accidents.
+8. The estimate never misleads. Left's stop of the whole board lies between the mean and the mean plus the margin, and Right's between the mean minus the margin and the mean, ends included.
+9. If I have a winning move, the best move is one. It's said to win exactly when it leaves my opponent losing against best play.
+10. Cooling two games by the same amount and adding them gives the same value as cooling their sum.
 
 ## Other rules
 - A position counts as repeated if any run of moves leads back to it, even one in which a player moves twice running, since the other may be playing elsewhere. So passing isn't allowed.
@@ -21,3 +21,5 @@
 - `text` sorts each player's options by their bytes, so `{*,0|0}` has the star first. Only numbers and heaps get short names, so "up" is written `{0|*}`.
 - `explore` remembers positions for one call only. A second call asks the rules again.
 - Two tables that have made the same values in the same order accept each other's, since those mean the same games.
+- A negative amount of cooling is refused even for a number. But another table's value panics first, whatever the amount.
+- The best move needn't be in the most urgent region.
