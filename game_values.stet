@@ -2,7 +2,7 @@
 
 pub module
 
-part regions, meaning
+part regions, measures, meaning
 
 import ./core/dyadic
 import ./core/player as players

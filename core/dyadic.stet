@@ -113,6 +113,11 @@ pub fn Dyadic.compare(self, other: Dyadic) -> Int {
   @numerator_at(exponent).compare(other.numerator_at(exponent))
 }
 
+// Whether the player would rather have this score than the other.
+pub fn Dyadic.is_better(self, player: Player, other: Dyadic) -> Bool {
+  @compare(other) == player.sign()
+}
+
 // The numerator that this number has over the denominator 2^exponent.
 fn Dyadic.numerator_at(self, exponent: Size) -> big.Integer {
   require exponent >= @exponent

@@ -1,5 +1,5 @@
 // Keeps each standard form once, so that two games are equal exactly when their ids are.
-part meaning, simplify_lemmas, order, simplify, arithmetic, writing_lemmas, writing
+part meaning, simplify_lemmas, order, simplify, arithmetic, stops, writing_lemmas, writing
 
 import ./dyadic { Dyadic }
 import ./player { Player }
@@ -36,6 +36,7 @@ pub type Store {
   comparisons: Map<(Id, Id), Bool> = Map(),
   sums: Map<(Id, Id), Id> = Map(),
   negatives: Map<Id, Id> = Map(),
+  stops: Map<(Id, Player), Dyadic> = Map(),
   // The tree that each node stands for.
   games: ProofOnly<List<Game>> = proof_only([]),
 }

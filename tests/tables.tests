@@ -52,6 +52,7 @@ type Call =
   | as_number
   | as_heap
   | text
+  | stop
 
 fn make_call(take table: Table, call: Call, own: Value, given: Value) {
   region = Region { left: [own], right: [given] }
@@ -75,6 +76,7 @@ fn make_call(take table: Table, call: Call, own: Value, given: Value) {
     :as_number => _ = table.as_number(given)
     :as_heap => _ = table.as_heap(given)
     :text => _ = table.text(given)
+    :stop => _ = table.stop(given, :left)
   }
 }
 
