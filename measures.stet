@@ -7,3 +7,18 @@ pub fn Table.stop(edit self, value: Value, player: Player) -> Dyadic {
 
   @store.stop(@id(value), player)
 }
+
+// What a game is worth on average: its stop, once it has been cooled by its temperature.
+pub fn Table.mean(edit self, value: Value) -> Dyadic {
+  claim (old self).has(value)
+
+  @store.thermograph(@id(value)).mean()
+}
+
+// How urgent a game is: the least cooling that makes its two stops equal. A number has none, and so
+// is less urgent than a heap, whose temperature is 0.
+pub fn Table.temperature(edit self, value: Value) -> Dyadic? {
+  claim (old self).has(value)
+
+  @store.thermograph(@id(value)).temperature
+}

@@ -103,6 +103,18 @@ pub fn Dyadic.add(self, other: Dyadic) -> Dyadic {
   Dyadic.new(@numerator_at(exponent).add(other.numerator_at(exponent)), exponent)
 }
 
+pub fn Dyadic.subtract(self, other: Dyadic) -> Dyadic { @add(other.negate()) }
+
+internal fn Dyadic.half(self) -> Dyadic { Dyadic.new(@numerator, @exponent + 1) }
+
+// This amount in the player's favor.
+internal fn Dyadic.toward(self, player: Player) -> Dyadic {
+  match player {
+    :left => self
+    :right => @negate()
+  }
+}
+
 // Returns -1, 0 or 1, as this number is less than, equal to or greater than the other.
 pub fn Dyadic.compare(self, other: Dyadic) -> Int {
   spec common = max(@exponent, other.exponent)

@@ -1,10 +1,19 @@
 // Keeps each standard form once, so that two games are equal exactly when their ids are.
-part meaning, simplify_lemmas, order, simplify, arithmetic, stops, writing_lemmas, writing
+part meaning
+part simplify_lemmas
+part order
+part simplify
+part arithmetic
+part stops
+part thermographs
+part writing_lemmas
+part writing
 
 import ./dyadic { Dyadic }
 import ./player { Player }
 import ./simple { HeapSize, Simple }
 import ./stamp
+import ./wall { Wall }
 import ../theory/composing
 import ../theory/games { Game, any_as_good, as_good, equal, negative, plus }
 import ../theory/notation
@@ -37,6 +46,7 @@ pub type Store {
   sums: Map<(Id, Id), Id> = Map(),
   negatives: Map<Id, Id> = Map(),
   stops: Map<(Id, Player), Dyadic> = Map(),
+  thermographs: Map<Id, Thermograph> = Map(),
   // The tree that each node stands for.
   games: ProofOnly<List<Game>> = proof_only([]),
 }

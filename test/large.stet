@@ -1,5 +1,5 @@
 // Runs the largest games that README.md says will work, on a real stack.
-import game_values { Move, Region, Table }
+import game_values { Dyadic, Move, Player, Region, Table }
 
 fn confirm(is_right: Bool, what: Str) {
   if not is_right { panic("wrong: {what}") }
@@ -29,10 +29,34 @@ fn a_deep_form() {
 
   move = table.winning_move([Region { left: [zero], right: [value] }], :left)
   confirm(move == Move { region: 0, option: 0 }, "the move in a deep form")
+
+  confirm(Player.all.all(player => table.stop(value, player).is_zero()), "a deep form's stops")
+  confirm(table.mean(value).is_zero(), "a deep form's mean")
+  confirm(table.temperature(value) == Dyadic.from_int(0), "a deep form's temperature")
+}
+
+// Each level is more urgent than the one inside it, and adds a corner to the thermograph.
+fn a_deep_urgent_form() {
+  depth = 100_000
+  var table = Table.new()
+  var value = table.zero(), mean = 0
+  for level in 1..=depth {
+    if level % 2 == 0 {
+      value = table.value_of([table.integer(mean + 2 * level)], [value])
+      mean += level
+    } else {
+      value = table.value_of([value], [table.integer(mean - 2 * level)])
+      mean -= level
+    }
+  }
+
+  confirm(table.mean(value) == Dyadic.from_int(mean), "an urgent form's mean")
+  confirm(table.temperature(value) == Dyadic.from_int(depth), "an urgent form's temperature")
 }
 
 fn main() {
   a_million_moves()
   large_heaps()
   a_deep_form()
+  a_deep_urgent_form()
 }

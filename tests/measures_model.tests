@@ -11,6 +11,58 @@ pub fn stop(edit table: Table, value: Value, player: Player) -> Dyadic {
   if player is :left { stops[stops.size - 1] } else { stops[0] }
 }
 
+// Remembers each value's mean and temperature, since cooling asks for them again and again.
+pub data Cooler { known: Map<Text, (Dyadic, Dyadic)> = Map() }
+
+pub fn Cooler.cool(edit self, edit table: Table, value: Value, tax: Dyadic) -> Value {
+  (mean, temperature) = @mean_and_temperature(edit table, value)
+  limit = temperature else return value
+  if tax.compare(limit) > 0 { table.number(mean) } else { @taxed(edit table, value, tax) }
+}
+
+fn Cooler.taxed(edit self, edit table: Table, value: Value, tax: Dyadic) -> Value {
+  paid = table.number(tax)
+  left = table.options(value, :left).map(move => table.subtract(@cool(edit table, move, tax), paid))
+  right = table.options(value, :right).map(move => table.add(@cool(edit table, move, tax), paid))
+  table.value_of(left, right)
+}
+
+// Searches by halves for the least tax that makes the stops equal.
+pub fn Cooler.mean_and_temperature(
+  edit self,
+  edit table: Table,
+  value: Value,
+) -> (Dyadic, Dyadic?) {
+  if table.as_number(value) is some(number) { return (number, none) }
+  name = table.text(value)
+  if @known.get(name) is some((mean, temperature)) { return (mean, temperature) }
+
+  var low = 0, high = 256 << digits
+  while low < high {
+    middle = (low + high) / 2
+    if @has_equal_stops(edit table, value, steps(middle)) {
+      high = middle
+    } else {
+      low = middle + 1
+    }
+  }
+
+  cooled = @taxed(edit table, value, steps(low))
+  mean = stop(edit table, cooled, :left)
+  @known[name] = (mean, steps(low))
+  (mean, steps(low))
+}
+
+fn Cooler.has_equal_stops(edit self, edit table: Table, value: Value, tax: Dyadic) -> Bool {
+  cooled = @taxed(edit table, value, tax)
+  stop(edit table, cooled, :left) == stop(edit table, cooled, :right)
+}
+
+// No temperature of the games below has more binary digits than this after the point.
+const digits = 12
+
+fn steps(count: Int) -> Dyadic { Dyadic.new(big.Integer.from_int(count), digits) }
+
 pub fn eighths(count: Int) -> Dyadic { Dyadic.new(big.Integer.from_int(count), 3) }
 
 // A region whose lines of play reach a number or a heap within `depth` moves. Most moves gain a

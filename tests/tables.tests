@@ -53,6 +53,8 @@ type Call =
   | as_heap
   | text
   | stop
+  | mean
+  | temperature
 
 fn make_call(take table: Table, call: Call, own: Value, given: Value) {
   region = Region { left: [own], right: [given] }
@@ -77,6 +79,8 @@ fn make_call(take table: Table, call: Call, own: Value, given: Value) {
     :as_heap => _ = table.as_heap(given)
     :text => _ = table.text(given)
     :stop => _ = table.stop(given, :left)
+    :mean => _ = table.mean(given)
+    :temperature => _ = table.temperature(given)
   }
 }
 
