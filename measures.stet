@@ -22,3 +22,20 @@ pub fn Table.temperature(edit self, value: Value) -> Dyadic? {
 
   @store.thermograph(@id(value)).temperature
 }
+
+// A game can't be cooled by less than nothing.
+pub data NegativeCooling { amount: Dyadic }
+
+pub NegativeCooling is Shown {
+  fn text(self) -> Text { "can't cool a game by {@amount}, which is negative" }
+}
+
+// The value of the same game if each move cost its player `amount`. That's just the mean, once the
+// amount is more than the temperature.
+pub fn Table.cool(edit self, value: Value, amount: Dyadic) -> Value fails NegativeCooling {
+  claim (old self).has(value)
+
+  id = @id(value)
+  if amount.numerator.sign() < 0 { fail NegativeCooling { amount } }
+  @value(@store.cool(id, amount))
+}

@@ -1,13 +1,6 @@
 // Keeps each standard form once, so that two games are equal exactly when their ids are.
-part meaning
-part simplify_lemmas
-part order
-part simplify
-part arithmetic
-part stops
-part thermographs
-part writing_lemmas
-part writing
+part meaning, simplify_lemmas, order, simplify, arithmetic, writing_lemmas, writing
+part stops, thermographs, cooling
 
 import ./dyadic { Dyadic }
 import ./player { Player }

@@ -33,6 +33,8 @@ fn a_deep_form() {
   confirm(Player.all.all(player => table.stop(value, player).is_zero()), "a deep form's stops")
   confirm(table.mean(value).is_zero(), "a deep form's mean")
   confirm(table.temperature(value) == Dyadic.from_int(0), "a deep form's temperature")
+  confirm(table.cool(value, Dyadic.from_int(0)) == value, "a deep form cooled by 0")
+  confirm(table.cool(value, Dyadic.from_int(1)) == zero, "a deep form cooled by 1")
 }
 
 // Each level is more urgent than the one inside it, and adds a corner to the thermograph.
@@ -52,6 +54,9 @@ fn a_deep_urgent_form() {
 
   confirm(table.mean(value) == Dyadic.from_int(mean), "an urgent form's mean")
   confirm(table.temperature(value) == Dyadic.from_int(depth), "an urgent form's temperature")
+
+  cooled = table.cool(value, Dyadic.from_int(1))
+  confirm(table.temperature(cooled) == Dyadic.from_int(depth - 1), "an urgent form cooled by 1")
 }
 
 fn main() {

@@ -55,6 +55,7 @@ type Call =
   | stop
   | mean
   | temperature
+  | cool
 
 fn make_call(take table: Table, call: Call, own: Value, given: Value) {
   region = Region { left: [own], right: [given] }
@@ -81,6 +82,7 @@ fn make_call(take table: Table, call: Call, own: Value, given: Value) {
     :stop => _ = table.stop(given, :left)
     :mean => _ = table.mean(given)
     :temperature => _ = table.temperature(given)
+    :cool => _ = table.cool(given, Dyadic.from_int(0))
   }
 }
 
