@@ -39,3 +39,37 @@ pub fn Table.cool(edit self, value: Value, amount: Dyadic) -> Value fails Negati
   if amount.numerator.sign() < 0 { fail NegativeCooling { amount } }
   @value(@store.cool(id, amount))
 }
+
+// Roughly what a board is worth. Whoever moves first scores at least `mean`, and at most `margin`
+// more, in their own favor.
+pub data Estimate {
+  mean: Dyadic,
+  // The temperature of the most urgent region, or 0 if there's none.
+  margin: Dyadic,
+  // The first of the regions that have the highest temperature, or none if all are numbers.
+  most_urgent: Size?,
+}
+
+// Measures each region by itself, so it serves boards that are far too large to add up.
+pub fn Table.estimate(edit self, regions: [Region]) -> Estimate {
+  claim every region in regions { (old self).has_region(region) }
+
+  @check_regions(regions)
+  zero = Dyadic.from_int(0)
+  var estimate = Estimate { mean: zero, margin: zero, most_urgent: none }
+  for at, region in regions {
+    value = @value_of(region.left, region.right)
+    estimate = estimate.adding(at, @mean(value), @temperature(value))
+  }
+
+  estimate
+}
+
+fn Estimate.adding(self, region: Size, mean: Dyadic, temperature: Dyadic?) -> Estimate {
+  total = @mean.add(mean)
+  if temperature is some(margin) and (@most_urgent is none or margin.compare(@margin) > 0) {
+    return Estimate { mean: total, margin, most_urgent: region }
+  }
+
+  Estimate { ..self, mean: total }
+}

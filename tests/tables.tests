@@ -56,6 +56,7 @@ type Call =
   | mean
   | temperature
   | cool
+  | estimate
 
 fn make_call(take table: Table, call: Call, own: Value, given: Value) {
   region = Region { left: [own], right: [given] }
@@ -83,6 +84,7 @@ fn make_call(take table: Table, call: Call, own: Value, given: Value) {
     :mean => _ = table.mean(given)
     :temperature => _ = table.temperature(given)
     :cool => _ = table.cool(given, Dyadic.from_int(0))
+    :estimate => _ = table.estimate([Region { left: [], right: [] }, region])
   }
 }
 
