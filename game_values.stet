@@ -2,7 +2,7 @@
 
 pub module
 
-part regions, measures, meaning
+part regions, measures, best_move, meaning
 
 import ./core/dyadic
 import ./core/player as players

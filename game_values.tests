@@ -30,6 +30,21 @@ test "finding a move costs at most a few totals for each region, however long on
   expect table.store.nodes.size <= 4 * regions.size * cost_of_total
 }
 
+test "the best move costs at most a few totals for each region, however many poor moves there are" (
+  seed: u64,
+) {
+  var table = Table.new(), rng = random.new(seed)
+  var regions = List.filled_by(rng.below(5), _ => table.run_of_threats(edit rng, 1))
+  regions.push(table.run_of_threats(edit rng, 1 + rng.below(40)))
+  regions.push(Region { left: List.filled_by(rng.below(200), n => table.integer(n)), right: [] })
+  rng.shuffle(edit regions)
+  _ = table.total(regions)
+  cost_of_total = table.store.nodes.size
+
+  for player in Player.all { _ = table.best_move(regions, player) }
+  expect table.store.nodes.size <= 4 * regions.size * cost_of_total
+}
+
 // The same moves in a new order, with some of them twice.
 fn relisted(edit rng: random.Rng, moves: [Value]) -> List<Value> {
   var listed = moves.flat_map(move => List.filled(1 + rng.below(2), move))

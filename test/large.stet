@@ -16,6 +16,7 @@ fn large_heaps() {
   regions = [1000, 999, 500].map(size => table.explore(size, (n, _) => List.filled_by(n, i => i)))
   move = table.winning_move(regions, :left)
   confirm(move == Move { region: 0, option: 999 ^ 500 }, "the move among large heaps")
+  confirm(table.best_move(regions, :left)?.move == move, "the best move among large heaps")
 }
 
 fn a_deep_form() {
@@ -27,8 +28,10 @@ fn a_deep_form() {
   confirm(table.text(value) == "\{0|".repeat(depth) + "*" + "}".repeat(depth), "a deep form's text")
   confirm(table.outcome(table.negate(value)) == :right_wins, "a deep form's negative")
 
-  move = table.winning_move([Region { left: [zero], right: [value] }], :left)
+  board = [Region { left: [zero], right: [value] }]
+  move = table.winning_move(board, :left)
   confirm(move == Move { region: 0, option: 0 }, "the move in a deep form")
+  confirm(table.best_move(board, :right)?.wins == false, "the best move in a deep form")
 
   confirm(Player.all.all(player => table.stop(value, player).is_zero()), "a deep form's stops")
   confirm(table.mean(value).is_zero(), "a deep form's mean")

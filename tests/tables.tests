@@ -57,6 +57,7 @@ type Call =
   | temperature
   | cool
   | estimate
+  | best_move
 
 fn make_call(take table: Table, call: Call, own: Value, given: Value) {
   region = Region { left: [own], right: [given] }
@@ -85,6 +86,7 @@ fn make_call(take table: Table, call: Call, own: Value, given: Value) {
     :temperature => _ = table.temperature(given)
     :cool => _ = table.cool(given, Dyadic.from_int(0))
     :estimate => _ = table.estimate([Region { left: [], right: [] }, region])
+    :best_move => _ = table.best_move([region], :left)
   }
 }
 
