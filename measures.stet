@@ -12,7 +12,7 @@ pub fn Table.stop(edit self, value: Value, player: Player) -> Dyadic {
 pub fn Table.mean(edit self, value: Value) -> Dyadic {
   claim (old self).has(value)
 
-  @store.thermograph(@id(value)).mean()
+  @store.mean(@id(value))
 }
 
 // How urgent a game is: the least cooling that makes its two stops equal. A number has none, and so
@@ -20,7 +20,7 @@ pub fn Table.mean(edit self, value: Value) -> Dyadic {
 pub fn Table.temperature(edit self, value: Value) -> Dyadic? {
   claim (old self).has(value)
 
-  @store.thermograph(@id(value)).temperature
+  @store.temperature(@id(value))
 }
 
 // A game can't be cooled by less than nothing.

@@ -19,9 +19,12 @@ fn Store.cooled_plus(edit self, id: Id, shift: Dyadic, edit cooling: Cooling) ->
   proved require @has(id)
 
   if cooling.done.get((id, shift)) is some(known) { return known }
-  if @thermograph(id).mean_if_frozen(cooling.tax) is some(mean) {
-    return @id_of(Simple { number: mean.add(shift) })
+  is_frozen = match @temperature(id) {
+    some(temperature) => cooling.tax.compare(temperature) > 0
+    none => true
   }
+
+  if is_frozen { return @id_of(Simple { number: @mean(id).add(shift) }) }
 
   // allow(may-not-terminate): each level makes a move in a finite game.
   left = @cooled_moves(:left, id, shift, edit cooling)
@@ -46,9 +49,4 @@ fn Store.cooled_moves(
   for move in moves { cooled.push(@cooled_plus(move, taxed, edit cooling)) }
 
   cooled
-}
-
-// The number that's left if the game is one, or if the tax is more than its temperature.
-fn Thermograph.mean_if_frozen(self, tax: Dyadic) -> Dyadic? {
-  if @temperature is some(temperature) and tax.compare(temperature) <= 0 { none } else { @mean() }
 }

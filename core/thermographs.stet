@@ -1,10 +1,8 @@
 // Finds a game's mean and temperature.
 part of store
 
-// Both stops of a game at every amount of cooling. A number has no temperature.
-pub data Thermograph { left: Wall, right: Wall, temperature: Dyadic? }
-
-pub fn Thermograph.mean(self) -> Dyadic { @left.level }
+// Both stops of a game at every amount of cooling.
+data Thermograph { left: Wall, right: Wall }
 
 fn Thermograph.wall(self, player: Player) -> Wall {
   match player {
@@ -13,10 +11,26 @@ fn Thermograph.wall(self, player: Player) -> Wall {
   }
 }
 
-pub fn Store.thermograph(edit self, id: Id) -> Thermograph {
+pub fn Store.mean(edit self, id: Id) -> Dyadic {
   proved require @has(id)
 
-  if @nodes[id] is :simple(simple) { return Thermograph.of_simple(simple) }
+  @thermograph(id).left.level()
+}
+
+// The tax from which both walls are upright. A number has no temperature.
+pub fn Store.temperature(edit self, id: Id) -> Dyadic? {
+  proved require @has(id)
+
+  if @is_number(id) { return none }
+  thermograph = @thermograph(id)
+  (left, right) = (thermograph.left.corner(), thermograph.right.corner())
+  if left.compare(right) > 0 { left } else { right }
+}
+
+fn Store.thermograph(edit self, id: Id) -> Thermograph {
+  proved require @has(id)
+
+  if @nodes[id] is :simple(simple) { return Thermograph.upright(simple.number) }
   if @thermographs.get(id) is some(known) { return known }
 
   // allow(may-not-terminate): each level makes a move in a finite game.
@@ -41,19 +55,12 @@ fn Store.wall_after_move(edit self, id: Id, player: Player) -> Wall {
   best else panic("only a number can lack a move")
 }
 
-fn Thermograph.of_simple(simple: Simple) -> Thermograph {
-  Thermograph {
-    left: Wall.upright(:left, simple.number),
-    right: Wall.upright(:right, simple.number),
-    temperature: if simple.heap > 0 { Dyadic.from_int(0) } else { none },
-  }
+fn Thermograph.upright(number: Dyadic) -> Thermograph {
+  mean = Frozen.of(number)
+  Thermograph { left: Wall.upright(:left, mean), right: Wall.upright(:right, mean) }
 }
 
 fn Thermograph.of_moves(left: Wall, right: Wall) -> Thermograph {
-  meeting = wall.meeting(left, right)
-  Thermograph {
-    left: Wall.with_choice(meeting.mean, left),
-    right: Wall.with_choice(meeting.mean, right),
-    temperature: meeting.temperature,
-  }
+  mean = Frozen.of(wall.meeting(left, right).mean)
+  Thermograph { left: Wall.with_choice(mean, left), right: Wall.with_choice(mean, right) }
 }

@@ -2,41 +2,46 @@
 import ./dyadic { Dyadic }
 import ./player { Player }
 
-// Cooling is a tax on each move. The player either settles for `level`, or pays the tax and leaves
-// the opponent the wall `below`, whichever is better. So a wall is upright above its top corner,
-// and leans the player's way under it. A game's wall shares its lower part with an option's, or a
-// deep form's walls could take quadratic space.
+// Cooling is a tax on each move. The player either settles for the wall's level, or pays the tax
+// and leaves the opponent the wall `below`, whichever is better. So a wall is upright above its top
+// corner, and leans the player's way under it. A game's wall shares its lower part with an
+// option's, or a deep form's walls could take quadratic space.
 pub type Wall {
   pub readonly player: Player,
-  pub readonly level: Dyadic,
+  // A mean can have a digit for each level of its form, so walls share it too.
+  shared_level: Frozen<Dyadic>,
   below: Frozen<Wall>? = none,
 }
 
 // The least tax at which the two stops are equal, and that stop.
 pub data Meeting { temperature: Dyadic, mean: Dyadic }
 
-pub fn Wall.upright(player: Player, take level: Dyadic) -> Wall { Wall { player, level } }
+pub fn Wall.upright(player: Player, take level: Frozen<Dyadic>) -> Wall {
+  Wall { player, shared_level: level }
+}
+
+pub fn Wall.level(self) -> read Dyadic { @shared_level.value }
 
 // The wall of a player who may settle for `level`, or move and leave the opponent `reply`. Corners
 // that the choice hides are left out.
-pub fn Wall.with_choice(level: Dyadic, reply: Wall) -> Wall {
+pub fn Wall.with_choice(level: Frozen<Dyadic>, reply: Wall) -> Wall {
   player = reply.player.opponent()
-  if not reply.level.is_better(player, level) { return Wall { player, level } }
-  if reply.below is some(next) and not next.level.is_better(player, level) {
-    further = next.below else return Wall { player, level }
+  if not reply.level().is_better(player, level.value) { return Wall.upright(player, level) }
+  if reply.below is some(next) and not next.level().is_better(player, level.value) {
+    further = next.below else return Wall.upright(player, level)
     return Wall.with_choice(level, further.value)
   }
 
-  Wall { player, level, below: Frozen.of(reply) }
+  Wall { player, shared_level: level, below: Frozen.of(reply) }
 }
 
 // What a player is left with when, at each tax, the opponent chooses between two of their walls.
 pub fn Wall.worse_of(a: Wall, b: Wall) -> Wall {
   // allow(may-not-terminate): after at most one swap, each level takes a corner off a wall.
-  if a.level.is_better(a.player, b.level) { return Wall.worse_of(b, a) }
+  if a.level().is_better(a.player, b.level()) { return Wall.worse_of(b, a) }
   next = a.below else return a
   rest = if next.below is some(further) { Wall.worse_of(further.value, b) } else { b }
-  Wall.with_choice(a.level, Wall.with_choice(next.level, rest))
+  Wall.with_choice(a.shared_level, Wall.with_choice(next.shared_level, rest))
 }
 
 // Where the two players' scores meet, if Left's best move leaves the wall `left`, and Right's
@@ -55,24 +60,24 @@ pub fn meeting(left: Wall, right: Wall) -> Meeting {
     return meeting(lower.value, right)
   }
 
-  lower = right.below else return Meeting { temperature: Dyadic.from_int(0), mean: left.level }
+  lower = right.below else return Meeting { temperature: Dyadic.from_int(0), mean: left.level() }
   meeting(left, lower.value)
 }
 
 // The same, if neither wall had a corner. A player whose side has come down to their own wall has
 // been answered, so the two taxes cancel. If both have, the sides are parallel.
 fn meeting_of_tops(left: Wall, right: Wall) -> Meeting? {
-  gap = left.level.subtract(right.level)
+  gap = left.level().subtract(right.level())
   match (left.player, right.player) {
-    (:right, :left) => Meeting { temperature: gap.half(), mean: right.level.add(gap.half()) }
-    (:right, :right) => Meeting { temperature: gap, mean: right.level }
-    (:left, :left) => Meeting { temperature: gap, mean: left.level }
+    (:right, :left) => Meeting { temperature: gap.half(), mean: right.level().add(gap.half()) }
+    (:right, :right) => Meeting { temperature: gap, mean: right.level() }
+    (:left, :left) => Meeting { temperature: gap, mean: left.level() }
     (:left, :right) => none
   }
 }
 
 // The tax from which the wall is upright.
-fn Wall.corner(self) -> Dyadic {
+pub fn Wall.corner(self) -> Dyadic {
   lower = @below else return Dyadic.from_int(0)
-  lower.level.subtract(@level).toward(@player)
+  lower.level().subtract(@level()).toward(@player)
 }
