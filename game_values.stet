@@ -2,7 +2,7 @@
 
 pub module
 
-part regions, measures, best_move, meaning
+part regions, measuring, best_move, meaning
 
 import ./core/dyadic
 import ./core/player as players
@@ -12,6 +12,7 @@ import ./theory/boards { board }
 import ./theory/charts { Line, follow, follow_unsplit }
 import ./theory/composing { are_equal }
 import ./theory/games { as_good, equal, negative, plus, wins_moving_first }
+import ./theory/measures
 import ./theory/numbers
 import ./theory/standard
 

@@ -4,6 +4,9 @@ part of game_values
 // A game as the whole tree of its moves.
 pub type Game = games.Game
 
+// Units in which to count the measures of an endgame.
+pub type Scale = measures.Scale
+
 // Positions with their moves and their trees.
 pub type Listing<Position> = charts.Listing<Position>
 pub type Chart<Position: Key> = charts.Chart<Position>

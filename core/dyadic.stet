@@ -1,6 +1,7 @@
 // The numbers that a finite game can be worth: fractions whose denominator is a power of two.
 import big
 import ./player { Player }
+import ../theory/measures { Scale }
 import ../theory/notation
 import ../theory/numbers { Name }
 
@@ -23,6 +24,20 @@ pub Dyadic is Shown {
 
 internal spec fn Dyadic.name(self) -> Name {
   Name { n: @numerator.value(), exponent: @exponent, heap: 0 }
+}
+
+pub spec fn Dyadic.fits(self, scale: Scale) -> Bool { @exponent <= scale.digits }
+
+// This number, counted on a scale that it fits.
+pub spec fn Dyadic.units(self, scale: Scale) -> Int {
+  opaque
+
+  if @fits(scale) { @name().at(scale.digits).n } else { 0 }
+}
+
+// Whether this number is just that many of the scale's units.
+pub spec fn Dyadic.is_count(self, scale: Scale, units: Int) -> Bool {
+  @fits(scale) and @units(scale) == units
 }
 
 // Returns numerator / 2^exponent.
@@ -120,6 +135,14 @@ pub fn Dyadic.compare(self, other: Dyadic) -> Int {
   spec common = max(@exponent, other.exponent)
   spec difference = @name().at(common).n - other.name().at(common).n
   claim result == if difference < 0 { -1 } else if difference == 0 { 0 } else { 1 }
+  claim every scale: Scale {
+    if @fits(scale) and other.fits(scale) {
+      (result < 0) == (@units(scale) < other.units(scale))
+        and (result > 0) == (@units(scale) > other.units(scale))
+    }
+  } by {
+    same_order(self, other, scale)
+  }
 
   exponent = max(@exponent, other.exponent)
   @numerator_at(exponent).compare(other.numerator_at(exponent))
@@ -199,6 +222,30 @@ internal proof fn same_name(a: Dyadic, b: Dyadic) {
   claim (a == b) == (a.name() == b.name())
 
   a.numerator.equals_by_value(b.numerator)
+}
+
+proof fn same_order(a: Dyadic, b: Dyadic, scale: Scale) {
+  require a.fits(scale), b.fits(scale)
+
+  spec common = max(a.exponent, b.exponent)
+  claim (a.name().at(common).n < b.name().at(common).n) == (a.units(scale) < b.units(scale))
+  claim (a.name().at(common).n > b.name().at(common).n) == (a.units(scale) > b.units(scale))
+
+  numbers.rescaled_twice(a.name(), common, scale.digits)
+  numbers.rescaled_twice(b.name(), common, scale.digits)
+}
+
+pub proof fn Dyadic.has_spare_digits(self, scale: Scale) {
+  claim if @exponent < scale.digits { @units(scale) % 2 == 0 }
+  claim if @exponent + 1 < scale.digits { @units(scale) % 4 == 0 }
+
+  if @exponent < scale.digits {
+    numbers.rescaled_twice(@name(), scale.digits - 1, scale.digits)
+  }
+
+  if @exponent + 1 < scale.digits {
+    numbers.rescaled_twice(@name(), scale.digits - 2, scale.digits)
+  }
 }
 
 proof fn move_is_unique(name: Name, player: Player, a: Dyadic?, b: Dyadic?) {

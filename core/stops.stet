@@ -4,12 +4,19 @@ part of store
 // The number at which play stops, if this player moves first and both play for the best score.
 pub fn Store.stop(edit self, id: Id, player: Player) -> Dyadic {
   proved require @has(id)
+  claim is_stop(result, player, (old self).game(id))
 
-  if @nodes[id] is :simple(simple) { return simple.number }
+  proof @node_facts(id)
+  if @nodes[id] is :simple(simple) {
+    proof stop_of_simple(simple, player)
+    return simple.number
+  }
+
   if @stops.get((id, player)) is some(known) { return known }
 
   // allow(may-not-terminate): each level makes a move in a finite game.
   stop = @best_stop(@moves(id, player), player) else panic("only a number can lack a move")
+  proof stop_of_form(stop, player, @game(id))
   @stops[(id, player)] = stop
   stop
 }
@@ -17,10 +24,18 @@ pub fn Store.stop(edit self, id: Id, player: Player) -> Dyadic {
 // The best score that the player can get by one of these moves, with the opponent to move next.
 pub fn Store.best_stop(edit self, moves: [Id], player: Player) -> Dyadic? {
   proved require @has_all(moves)
+  spec given = (old self).games_of(moves)
+  claim if result is some(best) { is_best_stop(best, player, given) } else { moves.size == 0 }
 
+  spec before = self
   var best: Dyadic? = none
-  for move in moves {
+  for at, move in moves {
+    invariant @extends(before)
+    invariant if best is some(rival) { is_best_stop(rival, player, given[..at]) } else { at == 0 }
+
     stop = @stop(move, player.opponent())
+    prove given[..at + 1] == given[..at] + [given[at]]
+    proof best_stop_grows(player, best, given[..at], stop, given[at])
     if best is some(rival) and not stop.is_better(player, rival) { continue }
     best = stop
   }

@@ -3,7 +3,7 @@ part of numbers
 
 // The number avoidance theorem.
 pub proof fn avoids_number(player: Player, game: Game, name: Name) {
-  require not is_simple(game), name.heap == 0
+  require not is_number(game, name.exponent), name.heap == 0
   decreases name.game().size()
   claim if can_match(player, name.game(), game) { can_match(player.opponent(), game, name.game()) }
 
@@ -11,7 +11,7 @@ pub proof fn avoids_number(player: Player, game: Game, name: Name) {
   moves_of_name(player, name)
   if can_match(player, name.game(), game) {
     moved = name.moved(player, 0)
-    simple_if_equal(game, moved)
+    number_if_equal(game, moved)
     avoids_number(player, game, moved)
     order_of_names(player, name, moved)
     prove every move in game.moves(opponent) {
@@ -22,13 +22,13 @@ pub proof fn avoids_number(player: Player, game: Game, name: Name) {
   }
 }
 
-pub proof fn simple_if_equal(game: Game, name: Name) {
-  claim if equal(game, name.game()) { is_simple(game) }
+proof fn number_if_equal(game: Game, name: Name) {
+  claim if name.heap == 0 and equal(game, name.game()) { is_number(game, name.exponent) }
 }
 
 // The number translation theorem: in such a sum, some move in the game is as good as the number's.
 pub proof fn translates(player: Player, game: Game, name: Name) {
-  require not is_simple(game), name.heap == 0
+  require not is_number(game, name.exponent), name.heap == 0
   claim every move in name.game().moves(player) {
     has_better_move(player, game, name.game(), plus(game, move))
   }
@@ -50,7 +50,7 @@ pub spec fn has_better_move(player: Player, game: Game, rest: Game, target: Game
 // If the number's move were better than all the others, then from any number that bounds the game
 // we could get a tighter one, forever.
 proof fn descends(player: Player, game: Game, name: Name, high: Name, low: Name) {
-  require not is_simple(game), name.heap == 0, high.heap == 0, low.heap == 0
+  require not is_number(game, name.exponent), name.heap == 0, high.heap == 0, low.heap == 0
   require high.exponent == name.exponent, low.exponent == name.exponent, name.move_count(player) > 0
   require as_good(player, high.game(), game), as_good(player, game, low.game())
   decreases max(toward(player, high.n - low.n) + loss(player, name.n, name.exponent), 0)
@@ -79,13 +79,13 @@ proof fn descends(player: Player, game: Game, name: Name, high: Name, low: Name)
 }
 
 // No game is worth more spare moves than it has positions.
-spec fn bound(player: Player, game: Game, exponent: Int) -> Name {
+pub spec fn bound(player: Player, game: Game, exponent: Int) -> Name {
   require exponent >= 0
 
   Name { n: toward(player, game.size()), exponent: 0, heap: 0 }.at(exponent)
 }
 
-proof fn is_bounded(player: Player, game: Game, exponent: Int) {
+pub proof fn is_bounded(player: Player, game: Game, exponent: Int) {
   require exponent >= 0
   claim as_good(player, bound(player, game, exponent).game(), game)
 

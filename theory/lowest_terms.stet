@@ -51,3 +51,21 @@ pub proof fn reduction_is_unique(name: Name, a: Name, b: Name) {
   games.reflexive(name.game())
   lowest_is_unique(a, b)
 }
+
+// A fraction has more positions than binary digits.
+pub proof fn digits_are_few(name: Name) {
+  require name.is_lowest()
+  decreases (name.exponent, name.heap)
+  claim name.exponent < name.game().size()
+
+  if name.heap > 0 {
+    move_of_name(:left, name, 0)
+    digits_are_few(name.moved(:left, 0))
+  } else if name.exponent > 0 {
+    player: Player = if ((name.n - 1) / 2) % 2 != 0 { :left } else { :right }
+    half = (name.n - toward(player, 1)) / 2
+    move_of_name(player, name, 0)
+    doubled_simple(half, name.exponent - 1, 0)
+    digits_are_few(Name { n: half, exponent: name.exponent - 1, heap: 0 })
+  }
+}

@@ -53,3 +53,14 @@ pub spec fn is_simple(game: Game) -> Bool {
 
   any name: Name { equal(game, name.game()) }
 }
+
+// Whether a game equals any fraction over 2^exponent.
+pub spec fn is_number(game: Game, exponent: Int) -> Bool {
+  opaque
+
+  claim if result { is_simple(game) }
+
+  any name: Name {
+    name.heap == 0 and name.exponent == exponent and equal(game, name.game())
+  }
+}

@@ -4,6 +4,9 @@ part of game_values
 // The score if this player moves first, and both play for the best one until a number is left.
 pub fn Table.stop(edit self, value: Value, player: Player) -> Dyadic {
   claim (old self).has(value)
+  claim every scale: Scale {
+    if scale.resolves(@game(value)) { result.is_count(scale, scale.stop(player, @game(value))) }
+  }
 
   @store.stop(@id(value), player)
 }

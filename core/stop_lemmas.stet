@@ -1,0 +1,75 @@
+// What a stop that's been found means, and why the search finds it.
+part of store
+
+// Whether `stop` is the player's stop in a standard form.
+pub spec fn is_stop(stop: Dyadic, player: Player, game: Game) -> Bool {
+  opaque
+
+  stop.exponent < game.size() and every scale: Scale {
+    if scale.resolves(game) { stop.units(scale) == scale.stop(player, game) }
+  }
+}
+
+// Whether `best` is the opponent's stop after one of the moves, and no move leaves a better one.
+pub spec fn is_best_stop(best: Dyadic, player: Player, moves: [Game]) -> Bool {
+  opaque
+
+  (any move in moves { is_stop(best, player.opponent(), move) }) and every scale: Scale {
+    every move in moves {
+      if best.fits(scale) and scale.resolves(move) {
+        toward(player, scale.stop(player.opponent(), move)) <= toward(player, best.units(scale))
+      }
+    }
+  }
+}
+
+proof fn stop_of_simple(named: Simple, player: Player) {
+  claim is_stop(named.number, player, named.game())
+
+  numbers.digits_are_few(named.name())
+  prove every scale: Scale {
+    if scale.resolves(named.game()) {
+      named.number.units(scale) == scale.stop(player, named.game())
+    }
+  } by {
+    numbers.rescaled(named.name(), scale.digits)
+    measures.stop_of_name(scale, player, named.name().at(scale.digits))
+  }
+}
+
+proof fn best_stop_grows(player: Player, best: Dyadic?, moves: [Game], stop: Dyadic, move: Game) {
+  require is_stop(stop, player.opponent(), move)
+  require if best is some(rival) { is_best_stop(rival, player, moves) } else { moves.size == 0 }
+
+  spec kept = if best is some(rival) and not stop.is_better(player, rival) { rival } else { stop }
+  claim is_best_stop(kept, player, moves + [move])
+}
+
+proof fn stop_of_form(best: Dyadic, player: Player, game: Game) {
+  require not numbers.is_simple(game), is_best_stop(best, player, game.moves(player))
+  claim is_stop(best, player, game)
+
+  prove best.exponent < game.size()
+  prove every scale: Scale {
+    if scale.resolves(game) { best.units(scale) == scale.stop(player, game) }
+  } by {
+    scale.is_not_simple(game)
+    scale.stop_by_moves(player, game)
+    stops = scale.stops_after(player, game.moves(player))
+    prove every at, move in game.moves(player) {
+      scale.resolves(move) and stops[at] == scale.stop(player.opponent(), move)
+    }
+  }
+}
+
+// A stop is also the score of any game that equals its own.
+pub proof fn stop_is_score(stop: Dyadic, player: Player, game: Game, other: Game, scale: Scale) {
+  require is_stop(stop, player, game), equal(game, other), scale.resolves(game)
+  claim stop.fits(scale) and stop.units(scale) % 4 == 0
+  claim stop.units(scale) == scale.stop(player, game)
+  claim stop.units(scale) == scale.score(player, other)
+
+  stop.has_spare_digits(scale)
+  scale.stop_is_near_edge(player, game)
+  scale.same_edge(player, game, other)
+}
