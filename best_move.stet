@@ -12,18 +12,42 @@ pub data BestMove {
 // Returns the move whose score is best for the player, or none if they have no move. Among equal
 // scores, a winning move comes first, and then the first listed.
 pub fn Table.best_move(edit self, regions: [Region], player: Player) -> BestMove? {
+  spec given = (old self).regions_of(regions)
   claim every region in regions { (old self).has_region(region) }
+  claim @is_best_move(result, player, given)
+  claim (result is none) == every region in given { region.moves(player).size == 0 }
+
+  // It never claims a win that isn't there, and never throws one away.
+  claim if result is some(best) {
+    best.wins == boards.is_winning_move(player, given, best.move.region, best.move.option)
+      and best.wins == wins_moving_first(player, board(given))
+  }
 
   @check_regions(regions)
+  spec before = self
   total = @total(regions)
   board_size = @board_size(regions)
   var best: BestMove? = none
   for at, region in regions {
-    if region.options(player).is_empty() { continue }
+    invariant @extends(before) and @has(total) and equal(@game(total), board(given))
+    invariant @choice(player, given).is_best(best, at)
+
+    spec earlier = @choice(player, given)
+    if region.options(player).is_empty() {
+      proof earlier.skips_region(best, at)
+      continue
+    }
+
+    proof @keeps_regions(before, regions)
     needed = @needed_in(regions, at, total, board_size)
-    best = better_of(player, best, @best_move_in(at, region.options(player), needed, player))
+    proof @keeps_region(before, region)
+    found = @best_move_in(at, region.options(player), needed, player, proof_only(given))
+    kept = better_of(player, best, found)
+    proof @choice(player, given).adds_region(earlier, best, at, found, kept)
+    best = kept
   }
 
+  proof @choice(player, given).wins_if_any_does(best)
   best
 }
 
@@ -34,31 +58,75 @@ fn Table.best_move_in(
   options: [Value],
   needed: Value,
   player: Player,
-) -> BestMove? {
-  assured = try @store.best_stop(options.map(option => option.id), player)
+  given: ProofOnly<List<Game>>,
+) -> BestMove {
+  proved require @has(needed), boards.offsets_the_rest(@game(needed), given, region)
+  proved require @has_all(options), @games_of(options) == given[region].moves(player)
+  claim @extends(old self) and @choice(player, given).is_best_in(result, region)
+
+  spec (before, moves) = (self, given[region].moves(player))
+  ids = options.map(option => option.id)
+  prove @store.games_of(ids) == moves
+  assured = @store.best_stop(ids, player) else panic("the region has a move")
+  spec leader = store.leader(assured, player, moves)
   var best: BestMove? = none
   for option, reached in options {
+    invariant @extends(before)
+      and @choice(player, given).is_best_so_far(best, region, option, leader)
+
+    spec earlier = @choice(player, given)
+    move = Move { region, option }
+    at_most = @store.stop(reached.id, player)
+    prove @game(reached) == moves[option] and @game(options[leader]) == moves[leader]
+
     // A move can't be best if it would score less than another, even with the next turn thrown in.
     // Passing over it saves a sum as large as the board's.
-    if assured.is_better(player, @stop(reached, player)) { continue }
-    best = better_of(player, best, @scored(Move { region, option }, reached, needed, player))
+    if assured.is_better(player, at_most) {
+      proof @choice(player, given).skips_move(earlier, best, move, leader, assured, at_most)
+      continue
+    }
+
+    found = @scored(move, reached, needed, player, given)
+    kept = better_of(player, best, found)
+    proof @choice(player, given).adds_move(earlier, best, leader, found, kept)
+    best = kept
   }
 
-  best
+  proof @choice(player, given).ends_region(best, region, leader)
+  best else panic("the move that assures the most isn't passed over")
 }
 
-fn Table.scored(edit self, move: Move, reached: Value, needed: Value, player: Player) -> BestMove {
+fn Table.scored(
+  edit self,
+  move: Move,
+  reached: Value,
+  needed: Value,
+  player: Player,
+  given: ProofOnly<List<Game>>,
+) -> BestMove {
+  proved require boards.has_move(player, given, move.region, move.option)
+  proved require @has(reached), @game(reached) == given[move.region].moves(player)[move.option]
+  proved require @has(needed), boards.offsets_the_rest(@game(needed), given, move.region)
+  claim @extends(old self) and result.move == move and @choice(player, given).offers(result)
+
+  spec target = @game(needed)
+  wins = @is_as_good(player, reached, needed)
   after = @subtract(reached, needed)
-  score = @stop(after, player.opponent())
-  BestMove { move, score, wins: @is_as_good(player, reached, needed) }
+  spec rest = @game(after)
+  found = BestMove { move, score: @store.stop(after.id, player.opponent()), wins }
+  proof @choice(player, given).scores_move(found, target, rest)
+  found
 }
 
-fn better_of(player: Player, earlier: BestMove?, later: BestMove?) -> BestMove? {
+// The earlier move is kept on a tie.
+fn better_of(player: Player, earlier: BestMove?, later: BestMove) -> BestMove {
+  claim is_better_of(player, earlier, later, result)
+
   first = earlier else return later
-  second = later else return earlier
-  if first.score == second.score {
-    if second.wins and not first.wins { later } else { earlier }
+  order = later.score.compare(first.score)
+  if order == player.sign() or (order == 0 and later.wins and not first.wins) {
+    later
   } else {
-    if second.score.is_better(player, first.score) { later } else { earlier }
+    first
   }
 }

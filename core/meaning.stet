@@ -22,6 +22,24 @@ pub spec fn Store.extends(self, earlier: Store) -> Bool {
     and earlier.stamps.is_prefix_of(@stamps)
 }
 
+// The sizes of all the trees together. A scale with more digits than that resolves each of them.
+pub spec fn Store.extent(self) -> Int { extent_of(@games) }
+
+spec fn extent_of(trees: [Game]) -> Int {
+  opaque
+
+  claim result >= 0 and every tree in trees { tree.size() <= result }
+
+  trees.sum(tree => tree.size())
+}
+
+proof fn extent_grows(earlier: [Game], later: [Game]) {
+  about extent_of(earlier), extent_of(later)
+  claim if earlier.is_prefix_of(later) { extent_of(earlier) <= extent_of(later) }
+
+  if earlier.is_prefix_of(later) { prove later == earlier + later[earlier.size..] }
+}
+
 spec fn are_within(trees: [Game], ids: [Id]) -> Bool {
   every id in ids { id < trees.size }
 }

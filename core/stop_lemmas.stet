@@ -23,6 +23,17 @@ pub spec fn is_best_stop(best: Dyadic, player: Player, moves: [Game]) -> Bool {
   }
 }
 
+// Which of the moves leaves the best stop.
+pub spec fn leader(best: Dyadic, player: Player, moves: [Game]) -> Int {
+  opaque
+
+  claim if is_best_stop(best, player, moves) {
+    0 <= result < moves.size and is_stop(best, player.opponent(), moves[result])
+  }
+
+  moves.find_where(move => is_stop(best, player.opponent(), move)) else 0
+}
+
 proof fn stop_of_simple(named: Simple, player: Player) {
   claim is_stop(named.number, player, named.game())
 

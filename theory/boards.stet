@@ -26,7 +26,7 @@ pub proof fn adds_region(regions: [Game], at: Int, total: Game, value: Game, sum
 }
 
 // A board is any one of its regions plus all the others.
-proof fn splits(regions: [Game], at: Int, game: Game) {
+pub proof fn splits(regions: [Game], at: Int, game: Game) {
   require 0 <= at < regions.size
   decreases regions.size
   claim equal(board(regions.with_item_at(at, game)), plus(game, board(regions.without(at))))
@@ -106,6 +106,58 @@ pub proof fn judges_move(player: Player, regions: [Game], region: Int, option: I
   games.substitute(plus(needed, rest), Game {}, plus(move, rest))
   games.substitute(after, plus(move, rest), Game {})
   games.zero_decides(player, after)
+}
+
+// A move less what it has to make up for is the whole board after that move.
+pub proof fn board_after_move(regions: [Game], at: Int, move: Game, needed: Game, after: Game) {
+  require offsets_the_rest(needed, regions, at), equal(after, plus(move, negative(needed)))
+  claim equal(after, board(regions.with_item_at(at, move)))
+
+  (rest, mirror) = (board(regions.without(at)), negative(needed))
+
+  // mirror = mirror + (needed + rest) = (mirror + needed) + rest = rest.
+  games.reflexive(mirror)
+  games.reflexive(rest)
+  games.zero_adds_nothing(mirror)
+  games.zero_adds_nothing(rest)
+  games.equal_sums(mirror, plus(needed, rest), mirror, Game {})
+  games.associates(mirror, needed, rest)
+  games.commutes(mirror, needed)
+  games.inverse(needed)
+  games.equal_through(plus(mirror, needed), plus(needed, mirror), Game {})
+  games.equal_sums(plus(mirror, needed), rest, Game {}, rest)
+  games.equal_through(mirror, plus(plus(mirror, needed), rest), rest)
+
+  games.reflexive(move)
+  games.equal_sums(move, mirror, move, rest)
+  splits(regions, at, move)
+  games.equal_through(after, plus(move, mirror), plus(move, rest))
+  games.equal_through(after, plus(move, rest), board(regions.with_item_at(at, move)))
+}
+
+pub spec fn has_move(player: Player, regions: [Game], region: Int, option: Int) -> Bool {
+  0 <= region < regions.size and 0 <= option < regions[region].moves(player).size
+}
+
+pub proof fn is_move_of_board(player: Player, regions: [Game], region: Int, option: Int) {
+  require has_move(player, regions, region, option)
+  decreases regions.size
+
+  spec after = board(regions.with_item_at(region, regions[region].moves(player)[option]))
+  claim board(regions).moves(player).has(after) and after.size() < board(regions).size()
+
+  end = regions.size - 1
+  front = regions[..end]
+  move = regions[region].moves(player)[option]
+  games.moves_of_sum(player, board(front), regions[end])
+  prove regions.with_item_at(region, move)[..end]
+    == if region < end { front.with_item_at(region, move) } else { front }
+  if region < end {
+    is_move_of_board(player, front, region, option)
+  } else {
+    prove board(regions).moves(player)[board(front).moves(player).size + option]
+      == plus(board(front), move)
+  }
 }
 
 pub spec fn has_winning_move(player: Player, regions: [Game], region: Int) -> Bool {

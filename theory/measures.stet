@@ -1,9 +1,10 @@
 // What the measures of an endgame mean. Any few fractions can be put over one denominator, so the
 // measures are whole numbers of units on a scale, and claims are about every scale that's fine
 // enough.
-part scale_laws, stop_laws
+part scale_laws, stop_laws, lead_laws, advice
 
 import ../core/player { Player }
+import ./boards { board }
 import ./games { Game, as_good, can_match, equal, plus }
 import ./numbers { Name, toward }
 
