@@ -1,7 +1,7 @@
 // What the measures of an endgame mean. Any few fractions can be put over one denominator, so the
 // measures are whole numbers of units on a scale, and claims are about every scale that's fine
 // enough.
-part scale_laws, stop_laws, lead_laws, advice
+part scale_laws, stop_laws, lead_laws, advice, wall_laws
 
 import ../core/player { Player }
 import ./boards { board }
@@ -10,6 +10,9 @@ import ./numbers { Name, toward }
 
 // Counts in units of 1 / 2^digits.
 pub spec data Scale { digits: Int } where digits >= 0
+
+// A number of units. Claims range over these and not over Ints, which would stop at 64 bits.
+pub spec data Tax { units: Int } where units >= 0
 
 spec fn Scale.name(self, units: Int) -> Name { Name { n: units, exponent: @digits, heap: 0 } }
 
@@ -86,4 +89,95 @@ spec fn Scale.edge_below(self, player: Player, game: Game, units: Int) -> Int {
 
 spec fn Scale.room_below(self, player: Player, game: Game, units: Int) -> Int {
   max(toward(player, units - numbers.bound(player.opponent(), game, @digits).n), 0)
+}
+
+// The player's stop once the game has been cooled by `tax`.
+pub spec fn Scale.wall(self, player: Player, game: Game, tax: Int) -> Int {
+  opaque
+
+  decreases (game.size(), 6, 0)
+
+  @as_number(game) else better(player, @mean(game), @scaffold(player, game, tax))
+}
+
+// The same, if the player had to move however high the tax was.
+pub spec fn Scale.scaffold(self, player: Player, game: Game, tax: Int) -> Int {
+  opaque
+
+  decreases (game.size(), 1, 0)
+
+  best(player, @first_walls(player, game, tax, game.moves(player).size)) - toward(player, tax)
+}
+
+// This and `first_means` stand for a `map`, through which this recursion can't be shown to end.
+spec fn Scale.first_walls(self, player: Player, game: Game, tax: Int, count: Int) -> [Int] {
+  require 0 <= count <= game.moves(player).size
+  decreases (game.size(), 0, count)
+
+  if count == 0 { return [] }
+  @first_walls(player, game, tax, count - 1)
+    + [@wall(player.opponent(), game.moves(player)[count - 1], tax)]
+}
+
+pub spec fn Scale.gap(self, game: Game, tax: Int) -> Int {
+  decreases (game.size(), 2, 0)
+
+  @scaffold(:left, game, tax) - @scaffold(:right, game, tax)
+}
+
+// The least tax at which the scaffolds meet, as `temperature_decides` says. It isn't used of
+// numbers.
+pub spec fn Scale.temperature(self, game: Game) -> Int {
+  opaque
+
+  decreases (game.size(), 4, 0)
+
+  @meeting_from(game, 0, @ceiling(game))
+}
+
+spec fn Scale.meeting_from(self, game: Game, tax: Int, ceiling: Int) -> Int {
+  opaque
+
+  decreases (game.size(), 3, max(ceiling - tax, 0))
+
+  if tax >= ceiling or @gap(game, tax) <= 0 { tax } else { @meeting_from(game, tax + 1, ceiling) }
+}
+
+// A tax by which the scaffolds are sure to have met.
+spec fn Scale.ceiling(self, game: Game) -> Int {
+  opaque
+
+  decreases (game.size(), 1, 0)
+
+  best(:left, @first_means(:left, game, game.left.size))
+    - best(:right, @first_means(:right, game, game.right.size))
+}
+
+spec fn Scale.first_means(self, player: Player, game: Game, count: Int) -> [Int] {
+  require 0 <= count <= game.moves(player).size
+  decreases (game.size(), 0, count)
+
+  if count == 0 { return [] }
+  @first_means(player, game, count - 1) + [@mean(game.moves(player)[count - 1])]
+}
+
+pub spec fn Scale.mean(self, game: Game) -> Int {
+  opaque
+
+  decreases (game.size(), 5, 0)
+
+  @as_number(game) else @scaffold(:left, game, @temperature(game))
+}
+
+// Whether, throughout a game, the numbers are standard forms and the scaffolds meet on the scale
+// and not between two of its marks.
+pub spec fn Scale.is_exact(self, game: Game) -> Bool {
+  opaque
+
+  decreases game.size()
+
+  if @as_number(game) is some(units) { return game == @number(units) }
+  @gap(game, @temperature(game)) == 0
+    and (every move in game.left { @is_exact(move) })
+    and every move in game.right { @is_exact(move) }
 }
