@@ -14,6 +14,9 @@ pub fn Table.stop(edit self, value: Value, player: Player) -> Dyadic {
 // What a game is worth on average: its stop, once it has been cooled by its temperature.
 pub fn Table.mean(edit self, value: Value) -> Dyadic {
   claim (old self).has(value)
+  claim every scale: Scale {
+    if scale.resolves(@game(value)) { result.is_count(scale, scale.mean(@game(value))) }
+  }
 
   @store.mean(@id(value))
 }
@@ -22,6 +25,12 @@ pub fn Table.mean(edit self, value: Value) -> Dyadic {
 // is less urgent than a heap, whose temperature is 0.
 pub fn Table.temperature(edit self, value: Value) -> Dyadic? {
   claim (old self).has(value)
+  claim every scale: Scale {
+    if scale.resolves(@game(value)) {
+      (result is none) == (scale.as_number(@game(value)) is not none)
+        and if result is some(found) { found.is_count(scale, scale.temperature(@game(value))) }
+    }
+  }
 
   @store.temperature(@id(value))
 }

@@ -106,6 +106,7 @@ pub fn Dyadic.is_zero(self) -> Bool {
 
 pub fn Dyadic.negate(self) -> Dyadic {
   claim result.name() == Name { ..@name(), n: -@name().n }
+  claim every scale: Scale { result.units(scale) == -@units(scale) }
 
   Dyadic { numerator: @numerator.neg(), exponent: @exponent }
 }
@@ -113,6 +114,13 @@ pub fn Dyadic.negate(self) -> Dyadic {
 pub fn Dyadic.add(self, other: Dyadic) -> Dyadic {
   spec common = max(@exponent, other.exponent)
   claim @name().at(common).add(other.name().at(common)).reduces_to(result.name())
+  claim every scale: Scale {
+    if @fits(scale) and other.fits(scale) {
+      result.units(scale) == @units(scale) + other.units(scale)
+    }
+  } by {
+    same_sum(self, other, result, scale)
+  }
 
   exponent = max(@exponent, other.exponent)
   Dyadic.new(@numerator_at(exponent).add(other.numerator_at(exponent)), exponent)
@@ -120,7 +128,16 @@ pub fn Dyadic.add(self, other: Dyadic) -> Dyadic {
 
 pub fn Dyadic.subtract(self, other: Dyadic) -> Dyadic { @add(other.negate()) }
 
-internal fn Dyadic.half(self) -> Dyadic { Dyadic.new(@numerator, @exponent + 1) }
+internal fn Dyadic.half(self) -> Dyadic {
+  claim result.exponent <= @exponent + 1
+  claim every scale: Scale {
+    if @exponent < scale.digits { 2 * result.units(scale) == @units(scale) }
+  } by {
+    numbers.rescaled_twice(result.name(), @exponent + 1, scale.digits)
+  }
+
+  Dyadic.new(@numerator, @exponent + 1)
+}
 
 // This amount in the player's favor.
 internal fn Dyadic.toward(self, player: Player) -> Dyadic {
@@ -222,6 +239,19 @@ internal proof fn same_name(a: Dyadic, b: Dyadic) {
   claim (a == b) == (a.name() == b.name())
 
   a.numerator.equals_by_value(b.numerator)
+}
+
+proof fn same_sum(a: Dyadic, b: Dyadic, sum: Dyadic, scale: Scale) {
+  spec common = max(a.exponent, b.exponent)
+
+  require a.fits(scale), b.fits(scale)
+  require a.name().at(common).add(b.name().at(common)).reduces_to(sum.name())
+
+  claim sum.units(scale) == a.units(scale) + b.units(scale)
+
+  numbers.rescaled_twice(a.name(), common, scale.digits)
+  numbers.rescaled_twice(b.name(), common, scale.digits)
+  numbers.rescaled_twice(sum.name(), common, scale.digits)
 }
 
 proof fn same_order(a: Dyadic, b: Dyadic, scale: Scale) {

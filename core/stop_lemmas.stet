@@ -15,8 +15,8 @@ pub spec fn is_best_stop(best: Dyadic, player: Player, moves: [Game]) -> Bool {
   opaque
 
   (any move in moves { is_stop(best, player.opponent(), move) }) and every scale: Scale {
-    every move in moves {
-      if best.fits(scale) and scale.resolves(move) {
+    if moves.all(move => scale.resolves(move)) {
+      every move in moves {
         toward(player, scale.stop(player.opponent(), move)) <= toward(player, best.units(scale))
       }
     }

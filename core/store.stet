@@ -1,6 +1,6 @@
 // Keeps each standard form once, so that two games are equal exactly when their ids are.
 part meaning, simplify_lemmas, order, simplify, arithmetic, writing_lemmas, writing
-part stop_lemmas, stops, thermographs, cooling
+part stop_lemmas, stops, thermograph_lemmas, thermographs, cooling
 
 import ./dyadic { Dyadic }
 import ./player { Player }
@@ -9,7 +9,7 @@ import ./stamp
 import ./wall { Wall }
 import ../theory/composing
 import ../theory/games { Game, any_as_good, as_good, equal, negative, plus }
-import ../theory/measures { Scale }
+import ../theory/measures { Scale, Tax }
 import ../theory/notation
 import ../theory/numbers { Name, toward }
 import ../theory/standard
@@ -63,6 +63,7 @@ pub type Store {
     max(id, mirror) < @games.size and equal(@games[mirror], negative(@games[id]))
   }
   claim every key, stop in @stops { key.0 < @games.size and is_stop(stop, key.1, @games[key.0]) }
+  claim every id, found in @thermographs { id < @games.size and found.describes(@games[id]) }
   claim every method { @extends(old self) }
 
 pub fn Store.new() -> Store { Store {} }

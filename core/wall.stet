@@ -1,6 +1,10 @@
 // One side of a thermograph: a player's stop in a game, for every amount that it may be cooled by.
+part wall_lemmas
+
 import ./dyadic { Dyadic }
 import ./player { Player }
+import ../theory/measures { Scale, Tax, better }
+import ../theory/numbers { toward }
 
 // Cooling is a tax on each move. The player either settles for the wall's level, or pays the tax
 // and leaves the opponent the wall `below`, whichever is better. So a wall is upright above its top
@@ -12,6 +16,7 @@ pub type Wall {
   shared_level: Frozen<Dyadic>,
   below: Frozen<Wall>? = none,
 }
+  claim if @below is some(lower) { lower.player != @player }
 
 // The least tax at which the two stops are equal, and that stop.
 pub data Meeting { temperature: Dyadic, mean: Dyadic }
@@ -25,6 +30,8 @@ pub fn Wall.level(self) -> read Dyadic { @shared_level.value }
 // The wall of a player who may settle for `level`, or move and leave the opponent `reply`. Corners
 // that the choice hides are left out.
 pub fn Wall.with_choice(level: Frozen<Dyadic>, reply: Wall) -> Wall {
+  claim result.is_choice_of(level.value, reply)
+
   player = reply.player.opponent()
   if not reply.level().is_better(player, level.value) { return Wall.upright(player, level) }
   if reply.below is some(next) and not next.level().is_better(player, level.value) {
@@ -37,6 +44,9 @@ pub fn Wall.with_choice(level: Frozen<Dyadic>, reply: Wall) -> Wall {
 
 // What a player is left with when, at each tax, the opponent chooses between two of their walls.
 pub fn Wall.worse_of(a: Wall, b: Wall) -> Wall {
+  proved require a.player == b.player
+  claim result.is_worse_of(a, b)
+
   // allow(may-not-terminate): after at most one swap, each level takes a corner off a wall.
   if a.level().is_better(a.player, b.level()) { return Wall.worse_of(b, a) }
   next = a.below else return a
@@ -48,25 +58,53 @@ pub fn Wall.worse_of(a: Wall, b: Wall) -> Wall {
 // leaves `right`. It works down from the top, dropping the higher corner until they meet above
 // both.
 pub fn meeting(left: Wall, right: Wall) -> Meeting {
+  claim result.mean.exponent <= max(left.exponent(), right.exponent()) + 1
+  claim every scale: Scale {
+    if will_meet(left, right, scale) { meet_at(left, right, scale, result) }
+  }
+
   (left_corner, right_corner) = (left.corner(), right.corner())
-  if meeting_of_tops(left, right) is some(found)
-      and found.temperature.compare(left_corner) > 0
-      and found.temperature.compare(right_corner) > 0 {
+  is_left_higher = left_corner.compare(right_corner) > 0
+  corner = if is_left_higher { left_corner } else { right_corner }
+  if meeting_of_tops(left, right) is some(found) and found.temperature.compare(corner) > 0 {
+    prove every scale: Scale {
+      if will_meet(left, right, scale) { meet_at(left, right, scale, found) }
+    } by {
+      unfold will_meet(left, right, scale)
+      meets_on_top(left, right, scale, found)
+    }
+
     return found
   }
 
+  below = if is_left_higher { left.below } else { right.below }
+  lower = below else return Meeting { temperature: Dyadic.from_int(0), mean: left.level() }
+  (next_left, next_right) = if is_left_higher { (lower.value, right) } else { (left, lower.value) }
+
   // allow(may-not-terminate): each level takes a corner off a wall.
-  if left_corner.compare(right_corner) >= 0 and left.below is some(lower) {
-    return meeting(lower.value, right)
+  found = meeting(next_left, next_right)
+  prove every scale: Scale {
+    if will_meet(left, right, scale) { meet_at(left, right, scale, found) }
+  } by {
+    unfold will_meet(left, right, scale)
+    meets_below(left, right, next_left, next_right, scale, found)
   }
 
-  lower = right.below else return Meeting { temperature: Dyadic.from_int(0), mean: left.level() }
-  meeting(left, lower.value)
+  found
 }
 
 // The same, if neither wall had a corner. A player whose side has come down to their own wall has
 // been answered, so the two taxes cancel. If both have, the sides are parallel.
 fn meeting_of_tops(left: Wall, right: Wall) -> Meeting? {
+  claim (result is none) == (left.player is :left and right.player is :right)
+  claim if result is some(found) {
+    found.mean.exponent <= max(left.exponent(), right.exponent()) + 1 and every scale: Scale {
+      if max(left.exponent(), right.exponent()) < scale.digits {
+        tops_meet_at(left, right, scale, found)
+      }
+    }
+  }
+
   gap = left.level().subtract(right.level())
   match (left.player, right.player) {
     (:right, :left) => Meeting { temperature: gap.half(), mean: right.level().add(gap.half()) }
@@ -78,6 +116,11 @@ fn meeting_of_tops(left: Wall, right: Wall) -> Meeting? {
 
 // The tax from which the wall is upright.
 pub fn Wall.corner(self) -> Dyadic {
+  claim result.exponent <= @exponent()
+  claim every scale: Scale {
+    if @is_shaped(scale) { result.is_count(scale, @corner_units(scale)) }
+  }
+
   lower = @below else return Dyadic.from_int(0)
   lower.level().subtract(@level()).toward(@player)
 }

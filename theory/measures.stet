@@ -181,3 +181,18 @@ pub spec fn Scale.is_exact(self, game: Game) -> Bool {
     and (every move in game.left { @is_exact(move) })
     and every move in game.right { @is_exact(move) }
 }
+
+// Whether the scale also has a digit to spare, which tells a stop from the numbers beside it.
+pub spec fn Scale.is_ample(self, game: Game) -> Bool {
+  opaque
+
+  claim if result { @is_exact(game) }
+
+  @is_exact(game) and every tax: Tax {
+    if tax.units % 2 == 0 { @has_even_walls(game, tax.units) }
+  }
+}
+
+pub spec fn Scale.has_even_walls(self, game: Game, tax: Int) -> Bool {
+  @wall(:left, game, tax) % 2 == 0 and @wall(:right, game, tax) % 2 == 0
+}
