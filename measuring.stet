@@ -46,6 +46,14 @@ pub NegativeCooling is Shown {
 // amount is more than the temperature.
 pub fn Table.cool(edit self, value: Value, amount: Dyadic) -> Value fails NegativeCooling {
   claim (old self).has(value)
+  claim fails == (amount.numerator.value() < 0)
+  claim if succeeds {
+    @has(result) and every scale: Scale {
+      if scale.resolves(@game(value)) and amount.fits(scale) {
+        equal(@game(result), scale.cooled(@game(value), amount.units(scale)))
+      }
+    }
+  }
 
   id = @id(value)
   if amount.numerator.sign() < 0 { fail NegativeCooling { amount } }

@@ -265,6 +265,19 @@ proof fn same_order(a: Dyadic, b: Dyadic, scale: Scale) {
   numbers.rescaled_twice(b.name(), common, scale.digits)
 }
 
+pub proof fn Dyadic.keeps_sign(self, scale: Scale) {
+  require @fits(scale)
+  claim (@units(scale) > 0) == (@numerator.value() > 0)
+  claim (@units(scale) < 0) == (@numerator.value() < 0)
+}
+
+internal proof fn Dyadic.is_on_scale(self, scale: Scale) {
+  require @fits(scale)
+  claim @name().game() == scale.number(@units(scale))
+
+  numbers.rescaled(@name(), scale.digits)
+}
+
 pub proof fn Dyadic.has_spare_digits(self, scale: Scale) {
   claim if @exponent < scale.digits { @units(scale) % 2 == 0 }
   claim if @exponent + 1 < scale.digits { @units(scale) % 4 == 0 }

@@ -1,6 +1,6 @@
 // Keeps each standard form once, so that two games are equal exactly when their ids are.
 part meaning, simplify_lemmas, order, simplify, arithmetic, writing_lemmas, writing
-part stop_lemmas, stops, thermograph_lemmas, thermographs, cooling
+part stop_lemmas, stops, thermograph_lemmas, thermographs, cooling_lemmas, cooling
 
 import ./dyadic { Dyadic }
 import ./player { Player }

@@ -1,12 +1,14 @@
 // What the measures of an endgame mean. Any few fractions can be put over one denominator, so the
 // measures are whole numbers of units on a scale, and claims are about every scale that's fine
 // enough.
-part scale_laws, stop_laws, lead_laws, advice, wall_laws
+part scale_laws, stop_laws, lead_laws, advice, wall_laws, cooling_laws
 
 import ../core/player { Player }
 import ./boards { board }
+import ./composing { are_equal }
 import ./games { Game, as_good, can_match, equal, plus }
 import ./numbers { Name, toward }
+import ./standard
 
 // Counts in units of 1 / 2^digits.
 pub spec data Scale { digits: Int } where digits >= 0
@@ -89,6 +91,21 @@ spec fn Scale.edge_below(self, player: Player, game: Game, units: Int) -> Int {
 
 spec fn Scale.room_below(self, player: Player, game: Game, units: Int) -> Int {
   max(toward(player, units - numbers.bound(player.opponent(), game, @digits).n), 0)
+}
+
+pub spec fn Scale.is_frozen(self, game: Game, tax: Int) -> Bool {
+  @as_number(game) is not none or tax > @temperature(game)
+}
+
+// A standard form, cooled by `tax`. `stops_meet` says what that makes of the temperature and mean.
+pub spec fn Scale.cooled(self, game: Game, tax: Int) -> Game {
+  opaque
+
+  if @is_frozen(game, tax) { return @number(@mean(game)) }
+  Game {
+    left: game.left.map(move => plus(@cooled(move, tax), @number(-tax))),
+    right: game.right.map(move => plus(@cooled(move, tax), @number(tax))),
+  }
 }
 
 // The player's stop once the game has been cooled by `tax`.
