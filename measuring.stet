@@ -3,9 +3,16 @@ part of game_values
 
 // The score if this player moves first, and both play for the best one until a number is left.
 pub fn Table.stop(edit self, value: Value, player: Player) -> Dyadic {
+  spec game = (old self).game(value)
   claim (old self).has(value)
   claim every scale: Scale {
-    if scale.resolves(@game(value)) { result.is_count(scale, scale.stop(player, @game(value))) }
+    if scale.resolves(game) {
+      result.is_count(scale, scale.stop(player, game))
+        and result.is_count(scale, scale.score(player, game))
+    }
+  } by {
+    games.reflexive(game)
+    store.stop_is_score(result, player, game, game, scale)
   }
 
   @store.stop(@id(value), player)
@@ -15,7 +22,9 @@ pub fn Table.stop(edit self, value: Value, player: Player) -> Dyadic {
 pub fn Table.mean(edit self, value: Value) -> Dyadic {
   claim (old self).has(value)
   claim every scale: Scale {
-    if scale.resolves(@game(value)) { result.is_count(scale, scale.mean(@game(value))) }
+    if scale.resolves(@game(value)) {
+      scale.is_ample(@game(value)) and result.is_count(scale, scale.mean(@game(value)))
+    }
   }
 
   @store.mean(@id(value))
@@ -51,6 +60,7 @@ pub fn Table.cool(edit self, value: Value, amount: Dyadic) -> Value fails Negati
     @has(result) and every scale: Scale {
       if scale.resolves(@game(value)) and amount.fits(scale) {
         equal(@game(result), scale.cooled(@game(value), amount.units(scale)))
+          and (amount.is_zero() or scale.is_exact(@game(value)))
       }
     }
   }

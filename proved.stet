@@ -1,5 +1,5 @@
 // The laws that span several calls. This file is only here for its proofs.
-import ./game_values { Move, Player, Region, Table, Value }
+import ./game_values { Dyadic, Move, Player, Region, Scale, Table, Value }
 import ./theory/boards { board }
 import ./theory/charts { Chart, Line, follow }
 import ./theory/games { Game, equal, plus, wins_moving_first }
@@ -39,6 +39,78 @@ pub fn text_shows_whether_games_are_equal(ours: Table, a: Value, theirs: Table, 
   are_alike = ours.text(a) == theirs.text(b)
   proof ours.texts_are_unique(a, theirs, b)
   are_alike
+}
+
+pub fn cooling_adds_up(edit table: Table, a: Value, b: Value, amount: Dyadic) -> Bool {
+  claim if amount.numerator.value() >= 0 { succeeds and result }
+
+  sum = table.add(a, b)
+  spec (first, second, total) = (table.game(a), table.game(b), table.game(sum))
+  spec scale = Scale { digits: first.size() + second.size() + total.size() + amount.exponent }
+  spec tax = amount.units(scale)
+  cooled_a = cooled_on(edit table, a, amount, proof_only(scale))
+  cooled_b = cooled_on(edit table, b, amount, proof_only(scale))
+  cooled_sum = cooled_on(edit table, sum, amount, proof_only(scale))
+  sum_of_cooled = table.add(cooled_a, cooled_b)
+  proof {
+    parts = plus(table.game(cooled_a), table.game(cooled_b))
+    exact_parts = plus(scale.cooled(first, tax), scale.cooled(second, tax))
+    scale.cooling_adds(first, second, total, tax)
+    games.equal_sums(
+      table.game(cooled_a),
+      table.game(cooled_b),
+      scale.cooled(first, tax),
+      scale.cooled(second, tax),
+    )
+    games.equal_through(table.game(sum_of_cooled), parts, exact_parts)
+    games.equal_through(table.game(cooled_sum), scale.cooled(total, tax), exact_parts)
+    games.equal_through(table.game(sum_of_cooled), exact_parts, table.game(cooled_sum))
+    table.values_are_unique(sum_of_cooled, cooled_sum)
+  }
+
+  sum_of_cooled == cooled_sum
+}
+
+// What `cool` claims, for one scale.
+fn cooled_on(edit table: Table, value: Value, amount: Dyadic, scale: ProofOnly<Scale>) -> Value {
+  spec game = (old table).game(value)
+  spec tax = amount.units(scale)
+  proved require scale.resolves(game), amount.fits(scale)
+  claim table.extends(old table) and fails == (amount.numerator.value() < 0)
+  claim if succeeds {
+    table.has(result)
+      and equal(table.game(result), scale.cooled(game, tax))
+      and (tax == 0 or (tax > 0 and scale.is_exact(game)))
+  }
+
+  proof amount.keeps_sign(scale)
+  table.cool(value, amount)
+}
+
+// Cooling makes the two stops equal exactly from the temperature up, and then they're the mean.
+pub fn the_stops_meet_at_the_temperature(edit table: Table, value: Value, amount: Dyadic) -> Bool {
+  claim if amount.numerator.value() >= 0 { succeeds and result }
+
+  spec game = table.game(value)
+  mean = table.mean(value)
+  temperature = table.temperature(value)
+  cooled = table.cool(value, amount)
+  spec reached = table.game(cooled)
+  spec scale = Scale { digits: game.size() + reached.size() + amount.exponent }
+  spec tax = amount.units(scale)
+  prove table.game(value) == game and scale.resolves(game) and scale.resolves(reached)
+  prove equal(reached, scale.cooled(game, tax))
+  (left, right) = (table.stop(cooled, :left), table.stop(cooled, :right))
+  proof {
+    amount.keeps_sign(scale)
+    amount.has_spare_digits(scale)
+    scale.stops_meet(game, tax)
+    scale.same_edge(:left, reached, scale.cooled(game, tax))
+    scale.same_edge(:right, reached, scale.cooled(game, tax))
+  }
+
+  if temperature is some(least) and amount.compare(least) < 0 { return left.compare(right) != 0 }
+  left.compare(mean) == 0 and right.compare(mean) == 0
 }
 
 // The rules of any game that has finitely many positions, once those are numbered.

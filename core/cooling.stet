@@ -14,6 +14,10 @@ pub fn Store.cool(edit self, id: Id, tax: Dyadic) -> Id {
     }
   }
 
+  claim tax.is_zero() or every scale: Scale {
+    if scale.resolves(game) and tax.fits(scale) { scale.is_exact(game) }
+  }
+
   if tax.is_zero() {
     prove every scale: Scale { equal(game, scale.cooled(game, tax.units(scale))) } by {
       scale.no_cooling(game)

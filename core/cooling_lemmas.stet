@@ -7,7 +7,7 @@ spec fn is_cooled(cooled: Game, game: Game, tax: Dyadic, shift: Dyadic) -> Bool 
 
   every scale: Scale {
     if scale.resolves(game) and tax.fits(scale) {
-      equal(cooled, cooled_on(scale, game, tax, shift))
+      scale.is_exact(game) and equal(cooled, cooled_on(scale, game, tax, shift))
     }
   }
 }

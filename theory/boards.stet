@@ -181,7 +181,7 @@ pub proof fn loses_without_a_move(player: Player, regions: [Game]) {
 }
 
 // The region and the option that make one of the board's moves.
-spec fn located(player: Player, regions: [Game], at: Int) -> (Int, Int) {
+pub spec fn located(player: Player, regions: [Game], at: Int) -> (Int, Int) {
   require 0 <= at < board(regions).moves(player).size
   decreases regions.size
   claim 0 <= result.0 < regions.size and 0 <= result.1 < regions[result.0].moves(player).size
@@ -216,6 +216,13 @@ pub proof fn one_region(game: Game) {
   claim board([game]) == game
 
   games.zero_adds_nothing(game)
+}
+
+pub proof fn two_regions(a: Game, b: Game) {
+  claim board([a, b]) == plus(a, b)
+
+  one_region(a)
+  prove [a, b][..1] == [a]
 }
 
 pub proof fn holds_its_regions(regions: [Game]) {

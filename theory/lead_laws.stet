@@ -79,6 +79,19 @@ proof fn Scale.leads_number(self, player: Player, game: Game, number: Int, units
   )
 }
 
+proof fn Scale.lead_is_strict(self, player: Player, a: Game, b: Game) {
+  claim if @leads(player, a, b, 1) { not as_good(player, b, a) }
+
+  unit = @number(toward(player, 1))
+  @no_shift(b)
+  games.zero_adds_nothing(b)
+  games.commutes(b, unit)
+  games.transitive(player, b, a, plus(b, unit))
+  games.transitive(player, b, plus(b, unit), plus(unit, b))
+  games.cancels(player, @number(0), unit, b)
+  @orders(player, 0, toward(player, 1))
+}
+
 // A lead in one region is the same lead on the board.
 proof fn Scale.lead_on_board(
   self,

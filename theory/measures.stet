@@ -1,7 +1,7 @@
 // What the measures of an endgame mean. Any few fractions can be put over one denominator, so the
 // measures are whole numbers of units on a scale, and claims are about every scale that's fine
 // enough.
-part scale_laws, stop_laws, lead_laws, advice, wall_laws, cooling_laws
+part scale_laws, stop_laws, lead_laws, advice, wall_laws, cooling_laws, cooled_boards
 
 import ../core/player { Player }
 import ./boards { board }
