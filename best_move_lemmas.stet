@@ -79,7 +79,7 @@ spec fn Choice.is_best_in(self, best: BestMove?, region: Int) -> Bool {
 }
 
 spec fn Table.choice(self, player: Player, regions: [Game]) -> Choice {
-  Choice { player, regions, digits: @store.extent() }
+  Choice { player, regions, digits: @extent() }
 }
 
 spec fn Choice.refines(self, earlier: Choice) -> Bool {

@@ -87,6 +87,9 @@ spec fn are_listings_of<Position: Key + Owned>(
 // Whether this table has all the values of the earlier one, with the same meanings.
 pub spec fn Table.extends(self, earlier: Table) -> Bool { @store.extends(earlier.store) }
 
+// A scale that has more digits than this resolves every one of the table's values.
+pub spec fn Table.extent(self) -> Int { @store.extent() }
+
 pub spec fn number_game(number: Dyadic) -> Game {
   numbers.number(number.numerator.value(), number.exponent)
 }
@@ -99,7 +102,7 @@ internal proof fn Table.keeps_region(self, earlier: Table, region: Region) {
     and @game_of(region.left, region.right) == earlier.game_of(region.left, region.right)
 }
 
-proof fn Table.keeps_regions(self, earlier: Table, regions: [Region]) {
+internal proof fn Table.keeps_regions(self, earlier: Table, regions: [Region]) {
   require @extends(earlier), every region in regions { earlier.has_region(region) }
   claim every region in regions { @has_region(region) }
   claim @regions_of(regions) == earlier.regions_of(regions)

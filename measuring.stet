@@ -82,24 +82,76 @@ pub data Estimate {
 
 // Measures each region by itself, so it serves boards that are far too large to add up.
 pub fn Table.estimate(edit self, regions: [Region]) -> Estimate {
+  spec given = (old self).regions_of(regions)
   claim every region in regions { (old self).has_region(region) }
+  claim @is_estimate_of(result, given)
+
+  // It never misleads.
+  claim every scale: Scale {
+    if scale.digits > @extent() { result.brackets(scale, board(given)) }
+  }
 
   @check_regions(regions)
-  zero = Dyadic.from_int(0)
-  var estimate = Estimate { mean: zero, margin: zero, most_urgent: none }
+  spec before = self
+  spec var values: [Value] = []
+  var estimate = Estimate.of_nothing()
   for at, region in regions {
+    invariant @extends(before) and values.size == at and @has_all(values)
+    invariant are_equal(@games_of(values), given[..at]) and estimate.sums_up(@games_of(values))
+
+    spec forms = @games_of(values)
+    proof @keeps_region(before, region)
     value = @value_of(region.left, region.right)
-    estimate = estimate.adding(at, @mean(value), @temperature(value))
+    spec form = @game(value)
+    prove equal(form, given[at])
+    (mean, temperature) = (@store.mean(value.id), @store.temperature(value.id))
+    estimate.add(at, mean, temperature, proof_only(forms), proof_only(form))
+    spec values = values + [value]
+    prove @games_of(values) == forms + [form]
+  }
+
+  prove every scale: Scale {
+    if scale.digits > @extent() { estimate.brackets(scale, board(given)) }
+  } by {
+    estimate.never_misleads(scale, @games_of(values), given)
   }
 
   estimate
 }
 
-fn Estimate.adding(self, region: Size, mean: Dyadic, temperature: Dyadic?) -> Estimate {
-  total = @mean.add(mean)
+fn Estimate.of_nothing() -> Estimate {
+  claim result.sums_up([])
+
+  Estimate { mean: Dyadic.from_int(0), margin: Dyadic.from_int(0), most_urgent: none }
+}
+
+fn Estimate.add(
+  edit self,
+  region: Size,
+  mean: Dyadic,
+  temperature: Dyadic?,
+  forms: ProofOnly<List<Game>>,
+  form: ProofOnly<Game>,
+) {
+  proved require @sums_up(forms), region == forms.size
+  proved require store.is_mean(mean, form), store.is_temperature(temperature, form)
+  claim @sums_up(forms + [form])
+
+  spec before = self
+  @mean = @mean.add(mean)
   if temperature is some(margin) and (@most_urgent is none or margin.compare(@margin) > 0) {
-    return Estimate { mean: total, margin, most_urgent: region }
+    @margin = margin
+    @most_urgent = region
   }
 
-  Estimate { ..self, mean: total }
+  prove every scale: Scale {
+    if (forms + [form]).all(each => scale.resolves(each)) { @sums_up_on(scale, forms + [form]) }
+  } by {
+    prove scale.resolves(form) and before.sums_up_on(scale, forms)
+    unfold before.sums_up_on(scale, forms)
+    unfold store.is_mean(mean, form)
+    unfold store.is_temperature(temperature, form)
+    mean.has_spare_digits(scale)
+    if temperature is some(margin) { margin.has_spare_digits(scale) }
+  }
 }

@@ -113,6 +113,29 @@ pub fn the_stops_meet_at_the_temperature(edit table: Table, value: Value, amount
   left.compare(mean) == 0 and right.compare(mean) == 0
 }
 
+pub fn the_estimate_never_misleads(edit table: Table, regions: [Region]) -> Bool {
+  claim result
+
+  spec (before, given) = (table, table.regions_of(regions))
+  estimate = table.estimate(regions)
+  spec estimated = table
+  proof table.keeps_regions(before, regions)
+  total = table.total(regions)
+  spec game = table.game(total)
+  (left, right) = (table.stop(total, :left), table.stop(total, :right))
+  spec scale = Scale { digits: estimated.extent() + game.size() + 1 }
+  prove estimate.brackets(scale, board(given))
+  proof scale.same_edge(:left, game, board(given))
+  proof scale.same_edge(:right, game, board(given))
+
+  is_between(estimate.mean, left, estimate.mean.add(estimate.margin))
+    and is_between(estimate.mean.subtract(estimate.margin), right, estimate.mean)
+}
+
+fn is_between(low: Dyadic, number: Dyadic, high: Dyadic) -> Bool {
+  low.compare(number) <= 0 and number.compare(high) <= 0
+}
+
 // The rules of any game that has finitely many positions, once those are numbered.
 pub data Rules { left: List<List<List<Int>>>, right: List<List<List<Int>>> }
 

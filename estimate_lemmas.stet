@@ -1,0 +1,67 @@
+// What an estimate means, and why it never misleads. None of this is compiled.
+part of game_values
+
+// Whether this is the estimate of the regions, going by their standard forms.
+pub spec fn Table.is_estimate_of(self, estimate: Estimate, regions: [Game]) -> Bool {
+  any values: List<Value> {
+    @has_all(values)
+      and are_equal(@games_of(values), regions)
+      and estimate.sums_up(@games_of(values))
+  }
+}
+
+// Whether each player's stop on the board is within the margin of the mean, on that player's side.
+pub spec fn Estimate.brackets(self, scale: Scale, whole: Game) -> Bool {
+  (mean, margin) = (@mean.units(scale), @margin.units(scale))
+  @mean.fits(scale)
+    and @margin.fits(scale)
+    and mean <= scale.score(:left, whole) <= mean + margin
+    and mean - margin <= scale.score(:right, whole) <= mean
+}
+
+spec fn Estimate.sums_up(self, forms: [Game]) -> Bool {
+  opaque
+
+  every scale: Scale {
+    if forms.all(form => scale.resolves(form)) { @sums_up_on(scale, forms) }
+  }
+}
+
+spec fn Estimate.sums_up_on(self, scale: Scale, forms: [Game]) -> Bool {
+  opaque
+
+  scale.are_exact(forms)
+    and @mean.is_count(scale, scale.total_mean(forms))
+    and @mean.units(scale) % 2 == 0
+    and @margin.units(scale) % 2 == 0
+    and match @most_urgent {
+      some(region) => is_most_urgent(scale, forms, region)
+        and @margin.is_count(scale, scale.temperature(forms[region]))
+      none => @margin.is_count(scale, 0)
+        and every form in forms { scale.as_number(form) is not none }
+    }
+}
+
+spec fn is_most_urgent(scale: Scale, forms: [Game], region: Int) -> Bool {
+  urgent = forms.get(region) else return false
+  scale.as_number(urgent) is none and every at, form in forms {
+    scale.as_number(form) is not none
+      or scale.temperature(form) < scale.temperature(urgent)
+      or (scale.temperature(form) == scale.temperature(urgent) and at >= region)
+  }
+}
+
+proof fn Estimate.never_misleads(self, scale: Scale, forms: [Game], regions: [Game]) {
+  require @sums_up(forms), are_equal(forms, regions), every form in forms { scale.resolves(form) }
+  claim @brackets(scale, board(regions))
+
+  prove @sums_up_on(scale, forms)
+
+  unfold @sums_up_on(scale, forms)
+  if @most_urgent is some(region) { scale.temperature_decides(forms[region], 0) }
+  boards.equal_boards(forms, regions)
+  scale.stop_is_near_mean(:left, forms, @margin.units(scale))
+  scale.stop_is_near_mean(:right, forms, @margin.units(scale))
+  scale.same_edge(:left, board(forms), board(regions))
+  scale.same_edge(:right, board(forms), board(regions))
+}
