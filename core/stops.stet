@@ -42,3 +42,24 @@ pub fn Store.best_stop(edit self, moves: [Id], player: Player) -> Dyadic? {
 
   best
 }
+
+// Whether a number is as good for the player as a game, if the game's stop is known and settles it.
+// Otherwise the comparison would walk the game again for each new number.
+fn Store.settled_by_stop(self, player: Player, number: Id, game: Id) -> Bool? {
+  proved require @has(number), @has(game)
+  claim if result is some(answer) { answer == as_good(player, @game(number), @game(game)) }
+
+  :simple(Simple { number: offered, heap: 0 }) = @nodes[number] else return none
+  stop = try @stops.get((game, player))
+  order = offered.compare(stop)
+  proof {
+    scale = Scale { digits: @game(game).size() + offered.exponent + 1 }
+    @node_facts(number)
+    offered.is_on_scale(scale)
+    unfold is_stop(stop, player, @game(game))
+    scale.stop_is_near_edge(player, @game(game))
+    scale.edge_decides(player, @game(game), offered.units(scale))
+  }
+
+  if order == 0 { none } else { order == player.sign() }
+}

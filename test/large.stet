@@ -58,8 +58,29 @@ fn a_deep_urgent_form() {
   confirm(table.mean(value) == Dyadic.from_int(mean), "an urgent form's mean")
   confirm(table.temperature(value) == Dyadic.from_int(depth), "an urgent form's temperature")
 
-  cooled = table.cool(value, Dyadic.from_int(1))
-  confirm(table.temperature(cooled) == Dyadic.from_int(depth - 1), "an urgent form cooled by 1")
+  half = Dyadic.fraction(1, 2) else panic("2 is a power of two")
+  for amount in [Dyadic.from_int(1), half] {
+    cooled = table.cool(value, amount)
+    expected = Dyadic.from_int(depth).subtract(amount)
+    confirm(table.temperature(cooled) == expected, "an urgent form cooled by {amount}")
+  }
+
+  // Left's second move is only the better one under the lowest of those corners.
+  choice = table.value_of([value, table.number(half)], [table.integer(mean - 4 * depth)])
+  confirm(table.temperature(choice) == Dyadic.from_int(2 * depth), "a choice of an urgent form")
+}
+
+fn a_thousand_regions() {
+  var table = Table.new()
+  regions = List.filled_by(1000, i => Region {
+    left: [table.value_of([table.integer(9 + i)], [table.integer(2)])],
+    right: [table.value_of([table.integer(-1)], [table.integer(-7)])],
+  })
+
+  start = Clock.monotonic()
+  estimate = table.estimate(regions)
+  confirm(Clock.monotonic() - start < 1s, "the time to estimate a thousand regions")
+  confirm(estimate.mean == Dyadic.fraction(7985, 4), "the mean of a thousand regions")
 }
 
 fn main() {
@@ -67,4 +88,5 @@ fn main() {
   large_heaps()
   a_deep_form()
   a_deep_urgent_form()
+  a_thousand_regions()
 }
