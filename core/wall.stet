@@ -63,34 +63,68 @@ pub fn meeting(left: Wall, right: Wall) -> Meeting {
     if will_meet(left, right, scale) { meet_at(left, right, scale, result) }
   }
 
-  (left_corner, right_corner) = (left.corner(), right.corner())
-  is_left_higher = left_corner.compare(right_corner) > 0
-  corner = if is_left_higher { left_corner } else { right_corner }
-  if meeting_of_tops(left, right) is some(found) and found.temperature.compare(corner) > 0 {
-    prove every scale: Scale {
-      if will_meet(left, right, scale) { meet_at(left, right, scale, found) }
-    } by {
-      unfold will_meet(left, right, scale)
-      meets_on_top(left, right, scale, found)
+  var sides = Sides { left, right }
+  loop {
+    invariant max(sides.left.exponent(), sides.right.exponent())
+      <= max(left.exponent(), right.exponent())
+    invariant every found: Meeting {
+      if sides.meet(found) { Sides { left, right }.meet(found) }
     }
 
-    return found
+    match sides.descend() {
+      :met(found) => return found
+      :lower(next) => sides = next
+    }
+  }
+}
+
+type Sides { left: Wall, right: Wall }
+type Descent = met(Meeting) | lower(Sides)
+
+fn Sides.descend(self) -> Descent {
+  spec digits = max(@left.exponent(), @right.exponent())
+  claim match result {
+    :met(found) => found.mean.exponent <= digits + 1 and @meet(found)
+    :lower(next) => max(next.left.exponent(), next.right.exponent()) <= digits
+      and every found: Meeting {
+        if next.meet(found) { @meet(found) }
+      }
   }
 
-  below = if is_left_higher { left.below } else { right.below }
-  lower = below else return Meeting { temperature: Dyadic.from_int(0), mean: left.level() }
-  (next_left, next_right) = if is_left_higher { (lower.value, right) } else { (left, lower.value) }
+  (left_corner, right_corner) = (@left.corner(), @right.corner())
+  is_left_higher = left_corner.compare(right_corner) > 0
+  corner = if is_left_higher { left_corner } else { right_corner }
+  if meeting_of_tops(@left, @right) is some(found) and found.temperature.compare(corner) > 0 {
+    prove every scale: Scale {
+      if will_meet(@left, @right, scale) { meet_at(@left, @right, scale, found) }
+    } by {
+      unfold will_meet(@left, @right, scale)
+      meets_on_top(@left, @right, scale, found)
+    }
 
-  // allow(may-not-terminate): each level takes a corner off a wall.
-  found = meeting(next_left, next_right)
-  prove every scale: Scale {
-    if will_meet(left, right, scale) { meet_at(left, right, scale, found) }
+    return :met(found)
+  }
+
+  below = if is_left_higher { @left.below } else { @right.below }
+  lower = below else return :met(Meeting { temperature: Dyadic.from_int(0), mean: @left.level() })
+  next = if is_left_higher {
+    Sides { ..self, left: lower.value }
+  } else {
+    Sides { ..self, right: lower.value }
+  }
+
+  prove every found: Meeting {
+    if next.meet(found) { @meet(found) }
   } by {
-    unfold will_meet(left, right, scale)
-    meets_below(left, right, next_left, next_right, scale, found)
+    prove every scale: Scale {
+      if will_meet(@left, @right, scale) { meet_at(@left, @right, scale, found) }
+    } by {
+      unfold will_meet(@left, @right, scale)
+      meets_below(@left, @right, next.left, next.right, scale, found)
+    }
   }
 
-  found
+  :lower(next)
 }
 
 // The same, if neither wall had a corner. A player whose side has come down to their own wall has

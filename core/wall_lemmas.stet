@@ -87,6 +87,12 @@ pub spec fn meet_at(left: Wall, right: Wall, scale: Scale, found: Meeting) -> Bo
     and (tax == 0 or left.side(:left, scale, tax - 1) > right.side(:right, scale, tax - 1))
 }
 
+spec fn Sides.meet(self, found: Meeting) -> Bool {
+  every scale: Scale {
+    if will_meet(@left, @right, scale) { meet_at(@left, @right, scale, found) }
+  }
+}
+
 // How far apart the sides would be, if neither wall had a corner.
 spec fn gap_of_tops(left: Wall, right: Wall, scale: Scale, tax: Int) -> Int {
   left.top(:left, scale, tax) - right.top(:right, scale, tax)
