@@ -1,5 +1,5 @@
 # game_values
-Conway's values for two-player games without chance, where the player left without a move loses. Describe each separate region of a board by the positions that Left and Right can move to. The package reduces each to its standard form, recognizes numbers and Nim heaps, adds the regions up, and says who wins and with which move.
+Conway's values for two-player games without chance, where the player left without a move loses. Describe each separate region of a board by the positions that Left and Right can move to. The package reduces each to its standard form, recognizes numbers and Nim heaps, adds the regions up, and says who wins and with which move. It also says who's ahead, by how much, and where it's urgent to play.
 
 Add it with `stet add PATH games/game_values`, where PATH is this folder.
 
@@ -39,6 +39,40 @@ Left cuts the pile of 2 to 1
 
 demo/ is a larger program, which analyzes Domineering endings. Build it with `stet build demo/main.stet -o tmp/demo`. Then run `tmp/demo` for a sample, or give it a board's rows, as in `tmp/demo '..#..' '..#.#'`.
 
+## Measuring an endgame
+A total soon grows too long to read, so there are measures that sum it up. Each is an exact `Dyadic`, and greater is better for Left.
+
+```stet
+import games/game_values { Dyadic, Region, Table }
+
+fn main() {
+  var table = Table.new()
+  regions = [(1, -1), (2, -5)].map(((left, right)) => {
+    Region { left: [table.integer(left)], right: [table.integer(right)] }
+  })
+
+  estimate = table.estimate(regions)
+  Console.print("The mean is {estimate.mean}, give or take {estimate.margin}")
+  if estimate.most_urgent is some(region) { Console.print("Region {region} is the most urgent") }
+  if table.best_move(regions, :left) is some(best) {
+    Console.print("Left plays in region {best.move.region}, scores {best.score}, and wins: {best.wins}")
+  }
+
+  total = table.total(regions)
+  Console.print("The stops are {table.stop(total, :left)} and {table.stop(total, :right)}")
+  cooled = table.cool(total, Dyadic.from_int(2))
+  Console.print("{table.text(total)} cooled by 2 is {table.text(cooled)}")
+}
+```
+That prints:
+```
+The mean is -3/2, give or take 7/2
+Region 1 is the most urgent
+Left plays in region 1, scores 1, and wins: true
+The stops are 1 and -4
+{{3|1}|{-4|-6}} cooled by 2 is {0|-3}
+```
+
 ## The calls
 All of these are methods of a `Table`, which keeps the values and remembers what it has worked out.
 
@@ -56,6 +90,12 @@ All of these are methods of a `Table`, which keeps the values and remembers what
 | `as_number(value)`, `as_heap(value)` | The number or the heap's size that a value equals, or none. |
 | `options(value, player)` | The player's options in the standard form. |
 | `text(value)` | The standard form, such as `3/4`, `*2`, `1*` or `{2\|{0\|*}}`. `1*2` means the number 1 plus a heap of 2. |
+| `stop(value, player)` | The score if that player moves first, and both play for the best one until a number is left. |
+| `cool(value, amount)` | The value with each move taxed by `amount`, or just the mean if that's more than the temperature. It fails with `NegativeCooling` if the amount is negative. |
+| `temperature(value)` | The least cooling that makes the two stops equal. A number has none, which isn't the same as 0. |
+| `mean(value)` | The stop at that cooling. A number is its own mean. |
+| `estimate(regions)` | An `Estimate`, made without adding up the board. Its `mean` is the sum of the regions' means. `most_urgent` is the first region with the highest temperature, and `margin` is that temperature, or they're none and 0 if all the regions are numbers. |
+| `best_move(regions, player)` | A `BestMove`, or none if the player has no move. It has the `move`, its `score`, which is the opponent's stop of the board after it, and whether it `wins`. Among equal scores a winning move comes first, and then the first listed. |
 
 Values from one table are `==` exactly when their games are equal. To compare games from two tables, compare their `text`. A value works with the table that made it, or a later copy of that table. A call panics on a value that its table doesn't have, and `has(value)` asks first.
 
@@ -69,14 +109,21 @@ Values from one table are `==` exactly when their games are equal. To compare ga
 | An empty Domineering board of 5 by 5 | 5 s | 60 MB |
 | Both players' moves among 30 regions like `{9\|-4}` | 1 s | 160 MB |
 | The same among 10, or 12, regions like `{{9\|2}\|{-1\|-7}}` | 3 s, or 18 s | 340 MB, or 1.6 GB |
+| Both players' best moves among those 10, or 12 | 5 s, or 22 s | 580 MB, or 2.3 GB |
+| The estimate of 1,000 such regions | 0.002 s | 13 MB |
+| The mean, the temperature and cooling of a form that's 100,000 deep | 0.4 s | 200 MB |
 
-- The standard form of a sum of many urgent regions grows exponentially, as the last row shows, and its `text` grows faster still.
+- The standard form of a sum of many urgent regions grows exponentially, as those 10 and 12 regions show, and its `text` grows faster still.
 - Whole numbers of any size are cheap, and so are fractions of up to some 10,000 binary digits. Simplifying a game can play out a fraction's moves, which at 100,000 digits takes 1.2 GB.
 - Heaps are cheap as long as they're only added to or compared with numbers and heaps. Anywhere else a heap's moves are played out. So `{0|*}` plus a heap of 300 takes 6 s, which grows as the cube of the heap, and a heap of a trillion runs out of memory.
 - A standard form that's nested 100,000 deep works, but one that's 300,000 deep overflows the stack, which panics. Whole numbers and heaps don't count as nested. A sum visits each pair of positions, so two deep forms cost far more than one: at 1,000 deep, a form minus itself takes 2 s.
+- Stops, means and temperatures visit each position of a standard form once, and are remembered. A number plus a heap is measured or cooled at once, however large the heap. `estimate` costs that for each region.
+- `cool` also simplifies each position that's hot enough to be left, once for each balance of taxes that it's reached with.
+- A mean can gain a binary digit at each level, so measuring `{100000|{99999|…}}` takes 740 MB. A form that's more urgent at each level, and also has a choice of moves at each, can be quadratic: 6 s and 2.2 GB at 10,000 deep.
+- `best_move` adds up the board after each listed move, apart from those whose stops are both worse than both of another move's in that region. With a few such moves to a region, that's about one `total` for each region.
 
 ## What's proved
-The claims compare each answer with the whole tree of the game's moves. theory/games.stet, numbers.stet, standard.stet, boards.stet, charts.stet and notation.stet define the terms. They cover the calls that return or fail, and rely on the claims of Stet's `big` package.
+The claims compare each answer with the whole tree of the game's moves. theory/games.stet, numbers.stet, standard.stet, boards.stet, charts.stet, notation.stet, measures.stet and advice.stet define the terms. They cover the calls that return or fail, and rely on the claims of Stet's `big` package.
 
 - Each move in an explored region has the value of the parts that your rules say it leaves, played side by side. The moves are all there, in your order.
 - A game in which a position can come up again never gets a region. One is only refused with `Repeats` if the position that's named can come up again.
@@ -88,8 +135,14 @@ The claims compare each answer with the whole tree of the game's moves. theory/g
 - A recommended move is the first one listed that leaves the opponent losing against best play. If none is recommended, the player loses.
 - `as_number` and `as_heap` answer exactly when the game equals a number or a heap, and say which.
 - `Dyadic.fraction` gives just that fraction, for any denominator that's a power of two and for no other.
+- Stops and cooled values follow their definitions on the standard form, and `cool` fails just when the amount is negative.
+- Cooling makes a value's two stops equal exactly from its temperature up, and they're then its mean. Only numbers have no temperature.
+- Cooling two games by the same amount and adding them gives the same value as cooling their sum.
+- An estimate has the mean, margin and most urgent region that are described above. Left's stop of the whole board is between the mean and the mean plus the margin, and Right's is between the mean minus the margin and the mean.
+- The best move is one that you listed, with its true score. No move scores better, and ties go as described above. There's none only if the player has no move.
+- The best move wins if any move does, and is said to win exactly when it leaves the opponent losing against best play.
 
-proved.stet joins these up, from the rules that are given to `explore_parts` to the board's total and the recommended move.
+proved.stet joins these up, from the rules that are given to `explore_parts` to the board's total and the recommended move. It also states the laws of cooling and of the estimate in terms of the calls themselves.
 
 ### Where the proofs stop
 - Exploring is proved for positions that are Ints, with any rules, and for the demo's positions and rules. The code is the same for your own type of position, but Stet proves it for each type separately.
@@ -100,7 +153,7 @@ proved.stet joins these up, from the rules that are given to `explore_parts` to 
 A value from another table is caught by a 64-bit hash of all that its table had made by then. It's proved that no call returns if `has` is false for one of its values, and that the words which are hashed for a value leave out nothing that the table stores of it. Hashing those words, and `has` itself, are only tested, and two hashes could agree by chance. The hash is there to catch mistakes: someone who chooses the numbers can easily make two agree.
 
 ### Only tested
-- That calls end, and don't panic on a table's own values. test/large.stet runs the Nim heaps, the million moves and the form that's 100,000 deep.
+- That calls end, and don't panic on a table's own values. test/large.stet runs the Nim heaps, the million moves, the forms that are 100,000 deep and the estimate of 1,000 regions.
 - That the rules are asked just once for each player in each position, and that their failure is passed on.
 - The demo's rules for Domineering, and its report.
 
