@@ -109,18 +109,18 @@ Values from one table are `==` exactly when their games are equal. To compare ga
 | An empty Domineering board of 5 by 5 | 5 s | 60 MB |
 | Both players' moves among 30 regions like `{9\|-4}` | 1 s | 160 MB |
 | The same among 10, or 12, regions like `{{9\|2}\|{-1\|-7}}` | 3 s, or 18 s | 340 MB, or 1.6 GB |
-| Both players' best moves among those 10, or 12 | 5 s, or 22 s | 580 MB, or 2.3 GB |
+| Both players' best moves among 10, or 12, such regions | 3 s, or 13 s | 320 MB, or 1.3 GB |
 | The estimate of 1,000 such regions | 0.002 s | 13 MB |
 | The mean, the temperature and cooling of a form that's 100,000 deep | 0.4 s | 200 MB |
 
-- The standard form of a sum of many urgent regions grows exponentially, as those 10 and 12 regions show, and its `text` grows faster still.
+- The standard form of a sum of many urgent regions grows exponentially, as the boards of 10 and 12 regions show, and its `text` grows faster still.
 - Whole numbers of any size are cheap, and so are fractions of up to some 10,000 binary digits. Simplifying a game can play out a fraction's moves, which at 100,000 digits takes 1.2 GB.
 - Heaps are cheap as long as they're only added to or compared with numbers and heaps. Anywhere else a heap's moves are played out. So `{0|*}` plus a heap of 300 takes 6 s, which grows as the cube of the heap, and a heap of a trillion runs out of memory.
 - A standard form that's nested 100,000 deep works, but one that's 300,000 deep overflows the stack, which panics. Whole numbers and heaps don't count as nested. A sum visits each pair of positions, so two deep forms cost far more than one: at 1,000 deep, a form minus itself takes 2 s.
 - Stops, means and temperatures visit each position of a standard form once, and are remembered. A number plus a heap is measured or cooled at once, however large the heap. `estimate` costs that for each region.
 - `cool` also simplifies each position that's hot enough to be left, once for each balance of taxes that it's reached with.
 - A mean can gain a binary digit at each level, so measuring `{100000|{99999|…}}` takes 740 MB. A form that's more urgent at each level, and also has a choice of moves at each, can be quadratic: 6 s and 2.2 GB at 10,000 deep.
-- `best_move` adds up the board after each listed move, apart from those whose stops are both worse than both of another move's in that region. With a few such moves to a region, that's about one `total` for each region.
+- For each region, `best_move` adds up the others, and then adds each listed move to that. It skips a move whose stops are both worse than both of another's. So it costs about one `total` for each region, or more where a region has many close moves.
 
 ## What's proved
 The claims compare each answer with the whole tree of the game's moves. theory/games.stet, numbers.stet, standard.stet, boards.stet, charts.stet, notation.stet, measures.stet and advice.stet define the terms. They cover the calls that return or fail, and rely on the claims of Stet's `big` package.

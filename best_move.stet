@@ -25,12 +25,9 @@ pub fn Table.best_move(edit self, regions: [Region], player: Player) -> BestMove
 
   @check_regions(regions)
   spec before = self
-  total = @total(regions)
-  board_size = @board_size(regions)
   var best: BestMove? = none
   for at, region in regions {
-    invariant @extends(before) and @has(total) and equal(@game(total), board(given))
-    invariant @choice(player, given).is_best(best, at)
+    invariant @extends(before) and @choice(player, given).is_best(best, at)
 
     spec earlier = @choice(player, given)
     if region.options(player).is_empty() {
@@ -38,10 +35,14 @@ pub fn Table.best_move(edit self, regions: [Region], player: Player) -> BestMove
       continue
     }
 
+    // Subtracting the region from the total would play it against its own copy there, which can
+    // cost many times more than adding up the others again.
+    others = regions[..at] + regions[at + 1..]
     proof @keeps_regions(before, regions)
-    needed = @needed_in(regions, at, total, board_size)
+    prove @regions_of(others) == given.without(at)
+    rest = @total(others)
     proof @keeps_region(before, region)
-    found = @best_move_in(at, region.options(player), needed, player, proof_only(given))
+    found = @best_move_in(at, region.options(player), rest, player, proof_only(given))
     kept = better_of(player, best, found)
     proof @choice(player, given).adds_region(earlier, best, at, found, kept)
     best = kept
@@ -51,16 +52,16 @@ pub fn Table.best_move(edit self, regions: [Region], player: Player) -> BestMove
   best
 }
 
-// The best of one region's moves, where `needed` is the negative of all the other regions.
+// The best of one region's moves, where `rest` is the total of all the other regions.
 fn Table.best_move_in(
   edit self,
   region: Size,
   options: [Value],
-  needed: Value,
+  rest: Value,
   player: Player,
   given: ProofOnly<List<Game>>,
 ) -> BestMove {
-  proved require @has(needed), boards.offsets_the_rest(@game(needed), given, region)
+  proved require region < given.size, @has(rest), equal(@game(rest), board(given.without(region)))
   proved require @has_all(options), @games_of(options) == given[region].moves(player)
   claim @extends(old self) and @choice(player, given).is_best_in(result, region)
 
@@ -86,7 +87,7 @@ fn Table.best_move_in(
       continue
     }
 
-    found = @scored(move, reached, needed, player, given)
+    found = @scored(move, reached, rest, player, given)
     kept = better_of(player, best, found)
     proof @choice(player, given).adds_move(earlier, best, leader, found, kept)
     best = kept
@@ -100,21 +101,22 @@ fn Table.scored(
   edit self,
   move: Move,
   reached: Value,
-  needed: Value,
+  rest: Value,
   player: Player,
   given: ProofOnly<List<Game>>,
 ) -> BestMove {
   proved require boards.has_move(player, given, move.region, move.option)
   proved require @has(reached), @game(reached) == given[move.region].moves(player)[move.option]
-  proved require @has(needed), boards.offsets_the_rest(@game(needed), given, move.region)
+  proved require @has(rest), equal(@game(rest), board(given.without(move.region)))
   claim @extends(old self) and result.move == move and @choice(player, given).offers(result)
 
-  spec target = @game(needed)
-  wins = @is_as_good(player, reached, needed)
-  after = @subtract(reached, needed)
-  spec rest = @game(after)
-  found = BestMove { move, score: @store.stop(after.id, player.opponent()), wins }
-  proof @choice(player, given).scores_move(found, target, rest)
+  spec others = @game(rest)
+  after = @add(reached, rest)
+  spec whole = @game(after)
+  proof boards.board_after_move(given, move.region, @game(reached), others, whole)
+  score = @store.stop(after.id, player.opponent())
+  found = BestMove { move, score, wins: @is_as_good(player, after, @zero()) }
+  proof @choice(player, given).scores_move(found, whole)
   found
 }
 

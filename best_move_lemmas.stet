@@ -218,33 +218,28 @@ proof fn Choice.ends_region(self, best: BestMove?, region: Int, leader: Int) {
   prove @prefers(Scale { digits: max(@digits + 1, 0) }, best, region, leader)
 }
 
-proof fn Choice.scores_move(self, found: BestMove, needed: Game, after: Game) {
+proof fn Choice.scores_move(self, found: BestMove, after: Game) {
   spec move = @regions[found.move.region].moves(@player)[found.move.option]
 
   require boards.has_move(@player, @regions, found.move.region, found.move.option)
-  require boards.offsets_the_rest(needed, @regions, found.move.region)
-  require equal(after, plus(move, negative(needed))), after.size() <= @digits
-  require store.is_stop(found.score, @player.opponent(), after),
-    found.wins == as_good(@player, move, needed)
+  require equal(after, board(@regions.with_item_at(found.move.region, move))),
+    after.size() <= @digits
+  require store.is_stop(found.score, @player.opponent(), after)
+  require found.wins == as_good(@player, after, Game {})
 
   claim @offers(found)
 
   Move { region, option } = found.move
-  reached = @regions[region].moves(@player)[option]
-  boards.judges_move(@player, @regions, region, option, needed)
-  boards.board_after_move(@regions, region, reached, needed, after)
+  reached = board(@regions.with_item_at(region, @regions[region].moves(@player)[option]))
+  games.substitute(after, reached, Game {})
+  games.zero_decides(@player, reached)
+  unfold boards.is_winning_move(@player, @regions, region, option)
   prove every scale: Scale {
     if scale.digits > @digits {
       found.score.is_count(scale, scale.score_after(@player, @regions, region, option))
     }
   } by {
-    store.stop_is_score(
-      found.score,
-      @player.opponent(),
-      after,
-      board(@regions.with_item_at(region, reached)),
-      scale,
-    )
+    store.stop_is_score(found.score, @player.opponent(), after, reached, scale)
     unfold scale.score_after(@player, @regions, region, option)
   }
 }

@@ -45,6 +45,18 @@ test "the best move costs at most a few totals for each region, however many poo
   expect table.store.nodes.size <= 4 * regions.size * cost_of_total
 }
 
+test "the best move among several long regions costs no more than adding up the board for each" {
+  var table = Table.new(), rng = random.new(1)
+  regions = List.filled_by(5, _ => table.run_of_threats(edit rng, 4))
+  var adder = copy table
+  for at, region in regions {
+    _ = adder.add(region.left[0], adder.total(regions[..at] + regions[at + 1..]))
+  }
+
+  _ = table.best_move(regions, :left)
+  expect table.store.nodes.size <= adder.store.nodes.size
+}
+
 // The same moves in a new order, with some of them twice.
 fn relisted(edit rng: random.Rng, moves: [Value]) -> List<Value> {
   var listed = moves.flat_map(move => List.filled(1 + rng.below(2), move))

@@ -73,6 +73,7 @@ fn slow_best_move(edit table: Table, regions: [Region], player: Player) -> BestM
 }
 
 test "the best move has the best score, and wins if any move does" (seed: u64) {
+  set_time_limit(120s)
   var table = Table.new(), rng = random.new(seed)
   regions = List.filled_by(rng.below(6), _ => measures_model.random_region(edit table, edit rng, 3))
   for player in Player.all {

@@ -108,31 +108,18 @@ pub proof fn judges_move(player: Player, regions: [Game], region: Int, option: I
   games.zero_decides(player, after)
 }
 
-// A move less what it has to make up for is the whole board after that move.
-pub proof fn board_after_move(regions: [Game], at: Int, move: Game, needed: Game, after: Game) {
-  require offsets_the_rest(needed, regions, at), equal(after, plus(move, negative(needed)))
+// A move plus all the other regions is the whole board after that move.
+pub proof fn board_after_move(regions: [Game], at: Int, move: Game, rest: Game, after: Game) {
+  require 0 <= at < regions.size, equal(rest, board(regions.without(at)))
+  require equal(after, plus(move, rest))
   claim equal(after, board(regions.with_item_at(at, move)))
 
-  (rest, mirror) = (board(regions.without(at)), negative(needed))
-
-  // mirror = mirror + (needed + rest) = (mirror + needed) + rest = rest.
-  games.reflexive(mirror)
-  games.reflexive(rest)
-  games.zero_adds_nothing(mirror)
-  games.zero_adds_nothing(rest)
-  games.equal_sums(mirror, plus(needed, rest), mirror, Game {})
-  games.associates(mirror, needed, rest)
-  games.commutes(mirror, needed)
-  games.inverse(needed)
-  games.equal_through(plus(mirror, needed), plus(needed, mirror), Game {})
-  games.equal_sums(plus(mirror, needed), rest, Game {}, rest)
-  games.equal_through(mirror, plus(plus(mirror, needed), rest), rest)
-
+  others = board(regions.without(at))
   games.reflexive(move)
-  games.equal_sums(move, mirror, move, rest)
+  games.equal_sums(move, rest, move, others)
   splits(regions, at, move)
-  games.equal_through(after, plus(move, mirror), plus(move, rest))
-  games.equal_through(after, plus(move, rest), board(regions.with_item_at(at, move)))
+  games.equal_through(after, plus(move, rest), plus(move, others))
+  games.equal_through(after, plus(move, others), board(regions.with_item_at(at, move)))
 }
 
 pub spec fn has_move(player: Player, regions: [Game], region: Int, option: Int) -> Bool {
