@@ -30,15 +30,11 @@ pub fn Table.best_move(edit self, regions: [Region], player: Player) -> BestMove
     invariant @extends(before) and @choice(player, given).is_best(best, at)
 
     spec earlier = @choice(player, given)
-    if region.options(player).is_empty() {
-      proof earlier.skips_region(best, at)
-      continue
-    }
+    if region.options(player).is_empty() { continue }
 
     // Subtracting the region from the total would play it against its own copy there, which can
     // cost many times more than adding up the others again.
     others = regions[..at] + regions[at + 1..]
-    proof @keeps_regions(before, regions)
     prove @regions_of(others) == given.without(at)
     rest = @total(others)
     proof @keeps_region(before, region)
@@ -93,7 +89,6 @@ fn Table.best_move_in(
     best = kept
   }
 
-  proof @choice(player, given).ends_region(best, region, leader)
   best else panic("the move that assures the most isn't passed over")
 }
 

@@ -116,11 +116,6 @@ spec fn is_better_of(player: Player, earlier: BestMove?, later: BestMove, kept: 
   }
 }
 
-proof fn Choice.skips_region(self, best: BestMove?, region: Int) {
-  require @is_best(best, region), @move_count(region) == 0
-  claim @is_best(best, region + 1)
-}
-
 proof fn Choice.adds_region(
   self,
   earlier: Choice,
@@ -133,12 +128,8 @@ proof fn Choice.adds_region(
   require is_better_of(@player, best, found, kept)
   claim @is_best(kept, region + 1)
 
-  @still_offers(earlier, best)
   @rank_is_true(best)
   @rank_is_true(found)
-  unfold earlier.is_best(best, region)
-  unfold @is_best_in(found, region)
-  unfold @is_best(kept, region + 1)
 }
 
 proof fn Choice.adds_move(
@@ -154,11 +145,7 @@ proof fn Choice.adds_move(
   require @offers(found), is_better_of(@player, best, found, kept)
   claim @is_best_so_far(kept, found.move.region, found.move.option + 1, leader)
 
-  @still_offers(earlier, best)
   @rank_is_true(best)
-  @rank_is_true(found)
-  unfold earlier.is_best_so_far(best, found.move.region, found.move.option, leader)
-  unfold @is_best_so_far(kept, found.move.region, found.move.option + 1, leader)
 }
 
 proof fn Choice.skips_move(
@@ -187,7 +174,6 @@ proof fn Choice.skips_move(
   poor = @regions[move.region].moves(@player)[move.option]
   @still_offers(earlier, best)
   games.reflexive(good)
-  games.reflexive(poor)
   if assured.is_better(@player, stop) {
     prove every scale: Scale {
       if scale.digits > @digits {
@@ -200,22 +186,7 @@ proof fn Choice.skips_move(
     }
 
     unfold earlier.is_best_so_far(best, move.region, move.option, leader)
-    unfold @is_best_so_far(best, move.region, move.option + 1, leader)
   }
-}
-
-// The leader doesn't rank below itself, so the best move also beats those that were passed over.
-proof fn Choice.ends_region(self, best: BestMove?, region: Int, leader: Int) {
-  require 0 <= leader < @move_count(region),
-    @is_best_so_far(best, region, @move_count(region), leader)
-  claim best is not none and @is_best_in(best, region)
-
-  unfold @is_best_so_far(best, region, @move_count(region), leader)
-  prove every scale: Scale {
-    scale.digits <= @digits or @prefers(scale, best, region, leader)
-  }
-
-  prove @prefers(Scale { digits: max(@digits + 1, 0) }, best, region, leader)
 }
 
 proof fn Choice.scores_move(self, found: BestMove, after: Game) {
@@ -233,14 +204,12 @@ proof fn Choice.scores_move(self, found: BestMove, after: Game) {
   reached = board(@regions.with_item_at(region, @regions[region].moves(@player)[option]))
   games.substitute(after, reached, Game {})
   games.zero_decides(@player, reached)
-  unfold boards.is_winning_move(@player, @regions, region, option)
   prove every scale: Scale {
     if scale.digits > @digits {
       found.score.is_count(scale, scale.score_after(@player, @regions, region, option))
     }
   } by {
     store.stop_is_score(found.score, @player.opponent(), after, reached, scale)
-    unfold scale.score_after(@player, @regions, region, option)
   }
 }
 
@@ -254,26 +223,12 @@ proof fn Choice.wins_if_any_does(self, best: BestMove?) {
 
   scale = Scale { digits: max(@digits + 1, 0) }
   unfold @is_best(best, @regions.size)
-  prove every at, region in @regions {
-    region.moves(@player).size == 0 or @prefers(scale, best, at, 0)
-  }
 
   if best is some(found) {
-    unfold @offers(found)
     scale.winning_ranks_higher(@player, @regions, found.move.region, found.move.option)
     if found.wins {
       boards.is_move_of_board(@player, @regions, found.move.region, found.move.option)
-      unfold boards.is_winning_move(@player, @regions, found.move.region, found.move.option)
     } else {
-      prove every region in 0..@regions.size {
-        every option in 0..@regions[region].moves(@player).size {
-          not boards.is_winning_move(@player, @regions, region, option)
-        }
-      } by {
-        prove @prefers(scale, best, region, option)
-        scale.winning_ranks_higher(@player, @regions, region, option)
-      }
-
       boards.loses_without_a_move(@player, @regions)
     }
   }

@@ -57,11 +57,9 @@ proof fn Estimate.never_misleads(self, scale: Scale, forms: [Game], regions: [Ga
 
   prove @sums_up_on(scale, forms)
 
-  unfold @sums_up_on(scale, forms)
   if @most_urgent is some(region) { scale.temperature_decides(forms[region], 0) }
   boards.equal_boards(forms, regions)
   scale.stop_is_near_mean(:left, forms, @margin.units(scale))
   scale.stop_is_near_mean(:right, forms, @margin.units(scale))
   scale.same_edge(:left, board(forms), board(regions))
-  scale.same_edge(:right, board(forms), board(regions))
 }

@@ -97,13 +97,14 @@ pub fn Table.estimate(edit self, regions: [Region]) -> Estimate {
   var estimate = Estimate.of_nothing()
   for at, region in regions {
     invariant @extends(before) and values.size == at and @has_all(values)
+
+    // The estimate is of the standard forms of the regions so far.
     invariant are_equal(@games_of(values), given[..at]) and estimate.sums_up(@games_of(values))
 
     spec forms = @games_of(values)
     proof @keeps_region(before, region)
     value = @value_of(region.left, region.right)
     spec form = @game(value)
-    prove equal(form, given[at])
     (mean, temperature) = (@store.mean(value.id), @store.temperature(value.id))
     estimate.add(at, mean, temperature, proof_only(forms), proof_only(form))
     spec values = values + [value]
@@ -137,7 +138,6 @@ fn Estimate.add(
   proved require store.is_mean(mean, form), store.is_temperature(temperature, form)
   claim @sums_up(forms + [form])
 
-  spec before = self
   @mean = @mean.add(mean)
   if temperature is some(margin) and (@most_urgent is none or margin.compare(@margin) > 0) {
     @margin = margin
@@ -147,10 +147,6 @@ fn Estimate.add(
   prove every scale: Scale {
     if (forms + [form]).all(each => scale.resolves(each)) { @sums_up_on(scale, forms + [form]) }
   } by {
-    prove scale.resolves(form) and before.sums_up_on(scale, forms)
-    unfold before.sums_up_on(scale, forms)
-    unfold store.is_mean(mean, form)
-    unfold store.is_temperature(temperature, form)
     mean.has_spare_digits(scale)
     if temperature is some(margin) { margin.has_spare_digits(scale) }
   }

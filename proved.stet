@@ -53,6 +53,7 @@ pub fn cooling_adds_up(edit table: Table, a: Value, b: Value, amount: Dyadic) ->
   cooled_sum = cooled_on(edit table, sum, amount, proof_only(scale))
   sum_of_cooled = table.add(cooled_a, cooled_b)
   proof {
+    // Both sides equal the sum of the two cooled trees, so they're the same value.
     parts = plus(table.game(cooled_a), table.game(cooled_b))
     exact_parts = plus(scale.cooled(first, tax), scale.cooled(second, tax))
     scale.cooling_adds(first, second, total, tax)
@@ -83,7 +84,6 @@ fn cooled_on(edit table: Table, value: Value, amount: Dyadic, scale: ProofOnly<S
       and (tax == 0 or (tax > 0 and scale.is_exact(game)))
   }
 
-  proof amount.keeps_sign(scale)
   table.cool(value, amount)
 }
 
@@ -99,7 +99,6 @@ pub fn the_stops_meet_at_the_temperature(edit table: Table, value: Value, amount
   spec scale = Scale { digits: game.size() + reached.size() + amount.exponent }
   spec tax = amount.units(scale)
   prove table.game(value) == game and scale.resolves(game) and scale.resolves(reached)
-  prove equal(reached, scale.cooled(game, tax))
   (left, right) = (table.stop(cooled, :left), table.stop(cooled, :right))
   proof {
     amount.keeps_sign(scale)

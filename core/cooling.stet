@@ -97,7 +97,6 @@ fn Store.cooled_moves(
   moves = @moves(id, player)
   for at, move in moves {
     invariant @extends(before) and @has_all(moves) and @games_of(moves) == game.moves(player)
-    invariant @has_cooling(cooling) and cooling.tax == tax
     invariant cooled.size == at and @has_all(cooled)
     invariant every i, made in cooled { is_cooled(@game(made), game.moves(player)[i], tax, taxed) }
 

@@ -85,9 +85,7 @@ proof fn cools_moves(
   } by {
     (paid, added) = (tax.units(scale), shift.units(scale))
     cooled = scale.cooled(game, paid)
-    tax.keeps_sign(scale)
     scale.stays_a_game(game, paid)
-    scale.moves_of_cooled(player, game, paid)
     prove taxed.units(scale) == added - toward(player, paid)
     prove every at, move in moves {
       equal(move, scale.shifted(cooled.moves(player)[at], added))
@@ -139,9 +137,6 @@ proof fn cools_to_mean(number: Dyadic, mean: Dyadic, game: Game, tax: Dyadic, sh
       equal(Simple { number }.game(), cooled_on(scale, game, tax, shift))
     }
   } by {
-    unfold is_mean(mean, game)
-    unfold freezes(game, tax, true)
-    scale.frozen_is_mean(game, tax.units(scale))
     scale.numbers_add(mean.units(scale), shift.units(scale))
     number.is_on_scale(scale)
   }

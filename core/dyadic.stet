@@ -281,14 +281,6 @@ internal proof fn Dyadic.is_on_scale(self, scale: Scale) {
 pub proof fn Dyadic.has_spare_digits(self, scale: Scale) {
   claim if @exponent < scale.digits { @units(scale) % 2 == 0 }
   claim if @exponent + 1 < scale.digits { @units(scale) % 4 == 0 }
-
-  if @exponent < scale.digits {
-    numbers.rescaled_twice(@name(), scale.digits - 1, scale.digits)
-  }
-
-  if @exponent + 1 < scale.digits {
-    numbers.rescaled_twice(@name(), scale.digits - 2, scale.digits)
-  }
 }
 
 proof fn move_is_unique(name: Name, player: Player, a: Dyadic?, b: Dyadic?) {

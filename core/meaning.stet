@@ -36,8 +36,6 @@ spec fn extent_of(trees: [Game]) -> Int {
 proof fn extent_grows(earlier: [Game], later: [Game]) {
   about extent_of(earlier), extent_of(later)
   claim if earlier.is_prefix_of(later) { extent_of(earlier) <= extent_of(later) }
-
-  if earlier.is_prefix_of(later) { prove later == earlier + later[earlier.size..] }
 }
 
 spec fn are_within(trees: [Game], ids: [Id]) -> Bool {

@@ -65,11 +65,6 @@ proof fn stop_of_form(best: Dyadic, player: Player, game: Game) {
     if scale.resolves(game) { best.units(scale) == scale.stop(player, game) }
   } by {
     scale.is_not_simple(game)
-    scale.stop_by_moves(player, game)
-    stops = scale.stops_after(player, game.moves(player))
-    prove every at, move in game.moves(player) {
-      scale.resolves(move) and stops[at] == scale.stop(player.opponent(), move)
-    }
   }
 }
 

@@ -6,7 +6,6 @@ pub fn Store.stop(edit self, id: Id, player: Player) -> Dyadic {
   proved require @has(id)
   claim is_stop(result, player, (old self).game(id))
 
-  proof @node_facts(id)
   if @nodes[id] is :simple(simple) {
     proof stop_of_simple(simple, player)
     return simple.number
@@ -31,10 +30,8 @@ pub fn Store.best_stop(edit self, moves: [Id], player: Player) -> Dyadic? {
   var best: Dyadic? = none
   for at, move in moves {
     invariant @extends(before)
-    invariant if best is some(rival) { is_best_stop(rival, player, given[..at]) } else { at == 0 }
 
     stop = @stop(move, player.opponent())
-    prove given[..at + 1] == given[..at] + [given[at]]
     proof best_stop_grows(player, best, given[..at], stop, given[at])
     if best is some(rival) and not stop.is_better(player, rival) { continue }
     best = stop
@@ -56,7 +53,6 @@ fn Store.settled_by_stop(self, player: Player, number: Id, game: Id) -> Bool? {
     scale = Scale { digits: @game(game).size() + offered.exponent + 1 }
     @node_facts(number)
     offered.is_on_scale(scale)
-    unfold is_stop(stop, player, @game(game))
     scale.stop_is_near_edge(player, @game(game))
     scale.edge_decides(player, @game(game), offered.units(scale))
   }

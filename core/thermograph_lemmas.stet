@@ -84,20 +84,13 @@ proof fn reply_grows(
   claim is_reply(joined, player, game, count + 1)
 
   moves = game.moves(player)
-  unfold is_wall(reply, player.opponent(), moves[count])
-  prove moves[count].size() < game.size()
   prove every scale: Scale {
     if scale.resolves(game) { is_reply_on(scale, joined, player, moves[..count + 1]) }
   } by {
-    prove is_wall_on(scale, reply, moves[count])
     prove if best is some(rival) { is_reply_on(scale, rival, player, moves[..count]) }
     prove every tax: Tax {
       joined.at(scale, tax.units)
         == measures.best(player, scale.walls_after(player, moves[..count + 1], tax.units))
-    } by {
-      walls = scale.walls_after(player, moves[..count + 1], tax.units)
-      prove walls[..count] == scale.walls_after(player, moves[..count], tax.units)
-      unfold measures.best(player, walls)
     }
   }
 }
@@ -127,12 +120,6 @@ proof fn reply_is_scaffold(scale: Scale, reply: Wall, player: Player, game: Game
   claim every move in game.moves(player) { scale.is_exact(move) }
   claim reply.side(player, scale, tax) == scale.scaffold(player, game, tax)
 
-  moves = game.moves(player)
-  unfold is_reply(reply, player, game, moves.size)
-  prove is_reply_on(scale, reply, player, moves)
-  at = Tax { units: tax }
-  prove reply.at(scale, at.units)
-    == measures.best(player, scale.walls_after(player, moves, at.units))
   scale.scaffold_by_moves(player, game, tax)
 }
 
@@ -147,7 +134,6 @@ proof fn meeting_is_mean(scale: Scale, left: Wall, right: Wall, game: Game, foun
   require if wall.will_meet(left, right, scale) { wall.meet_at(left, right, scale, found) }
   claim scale.is_exact(game) and found.mean.is_count(scale, scale.mean(game))
 
-  scale.is_not_simple(game)
   reply_is_scaffold(scale, left, :left, game, 0)
   reply_is_scaffold(scale, right, :right, game, 0)
   scale.scaffolds_start_apart(game)
@@ -155,7 +141,6 @@ proof fn meeting_is_mean(scale: Scale, left: Wall, right: Wall, game: Game, foun
   right.is_even(scale, 0)
   prove wall.will_meet(left, right, scale)
 
-  unfold wall.meet_at(left, right, scale, found)
   tax = found.temperature.units(scale)
   before = max(tax - 1, 0)
   reply_is_scaffold(scale, left, :left, game, tax)
@@ -164,9 +149,6 @@ proof fn meeting_is_mean(scale: Scale, left: Wall, right: Wall, game: Game, foun
   reply_is_scaffold(scale, right, :right, game, before)
   scale.temperature_decides(game, tax)
   scale.temperature_decides(game, before)
-  prove scale.temperature(game) == tax
-  unfold scale.is_exact(game)
-  unfold scale.mean(game)
 }
 
 proof fn wall_of_form(player: Player, game: Game, mean: Dyadic, reply: Wall, found: Wall) {
@@ -183,13 +165,10 @@ proof fn wall_of_form(player: Player, game: Game, mean: Dyadic, reply: Wall, fou
   prove every scale: Scale {
     if scale.resolves(game) { is_wall_on(scale, found, game) }
   } by {
-    scale.is_not_simple(game)
-    reply_is_scaffold(scale, reply, player, game, 0)
     prove every tax: Tax {
       found.at(scale, tax.units) == scale.wall(player, game, tax.units)
     } by {
       reply_is_scaffold(scale, reply, player, game, tax.units)
-      unfold scale.wall(player, game, tax.units)
     }
   }
 }
@@ -198,13 +177,10 @@ proof fn Thermograph.is_ample(self, scale: Scale, game: Game) {
   require @describes(game), scale.resolves(game)
   claim is_wall_on(scale, @left, game) and is_wall_on(scale, @right, game) and scale.is_ample(game)
 
-  unfold is_wall(@left, :left, game)
-  unfold is_wall(@right, :right, game)
   prove every tax: Tax {
     if tax.units % 2 == 0 { scale.has_even_walls(game, tax.units) }
   } by {
     @left.is_even(scale, tax.units)
-    @right.is_even(scale, tax.units)
   }
 }
 
@@ -213,8 +189,6 @@ proof fn Thermograph.corner_is_temperature(self, scale: Scale, game: Game) {
   claim max(@left.corner_units(scale), @right.corner_units(scale)) == scale.temperature(game)
 
   @is_ample(scale, game)
-  prove @left.player is :left and @right.player is :right
-  scale.temperature_decides(game, 0)
   (at, before) =
     (Tax { units: scale.temperature(game) }, Tax { units: max(scale.temperature(game) - 1, 0) })
   scale.temperature_decides(game, before.units)
@@ -224,20 +198,15 @@ proof fn Thermograph.corner_is_temperature(self, scale: Scale, game: Game) {
   @right.corner_decides(scale, before.units)
   scale.wall_by_temperature(:left, game, at.units)
   scale.wall_by_temperature(:right, game, at.units)
-  scale.wall_by_temperature(:left, game, before.units)
-  scale.wall_by_temperature(:right, game, before.units)
 }
 
 proof fn Store.number_is_on_scale(self, scale: Scale, id: Id) {
   require @has(id), scale.resolves(@game(id))
   claim @is_number(id) == (scale.as_number(@game(id)) is not none)
 
-  @node_facts(id)
   if @nodes[id] is :simple(named) {
     numbers.digits_are_few(named.name())
     numbers.rescaled(named.name(), scale.digits)
     measures.number_of_name(scale, named.name().at(scale.digits))
-  } else {
-    scale.is_not_simple(@game(id))
   }
 }

@@ -48,7 +48,6 @@ pub fn Store.temperature(edit self, id: Id) -> Dyadic? {
   prove every scale: Scale {
     if scale.resolves(game) { higher.units(scale) == scale.temperature(game) }
   } by {
-    thermograph.is_ample(scale, game)
     thermograph.corner_is_temperature(scale, game)
   }
 
@@ -60,7 +59,6 @@ fn Store.thermograph(edit self, id: Id) -> Thermograph {
   claim result.describes((old self).game(id))
 
   spec game = @game(id)
-  proof @node_facts(id)
   if @nodes[id] is :simple(simple) { return Thermograph.of_simple(simple) }
   if @thermographs.get(id) is some(known) { return known }
 
@@ -121,6 +119,5 @@ fn Thermograph.of_moves(left: Wall, right: Wall, game: ProofOnly<Game>) -> Therm
   mean = Frozen.of(meeting.mean)
   found = Thermograph { left: Wall.with_choice(mean, left), right: Wall.with_choice(mean, right) }
   proof wall_of_form(:left, game, mean.value, left, found.left)
-  proof wall_of_form(:right, game, mean.value, right, found.right)
   found
 }

@@ -98,7 +98,6 @@ fn Sides.descend(self) -> Descent {
     prove every scale: Scale {
       if will_meet(@left, @right, scale) { meet_at(@left, @right, scale, found) }
     } by {
-      unfold will_meet(@left, @right, scale)
       meets_on_top(@left, @right, scale, found)
     }
 
@@ -119,7 +118,6 @@ fn Sides.descend(self) -> Descent {
     prove every scale: Scale {
       if will_meet(@left, @right, scale) { meet_at(@left, @right, scale, found) }
     } by {
-      unfold will_meet(@left, @right, scale)
       meets_below(@left, @right, next.left, next.right, scale, found)
     }
   }

@@ -128,7 +128,6 @@ pub proof fn Wall.is_even(self, scale: Scale, tax: Int) {
   require @exponent() < scale.digits, tax % 2 == 0
   claim @at(scale, tax) % 2 == 0
 
-  @shared_level.value.has_spare_digits(scale)
   if @below is some(lower) { lower.value.is_even(scale, tax) }
 }
 
@@ -139,13 +138,6 @@ proof fn meets_on_top(left: Wall, right: Wall, scale: Scale, found: Meeting) {
   require found.temperature.units(scale) > corner, left.player is :right or right.player is :left
 
   claim meet_at(left, right, scale, found)
-
-  tax = found.temperature.units(scale)
-  unfold will_meet(left, right, scale)
-  left.corner_decides(scale, tax)
-  left.corner_decides(scale, tax - 1)
-  right.corner_decides(scale, tax)
-  right.corner_decides(scale, tax - 1)
 }
 
 // If the sides have met by the higher corner, then what's above that corner doesn't matter.
@@ -174,15 +166,10 @@ proof fn meets_below(
 
   corner = max(left.corner_units(scale), right.corner_units(scale))
   tax = found.temperature.units(scale)
-  unfold will_meet(left, right, scale)
   left.corner_decides(scale, 0)
   right.corner_decides(scale, 0)
   left.corner_decides(scale, corner)
-  right.corner_decides(scale, corner)
-  next_left.corner_decides(scale, corner)
-  next_right.corner_decides(scale, corner)
   if meet_at(next_left, next_right, scale, found) and tax > 0 {
-    unfold meet_at(next_left, next_right, scale, found)
     if tax > corner {
       next_left.leans(scale, corner, tax - 1)
       next_right.leans(scale, corner, tax - 1)

@@ -38,9 +38,6 @@ pub proof fn Scale.winning_ranks_higher(
   @no_shift(after)
   @edge_decides(player.opponent(), after, 0)
   games.zero_decides(player, after)
-  unfold @rank(player, regions, region, option)
-  unfold @score_after(player, regions, region, option)
-  unfold boards.is_winning_move(player, regions, region, option)
 }
 
 // If one move's worse stop beats another's better one, it scores more on any board.
@@ -68,8 +65,6 @@ pub proof fn Scale.outclasses(
     board(regions.with_item_at(region, a)),
     board(regions.with_item_at(region, b)),
   )
-  unfold @score_after(player, regions, region, good)
-  unfold @score_after(player, regions, region, poor)
 }
 
 proof fn Scale.leads_by_stops(self, player: Player, a: Game, b: Game) {

@@ -209,7 +209,6 @@ pub proof fn two_regions(a: Game, b: Game) {
   claim board([a, b]) == plus(a, b)
 
   one_region(a)
-  prove [a, b][..1] == [a]
 }
 
 pub proof fn holds_its_regions(regions: [Game]) {

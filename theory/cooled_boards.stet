@@ -28,7 +28,6 @@ proof fn Scale.cooling_keeps_order(self, player: Player, a: [Game], b: [Game], t
 
   @no_cooled_move_matches(player, a, b, tax)
   @no_cooled_move_matches(player.opponent(), b, a, tax)
-  games.order_by_moves(player, @cooled_board(a, tax), @cooled_board(b, tax))
 }
 
 // The second: a board that leads by the tax when both are cooled was as good before.
@@ -41,7 +40,6 @@ proof fn Scale.lead_survives_warming(self, player: Player, a: [Game], b: [Game],
   @lead_flips(player, @cooled_board(a, tax), @cooled_board(b, tax), tax)
   @no_warm_move_matches(player, a, b, tax)
   @no_warm_move_matches(player.opponent(), b, a, tax)
-  games.order_by_moves(player, board(a), board(b))
 }
 
 proof fn Scale.no_warm_move_matches(self, player: Player, a: [Game], b: [Game], tax: Int) {
@@ -101,8 +99,6 @@ proof fn Scale.lead_over_board(
   claim @leads(player, board(regions.with_item_at(at, game)), board(regions), units)
     == @leads(player, game, regions[at], units)
 
-  prove regions.with_item_at(at, regions[at]) == regions
-
   @lead_on_board(player, regions, at, game, regions[at], units)
 }
 
@@ -128,7 +124,6 @@ proof fn Scale.no_move_leads(
   moved = after(player, b, region, option)
   @cooled_after_move(player, b, region, option, tax)
   boards.is_move_of_board(player, b, region, option)
-  games.matched(player, board(b), board(moved), board(a))
   if @leads(player, @cooled_board(moved, tax), @cooled_board(a, tax), tax) {
     @lead_survives_warming(player, moved, a, tax)
   }
@@ -173,6 +168,7 @@ proof fn Scale.no_lead_when_cooled(self, player: Player, a: [Game], b: [Game], t
     @no_lead_while_hot(player.opponent(), b, a, region, tax)
     @lead_flips(player, @cooled_board(b, tax), @cooled_board(a, tax), 1)
   } else {
+    // Neither board changes with one unit less tax.
     @stay_frozen(a, tax)
     @stay_frozen(b, tax)
     if tax > 1 {
@@ -192,8 +188,6 @@ proof fn Scale.stay_frozen(self, regions: [Game], tax: Int) {
     @cooled(region, tax) == if tax == 1 { region } else { @cooled(region, tax - 1) }
   } by {
     @temperature_decides(region, 0)
-    @frozen_is_mean(region, tax)
-    @frozen_is_mean(region, tax - 1)
   }
 }
 
@@ -269,14 +263,11 @@ pub proof fn Scale.cooling_adds(self, a: Game, b: Game, sum: Game, tax: Int) {
     @no_cooling(sum)
     games.equal_sums(a, b, first, second)
     games.equal_through(@cooled(sum, tax), sum, plus(a, b))
-    games.equal_through(@cooled(sum, tax), plus(a, b), plus(first, second))
   } else {
     boards.one_region(sum)
     boards.one_region(@cooled(sum, tax))
     boards.two_regions(a, b)
     boards.two_regions(first, second)
-    prove @each_cooled([a, b], tax) == [first, second]
-      and @each_cooled([sum], tax) == [@cooled(sum, tax)]
     @cooling_keeps_order(:left, [sum], [a, b], tax)
     @cooling_keeps_order(:right, [sum], [a, b], tax)
   }
@@ -292,7 +283,6 @@ proof fn Scale.frozen_board(self, regions: [Game], tax: Int) {
   if regions.last() is some(last) {
     front = regions[..regions.size - 1]
     (so_far, mean) = (@total_mean(front), @mean(last))
-    prove @each_cooled(regions, tax)[..regions.size - 1] == @each_cooled(front, tax)
     @frozen_board(front, tax)
     @frozen_is_mean(last, tax)
     games.reflexive(@number(mean))
@@ -305,7 +295,6 @@ proof fn Scale.frozen_board(self, regions: [Game], tax: Int) {
     )
   } else {
     @no_shift(Game {})
-    games.reflexive(Game {})
   }
 }
 
@@ -344,5 +333,4 @@ proof fn Scale.number_as_board(self, units: Int, tax: Int) {
 
   @number_is_exact(units, tax)
   boards.one_region(@number(units))
-  prove @each_cooled([@number(units)], tax) == [@number(units)]
 }

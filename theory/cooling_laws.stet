@@ -5,25 +5,17 @@ pub proof fn Scale.moves_of_cooled(self, player: Player, game: Game, tax: Int) {
   require not @is_frozen(game, tax)
   claim @cooled(game, tax).moves(player)
     == game.moves(player).map(move => @shifted(@cooled(move, tax), -toward(player, tax)))
-
-  unfold @cooled(game, tax)
 }
 
 pub proof fn Scale.frozen_is_mean(self, game: Game, tax: Int) {
   claim if @is_frozen(game, tax) { @cooled(game, tax) == @number(@mean(game)) }
   claim if @as_number(game) is not none and @is_exact(game) { @cooled(game, tax) == game }
-
-  unfold @cooled(game, tax)
-  unfold @mean(game)
-  unfold @is_exact(game)
 }
 
 proof fn Scale.number_is_exact(self, units: Int, tax: Int) {
   claim @is_exact(@number(units)) and @cooled(@number(units), tax) == @number(units)
 
   @reads_back(units)
-  unfold @is_exact(@number(units))
-  @frozen_is_mean(@number(units), tax)
 }
 
 // Where a player's move in a number leads.
@@ -44,7 +36,6 @@ proof fn Scale.moves_are_exact(self, player: Player, game: Game) {
   require @is_exact(game)
   claim every move in game.moves(player) { @is_exact(move) }
 
-  unfold @is_exact(game)
   if @as_number(game) is some(units) {
     @move_in_number(player, units)
     @number_is_exact(@after_move(player, units), 0)
@@ -56,11 +47,7 @@ pub proof fn Scale.no_cooling(self, game: Game) {
   claim equal(@cooled(game, 0), game)
 
   @temperature_decides(game, 0)
-  @frozen_is_mean(game, 0)
-  if @as_number(game) is some(units) {
-    unfold @mean(game)
-    @recognizes(game, units)
-  } else {
+  if @as_number(game) is none {
     @no_cooling_of_moves(:left, game)
     @no_cooling_of_moves(:right, game)
     composing.equal_if_moves_are(@cooled(game, 0), game)
@@ -72,7 +59,6 @@ proof fn Scale.no_cooling_of_moves(self, player: Player, game: Game) {
   decreases (game.size(), 0)
   claim are_equal(@cooled(game, 0).moves(player), game.moves(player))
 
-  @moves_of_cooled(player, game, 0)
   prove every at, move in game.moves(player) {
     equal(@cooled(game, 0).moves(player)[at], move)
   } by {
@@ -92,7 +78,6 @@ proof fn Scale.wall_decides(self, player: Player, game: Game, tax: Int, units: I
   opponent = player.opponent()
   @wall_by_temperature(player, game, tax - 1)
   if @is_frozen(game, tax) {
-    @frozen_is_mean(game, tax)
     @orders(player, units, @mean(game))
   } else {
     moved = @after_move(opponent, units)
@@ -100,8 +85,6 @@ proof fn Scale.wall_decides(self, player: Player, game: Game, tax: Int, units: I
     @scaffold_decides(player, game, tax, units)
     @scaffold_decides(opponent, game, tax, moved)
     @move_in_number(opponent, units)
-    games.order_by_moves(opponent, @number(moved), @cooled(game, tax))
-    games.order_by_moves(player, @number(units), @cooled(game, tax))
   }
 }
 
@@ -114,7 +97,6 @@ proof fn Scale.scaffold_decides(self, player: Player, game: Game, tax: Int, unit
   walls = @walls_after(player, game.moves(player), tax - 1)
   needed = units + toward(player, tax)
   @has_a_move(player, game)
-  @moves_are_exact(player, game)
   @moves_of_cooled(player, game, tax)
   @scaffold_by_moves(player, game, tax - 1)
   prove every at in 0..walls.size {
@@ -134,10 +116,7 @@ pub proof fn Scale.stays_a_game(self, game: Game, tax: Int) {
   claim @as_number(@cooled(game, tax)) is none
 
   if @as_number(@cooled(game, tax)) is some(units) {
-    @recognizes(@cooled(game, tax), units)
     @temperature_decides(game, tax - 1)
-    @wall_by_temperature(:left, game, tax - 1)
-    @wall_by_temperature(:right, game, tax - 1)
     @wall_decides(:left, game, tax, units)
     @wall_decides(:right, game, tax, units)
   }
@@ -149,7 +128,7 @@ proof fn Scale.wall_is_score(self, player: Player, game: Game, tax: Tax) {
   claim @score(player, @cooled(game, tax.units)) == @wall(player, game, tax.units)
 
   cooled = @cooled(game, tax.units)
-  prove @has_even_walls(game, tax.units) by { unfold @is_ample(game) }
+  prove @has_even_walls(game, tax.units)
   if tax.units == 0 {
     @no_cooling(game)
     @same_edge(player, cooled, game)
@@ -195,18 +174,11 @@ proof fn Scale.no_move_gains_the_tax(self, player: Player, game: Game, option: I
     @number_is_exact(@after_move(player, @mean(game)), tax)
     @orders(player, @after_move(player, @mean(game)), needed)
   } else if @is_frozen(game, tax) {
-    @moves_are_exact(player, game)
     @wall_decides(player.opponent(), move, tax, needed)
     @wall_by_temperature(player, game, tax - 1)
-    unfold @wall(player, game, tax - 1)
     @scaffold_by_moves(player, game, tax - 1)
-    prove @walls_after(player, game.moves(player), tax - 1)[option]
-      == @wall(player.opponent(), move, tax - 1)
   } else {
-    @moves_of_cooled(player, game, tax)
     games.reflexive(@cooled(game, tax))
-    games.order_by_moves(player, @cooled(game, tax), @cooled(game, tax))
-    prove not as_good(player, @cooled(game, tax).moves(player)[option], @cooled(game, tax))
     @lead_flips(player, @cooled(move, tax), @cooled(game, tax), tax)
   }
 }
@@ -222,10 +194,7 @@ proof fn Scale.some_move_nearly_does(self, player: Player, game: Game, tax: Int)
   if @is_frozen(game, tax) {
     reached = @mean(game) + toward(player, tax - 1)
     walls = @walls_after(player, game.moves(player), tax - 1)
-    @frozen_is_mean(game, tax)
     @has_a_move(player, game)
-    @moves_are_exact(player, game)
-    @wall_by_temperature(player, game, tax - 1)
     @scaffold_by_moves(player, game, tax - 1)
     prove every at, move in game.moves(player) {
       if walls[at] == reached { @leads(player, @cooled(move, tax), cooled, tax - 1) }
@@ -236,7 +205,6 @@ proof fn Scale.some_move_nearly_does(self, player: Player, game: Game, tax: Int)
   } else {
     @stays_a_game(game, tax)
     @some_move_loses_little(player, cooled)
-    @moves_of_cooled(player, game, tax)
     prove every at, taxed in cooled.moves(player) {
       if @leads(player, taxed, cooled, -1) {
         @leads(player, @cooled(game.moves(player)[at], tax), cooled, tax - 1)
@@ -258,8 +226,6 @@ proof fn Scale.some_move_loses_little(self, player: Player, game: Game) {
   @is_no_number(game)
   @no_shift(game)
   numbers.translates(player, game, unit)
-  numbers.move_of_name(player, unit, 0)
-  prove unit.moved(player, 0).game() == @number(0) and unit.game() == @number(toward(player, 1))
   prove every move in game.moves(player) {
     @leads(player, move, game, -1) == as_good(player, plus(move, unit.game()), game)
   } by {
@@ -279,13 +245,11 @@ pub proof fn Scale.shifts_moves(self, player: Player, game: Game, units: Int, mo
   @is_no_number(game)
   numbers.translates(player, game, @name(units))
   prove number == @name(units).game()
-  prove games.covers(player, own, others)
   games.moves_of_sum(player, game, number)
   composing.alike_if_equal(player, moves, own)
   prove every target: Game {
     games.any_as_good(player, own, target) == games.any_as_good(player, own + others, target)
   } by {
-    games.any_in_either(player, own, others, target)
     standard.covering_matches(player, own, others, target)
   }
 }

@@ -82,6 +82,7 @@ proof fn Scale.leads_number(self, player: Player, game: Game, number: Int, units
 proof fn Scale.lead_is_strict(self, player: Player, a: Game, b: Game) {
   claim if @leads(player, a, b, 1) { not as_good(player, b, a) }
 
+  // Otherwise b would be as good as b plus a unit.
   unit = @number(toward(player, 1))
   @no_shift(b)
   games.zero_adds_nothing(b)

@@ -64,8 +64,6 @@ pub proof fn digits_are_few(name: Name) {
   } else if name.exponent > 0 {
     player: Player = if ((name.n - 1) / 2) % 2 != 0 { :left } else { :right }
     half = (name.n - toward(player, 1)) / 2
-    move_of_name(player, name, 0)
-    doubled_simple(half, name.exponent - 1, 0)
     digits_are_few(Name { n: half, exponent: name.exponent - 1, heap: 0 })
   }
 }

@@ -13,14 +13,12 @@ pub proof fn Scale.edge_decides(self, player: Player, game: Game, units: Int) {
 
   numbers.is_bounded(player, game, @digits)
   high = numbers.bound(player, game, @digits)
-  prove high.game() == @number(high.n)
   @edge_is_found(player, game, high.n)
   edge = @edge(player, game)
   beyond = edge - toward(player, 1)
   @orders(player, units, edge)
   @orders(player, beyond, units)
   games.transitive(player, @number(units), @number(edge), game)
-  games.transitive(player, @number(beyond), @number(units), game)
 }
 
 proof fn Scale.edge_is_found(self, player: Player, game: Game, units: Int) {
@@ -36,7 +34,6 @@ proof fn Scale.edge_is_found(self, player: Player, game: Game, units: Int) {
   next = units - toward(player, 1)
   numbers.is_bounded(player.opponent(), game, @digits)
   low = numbers.bound(player.opponent(), game, @digits)
-  prove low.game() == @number(low.n)
   games.transitive(player, @number(next), game, @number(low.n))
   @orders(player, next, low.n)
   if as_good(player, @number(next), game) { @edge_is_found(player, game, next) }
@@ -66,7 +63,6 @@ proof fn Scale.is_no_number(self, game: Game) {
   prove every name: Name {
     if name.heap == 0 and name.exponent == @digits { not equal(game, name.game()) }
   } by {
-    prove name.game() == @number(name.n)
     @recognizes(game, name.n)
   }
 }
@@ -74,8 +70,6 @@ proof fn Scale.is_no_number(self, game: Game) {
 pub proof fn Scale.is_not_simple(self, game: Game) {
   require not numbers.is_simple(game)
   claim @as_number(game) is none
-
-  prove not equal(game, @name(@edge(:left, game)).game())
 }
 
 // Only a game's own moves decide how it compares with a number, unless it's a number too.
@@ -85,7 +79,6 @@ proof fn Scale.avoids_number(self, player: Player, game: Game, units: Int) {
 
   @is_no_number(game)
   numbers.avoids_number(player.opponent(), game, @name(units))
-  games.order_by_moves(player, @number(units), game)
 }
 
 pub proof fn Scale.has_a_move(self, player: Player, game: Game) {
@@ -106,6 +99,4 @@ pub proof fn Scale.same_edge(self, player: Player, a: Game, b: Game) {
   @edge_decides(player, a, second)
   @edge_decides(player, b, first)
   @edge_decides(player, b, second)
-  games.substitute(a, b, @number(first))
-  games.substitute(a, b, @number(second))
 }

@@ -8,10 +8,6 @@ pub spec fn Scale.stops_after(self, player: Player, moves: [Game]) -> [Int] {
 pub proof fn Scale.stop_by_moves(self, player: Player, game: Game) {
   claim @stop(player, game)
     == (@as_number(game) else best(player, @stops_after(player, game.moves(player))))
-
-  unfold @stop(player, game)
-  prove @stops_after(:left, game.left) == game.left.map(move => @stop(:right, move))
-  prove @stops_after(:right, game.right) == game.right.map(move => @stop(:left, move))
 }
 
 pub proof fn Scale.stop_is_near_edge(self, player: Player, game: Game) {
@@ -27,21 +23,17 @@ pub proof fn Scale.stop_is_near_edge(self, player: Player, game: Game) {
   if @as_number(game) is none {
     @has_a_move(player, game)
     @avoids_number(player, game, above)
-    @avoids_number(player, game, below)
     stops = @stops_after(player, game.moves(player))
     prove every at, move in game.moves(player) {
       not as_good(player, move, @number(above))
         and if stops[at] == stop { as_good(player, move, @number(below)) }
     } by {
-      prove stops[at] == @stop(opponent, move)
       @stop_is_near_edge(opponent, move)
       @edge_decides(opponent, move, above)
       @edge_decides(opponent, move, below)
     }
   } else {
     @recognizes(game, stop)
-    games.substitute(game, @number(stop), @number(above))
-    games.substitute(game, @number(stop), @number(below))
     @orders(player, above, stop)
     @orders(player, below, stop)
   }
@@ -54,7 +46,6 @@ pub proof fn number_of_name(scale: Scale, name: Name) {
 
   scale.reads_back(name.n)
   if scale.as_number(name.game()) is some(units) {
-    scale.recognizes(name.game(), units)
     numbers.order_of_names(:left, name, scale.name(units))
     numbers.order_of_names(:right, name, scale.name(units))
   }
@@ -66,7 +57,6 @@ pub proof fn stop_of_name(scale: Scale, player: Player, name: Name) {
   claim scale.stop(player, name.game()) == name.n
 
   number_of_name(scale, name)
-  scale.stop_by_moves(player, name.game())
   if name.heap > 0 {
     numbers.moves_of_name(player, name)
     prove every at, stop in scale.stops_after(player, name.game().moves(player)) {

@@ -9,7 +9,6 @@ pub proof fn Scale.scaffold_by_moves(self, player: Player, game: Game, tax: Int)
   claim @scaffold(player, game, tax)
     == best(player, @walls_after(player, game.moves(player), tax)) - toward(player, tax)
 
-  unfold @scaffold(player, game, tax)
   @walls_are_a_map(player, game, tax, game.moves(player).size)
 }
 
@@ -35,8 +34,6 @@ pub proof fn Scale.wall_leans(self, player: Player, game: Game, low: Int, high: 
   claim 0 <= toward(player, @wall(player, game, low) - @wall(player, game, high)) <= high - low
 
   @scaffold_leans(player, game, low, high)
-  unfold @wall(player, game, low)
-  unfold @wall(player, game, high)
 }
 
 pub proof fn Scale.scaffold_leans(self, player: Player, game: Game, low: Int, high: Int) {
@@ -49,20 +46,11 @@ pub proof fn Scale.scaffold_leans(self, player: Player, game: Game, low: Int, hi
   before = @walls_after(player, game.moves(player), low)
   after = @walls_after(player, game.moves(player), high)
   @scaffold_by_moves(player, game, low)
-  @scaffold_by_moves(player, game, high)
   prove every at in 0..before.size {
     0 <= toward(player, after[at] - before[at]) <= high - low
   } by {
     @wall_leans(player.opponent(), game.moves(player)[at], low, high)
   }
-
-  best_follows(player, before, after, high - low)
-}
-
-proof fn best_follows(player: Player, before: [Int], after: [Int], most: Int) {
-  require before.size == after.size, most >= 0
-  require every at in 0..before.size { 0 <= toward(player, after[at] - before[at]) <= most }
-  claim 0 <= toward(player, best(player, after) - best(player, before)) <= most
 }
 
 pub proof fn Scale.temperature_decides(self, game: Game, tax: Int) {
@@ -70,7 +58,6 @@ pub proof fn Scale.temperature_decides(self, game: Game, tax: Int) {
   claim @temperature(game) >= 0 and (@gap(game, tax) <= 0) == (tax >= @temperature(game))
 
   temperature = @temperature(game)
-  unfold @temperature(game)
   @meeting_is_found(game, 0)
   if tax >= temperature {
     @gap_narrows(game, temperature, tax)
@@ -94,11 +81,9 @@ proof fn Scale.meeting_is_found(self, game: Game, tax: Int) {
   spec found = @meeting_from(game, tax, @ceiling(game))
   claim found >= tax and @gap(game, found) <= 0 and (found == tax or @gap(game, found - 1) > 0)
 
-  unfold @meeting_from(game, tax, @ceiling(game))
   if tax < @ceiling(game) {
     @meeting_is_found(game, tax + 1)
   } else {
-    unfold @ceiling(game)
     @scaffold_is_bounded(:left, game, tax)
     @scaffold_is_bounded(:right, game, tax)
   }
@@ -109,13 +94,8 @@ proof fn Scale.scaffold_is_bounded(self, player: Player, game: Game, tax: Int) {
   claim toward(player, @scaffold(player, game, tax)) <= toward(player, best(player, means)) - tax
 
   moves = game.moves(player)
-  (walls, each_mean) = (@walls_after(player, moves, tax), @first_means(player, game, moves.size))
   @means_are_a_map(player, game, moves.size)
   @scaffold_by_moves(player, game, tax)
-  prove every at, wall in walls { toward(player, wall) <= toward(player, each_mean[at]) } by {
-    unfold @wall(player.opponent(), moves[at], tax)
-    unfold @mean(moves[at])
-  }
 }
 
 // A wall follows its scaffold up to the temperature, and is upright from there.
@@ -132,9 +112,6 @@ pub proof fn Scale.wall_by_temperature(self, player: Player, game: Game, tax: In
   temperature = @temperature(game)
   @temperature_decides(game, 0)
   @scaffold_leans(player, game, min(tax, temperature), max(tax, temperature))
-  unfold @is_exact(game)
-  unfold @mean(game)
-  unfold @wall(player, game, tax)
 }
 
 pub proof fn Scale.wall_starts_at_stop(self, player: Player, game: Game) {
@@ -142,10 +119,7 @@ pub proof fn Scale.wall_starts_at_stop(self, player: Player, game: Game) {
   decreases (game.size(), 1)
   claim @wall(player, game, 0) == @stop(player, game)
 
-  @stop_by_moves(player, game)
   @wall_by_temperature(player, game, 0)
-  unfold @mean(game)
-  unfold @is_exact(game)
   if @as_number(game) is none { @scaffold_starts_at_stop(player, game) }
 }
 
@@ -162,7 +136,6 @@ pub proof fn Scale.scaffold_starts_at_stop(self, player: Player, game: Game) {
   }
 
   prove @walls_after(player, moves, 0) == @stops_after(player, moves)
-  @stop_by_moves(player, game)
   @scaffold_by_moves(player, game, 0)
 }
 
@@ -173,13 +146,10 @@ pub proof fn Scale.scaffolds_start_apart(self, game: Game) {
   claim @gap(game, 0) >= -1
 
   @scaffold_starts_at_stop(:left, game)
-  @scaffold_starts_at_stop(:right, game)
-  @stop_is_near_edge(:left, game)
   @stop_is_near_edge(:right, game)
   edge = @edge(:left, game)
   @edge_decides(:left, game, edge)
   @edge_decides(:right, game, edge)
-  @recognizes(game, edge)
 }
 
 // A number plus a heap has upright walls.
@@ -198,8 +168,6 @@ pub proof fn wall_of_name(scale: Scale, player: Player, name: Name, tax: Int) {
     scale.temperature_decides(game, 0)
   }
 
-  unfold scale.is_exact(game)
-  unfold scale.mean(game)
   scale.wall_by_temperature(player, game, tax)
 }
 
