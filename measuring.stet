@@ -91,30 +91,51 @@ pub fn Table.estimate(edit self, regions: [Region]) -> Estimate {
     if scale.digits > @extent() { result.brackets(scale, board(given)) }
   }
 
-  @check_regions(regions)
-  spec before = self
-  spec var values: [Value] = []
-  var estimate = Estimate.of_nothing()
-  for at, region in regions {
-    invariant @extends(before) and values.size == at and @has_all(values)
-
-    // The estimate is of the standard forms of the regions so far.
-    invariant are_equal(@games_of(values), given[..at]) and estimate.sums_up(@games_of(values))
-
-    spec forms = @games_of(values)
-    proof @keeps_region(before, region)
-    value = @value_of(region.left, region.right)
-    spec form = @game(value)
-    (mean, temperature) = (@store.mean(value.id), @store.temperature(value.id))
-    estimate.add(at, mean, temperature, proof_only(forms), proof_only(form))
-    spec values = values + [value]
-    prove @games_of(values) == forms + [form]
-  }
-
+  values = @values_of(regions)
+  spec forms = @games_of(values)
+  estimate = @rough_estimate(values)
   prove every scale: Scale {
     if scale.digits > @extent() { estimate.brackets(scale, board(given)) }
   } by {
-    estimate.never_misleads(scale, @games_of(values), given)
+    estimate.never_misleads(scale, forms, given)
+  }
+
+  estimate
+}
+
+fn Table.values_of(edit self, regions: [Region]) -> List<Value> {
+  spec given = (old self).regions_of(regions)
+  claim every region in regions { (old self).has_region(region) }
+  claim @extends(old self) and @has_all(result) and are_equal(@games_of(result), given)
+
+  @check_regions(regions)
+  spec before = self
+  var values = List<Value>()
+  for at, region in regions {
+    invariant @extends(before) and values.size == at and @has_all(values)
+    invariant every i, value in values { equal(@game(value), given[i]) }
+
+    proof @keeps_region(before, region)
+    values.push(@value_of(region.left, region.right))
+  }
+
+  values
+}
+
+// An estimate whose margin is the highest temperature, whether that's in a pair or not.
+fn Table.rough_estimate(edit self, values: [Value]) -> Estimate {
+  proved require @has_all(values)
+  spec forms = (old self).games_of(values)
+  claim @extends(old self) and result.sums_up(forms)
+
+  spec before = self
+  var estimate = Estimate.of_nothing()
+  for at, value in values {
+    invariant @extends(before) and estimate.sums_up(forms[..at])
+
+    (mean, temperature) = (@store.mean(value.id), @store.temperature(value.id))
+    estimate.add(at, mean, temperature, proof_only(forms[..at]), proof_only(forms[at]))
+    prove forms[..at + 1] == forms[..at] + [forms[at]]
   }
 
   estimate
