@@ -2,7 +2,7 @@
 
 pub module
 
-part regions, measuring, best_move, meaning, estimate_lemmas, best_move_lemmas
+part regions, measuring, margin, best_move, meaning, estimate_lemmas, best_move_lemmas
 
 import ./core/dyadic
 import ./core/player as players

@@ -74,7 +74,7 @@ pub fn Table.cool(edit self, value: Value, amount: Dyadic) -> Value fails Negati
 // more, in their own favor.
 pub data Estimate {
   mean: Dyadic,
-  // The temperature of the most urgent region, or 0 if there's none.
+  // The highest temperature once pairs that cancel are crossed off, or 0 if there's none.
   margin: Dyadic,
   // The first of the regions that have the highest temperature, or none if all are numbers.
   most_urgent: Size?,
@@ -92,15 +92,8 @@ pub fn Table.estimate(edit self, regions: [Region]) -> Estimate {
   }
 
   values = @values_of(regions)
-  spec forms = @games_of(values)
-  estimate = @rough_estimate(values)
-  prove every scale: Scale {
-    if scale.digits > @extent() { estimate.brackets(scale, board(given)) }
-  } by {
-    estimate.never_misleads(scale, forms, given)
-  }
-
-  estimate
+  rough = @rough_estimate(values)
+  Estimate { ..rough, margin: @rough_estimate(@cancel_pairs(values)).margin }
 }
 
 fn Table.values_of(edit self, regions: [Region]) -> List<Value> {

@@ -45,6 +45,14 @@ test "a full board is lost for whoever moves" {
   ]
 }
 
+test "two separate squares are a pair, and leave no margin" {
+  expect report(["..#..", "..#.."])[2..5] == [
+    "The board is worth 0.",
+    "Its mean is 0, with a margin of 0.",
+    "The region at row 1, column 1 is the most urgent.",
+  ]
+}
+
 test "a player who loses is still given a best move" {
   expect report([".#....", ".#####"]).last_items(4) == [
     "Moving first, left loses.",
