@@ -74,13 +74,14 @@ pub fn Table.cool(edit self, value: Value, amount: Dyadic) -> Value fails Negati
 // more, in their own favor.
 pub data Estimate {
   mean: Dyadic,
-  // The highest temperature once pairs that cancel are crossed off, or 0 if there's none.
+  // The highest temperature that's left over once regions with the same one are paired off, or 0
+  // if there's none. It's more where that would mislead, or can't be checked, as README.md says.
   margin: Dyadic,
   // The first of the regions that have the highest temperature, or none if all are numbers.
   most_urgent: Size?,
 }
 
-// Measures each region by itself, so it serves boards that are far too large to add up.
+// Only ever adds up a small board, so it serves those that are far too large for that.
 pub fn Table.estimate(edit self, regions: [Region]) -> Estimate {
   spec given = (old self).regions_of(regions)
   claim every region in regions { (old self).has_region(region) }
@@ -93,7 +94,7 @@ pub fn Table.estimate(edit self, regions: [Region]) -> Estimate {
 
   values = @values_of(regions)
   rough = @rough_estimate(values)
-  Estimate { ..rough, margin: @rough_estimate(@cancel_pairs(values)).margin }
+  Estimate { ..rough, margin: @margin(values, rough) }
 }
 
 fn Table.values_of(edit self, regions: [Region]) -> List<Value> {

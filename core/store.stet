@@ -116,6 +116,30 @@ pub fn Store.size_of(self, id: Id) -> i128 {
   size
 }
 
+// Whether the product of these games' sizes is within a limit. A size here counts every position in
+// the tree of moves, as far as the numbers, so that it also bounds the cost of heaps.
+pub fn Store.is_small(self, ids: [Id], limit: u32) -> Bool {
+  var room = Int(limit)
+  for id in ids {
+    var size = 0, waiting = [id].list()
+    while waiting.pop() is some(next) {
+      match @nodes[next] {
+        :simple(simple) => size += Int(3).checked_pow(simple.heap) else return false
+        :form(form) => {
+          size += 1
+          waiting += form.left + form.right
+        }
+      }
+
+      if size > room { return false }
+    }
+
+    room /= size
+  }
+
+  true
+}
+
 // Returns the id of a standard form, and adds the form if it's new.
 fn Store.intern(edit self, take node: Node) -> Id {
   proved require describes(@games, node, node_game(@games, node))

@@ -1,4 +1,4 @@
-import game_values { Dyadic, Estimate, Table }
+import game_values { Dyadic, Estimate, Region, Table, Value }
 import random
 import ./measures_model as model
 import ./written
@@ -48,9 +48,39 @@ test "five hundred pairs are crossed off" {
   expect table.estimate(regions) == expected("1998001/4", "1/4", 998)
 }
 
-test "a pair that doesn't cancel isn't left out where that would mislead" {
+test "a pair that doesn't cancel is still left out, if the stops are within the margin" {
+  expect estimate([`{1|-1}`, `{1*|-1*}`]) == expected("0", "0", 0)
+  expect estimate([`{1|-1}`, `{{10|1}|0}`, `{1|0}`]) == expected("3/2", "1/2", 0)
+}
+
+test "a margin that would mislead is raised just enough to reach the stops" {
   // The stops are 2 and 0.
   expect estimate([`{1|-1}`, `{{10|1}|0}`]) == expected("1", "1", 0)
+
+  // Each of these has temperature 19/4. The stops are 2 and 1, and then 5 and -2.
+  twice = [`{{9|2}|{-1|-7}}`, `{{9|2}|{-1|-7}}`]
+  expect estimate(twice) == expected("3/2", "1/2", 0)
+  expect estimate(twice + [`{3|-3}`]) == expected("3/2", "7/2", 0)
+}
+
+test "pairs that cancel don't make a board too large to check" {
+  board = [`{1|-1}`, `{1*|-1*}`] + List.filled(500, `{{9|2}|{-1|-7}}`)
+  expect estimate(board + List.filled(500, `{{7|1}|{-2|-9}}`)) == expected("0", "0", 2)
+}
+
+// Two regions of sizes 3 and 7, whose pair doesn't cancel, and some cooler ones of size 3.
+fn pair_with_switches(count: Size) -> Estimate {
+  switches = List.filled_by(count, i => "\{{i + 1}|{-i - 1}}")
+  estimate([`{100|-100}`, `{100*|-100*}`] + switches.map(text => text[..]))
+}
+
+test "a pair that doesn't cancel stays in the margin of a board that's too large to check" {
+  // 21 * 3^5 is 5,103, and 21 * 3^6 is 15,309.
+  expect pair_with_switches(5) == expected("0", "5", 0)
+  expect pair_with_switches(6) == expected("0", "100", 0)
+
+  // A heap of 50 has more positions than an Int can count.
+  expect estimate([`{2|-2}`, `{2*|-2*}`, `{3|*50}`]) == expected("3/2", "2", 0)
 }
 
 test "a number is never urgent, but a region whose temperature is 0 can be" {
@@ -77,4 +107,86 @@ test "the board's stops are within the margin of its mean, each on its player's 
   expect is_between(mean, model.stop(edit table, total, :left), mean.add(margin))
   expect is_between(mean.subtract(margin), model.stop(edit table, total, :right), mean)
   expect table.mean(total) == mean
+}
+
+fn region_of(edit table: Table, value: Value) -> Region {
+  Region { left: table.options(value, :left), right: table.options(value, :right) }
+}
+
+// A few regions, most of which have a partner with the same temperature. That's the same region or
+// its negative, either perhaps with a star added, or else a plain switch.
+fn board_of_pairs(
+  edit table: Table,
+  edit rng: random.Rng,
+  count: Size,
+  depth: Int,
+) -> List<Region> {
+  var regions = List<Region>()
+  for _ in 0..count {
+    region = model.random_region(edit table, edit rng, depth)
+    value = table.total([region])
+    swing = table.number(table.temperature(value) else model.eighths(8))
+    partners = [value, table.negate(value), table.value_of([swing], [table.negate(swing)])]
+    regions.push(region)
+    for _ in 0..[0, 1, 1, 1, 1, 2][rng.below(6)] {
+      extra = [table.zero(), table.number(model.eighths(3)), table.heap(1)][rng.below(3)]
+      partner = table.add(partners[rng.below(3)], extra)
+      regions.push(region_of(edit table, partner))
+    }
+  }
+
+  rng.shuffle(edit regions)
+  regions
+}
+
+test "a small board's margin is what's left over, or else just reaches the stops" (seed: u64) {
+  var table = Table.new(), rng = random.new(seed)
+  regions = board_of_pairs(edit table, edit rng, 1 + rng.below(3), 3)
+  values = regions.map(region => table.total([region]))
+  Estimate { mean, margin, .. } = table.estimate(regions)
+
+  total = table.total(regions)
+  left_over = model.left_over(edit table, values)
+  needed = model.highest([
+    left_over,
+    model.stop(edit table, total, :left).subtract(mean),
+    mean.subtract(model.stop(edit table, total, :right)),
+  ])
+
+  if model.is_small(edit table, values) {
+    expect margin == needed
+  } else {
+    expect is_between(needed, margin, model.highest(values.filter_map(v => table.temperature(v))))
+  }
+}
+
+test "the margin is the same in any order, and in any table" (seed: u64) {
+  var table = Table.new(), rng = random.new(seed)
+  var regions = board_of_pairs(edit table, edit rng, rng.below(7), 3)
+  margin = table.estimate(regions).margin
+
+  rng.shuffle(edit regions)
+  expect table.estimate(regions).margin == margin
+
+  var other = Table.new()
+  copies = regions.map(region => Region {
+    left: region.left.map(move => written.value(edit other, table.text(move))),
+    right: region.right.map(move => written.value(edit other, table.text(move))),
+  })
+
+  expect other.estimate(copies).margin == margin
+}
+
+test "regions and their negatives leave no margin, however many there are" (seed: u64) {
+  var table = Table.new(), rng = random.new(seed), regions = List<Region>()
+  for _ in 0..rng.below(30) {
+    region = model.random_region(edit table, edit rng, 4)
+    shift = table.number(model.eighths(rng.below(9)))
+    partner = table.subtract(shift, table.total([region]))
+    regions.push(region)
+    regions.push(region_of(edit table, partner))
+  }
+
+  rng.shuffle(edit regions)
+  expect table.estimate(regions).margin.is_zero()
 }

@@ -58,6 +58,40 @@ fn Cooler.has_equal_stops(edit self, edit table: Table, value: Value, tax: Dyadi
   stop(edit table, cooled, :left) == stop(edit table, cooled, :right)
 }
 
+// Crosses off two regions with the same temperature, again and again, and gives the highest
+// temperature among those that are left over.
+pub fn left_over(edit table: Table, values: [Value]) -> Dyadic {
+  var cooler = Cooler {}, left = List<Dyadic>()
+  var unseen = values.filter_map(value => cooler.mean_and_temperature(edit table, value).1)
+  while unseen.pop() is some(temperature) {
+    if unseen.find(temperature) is some(partner) {
+      _ = unseen.remove(partner)
+    } else {
+      left.push(temperature)
+    }
+  }
+
+  highest(left)
+}
+
+// The highest of these, or 0 if there's none.
+pub fn highest(amounts: [Dyadic]) -> Dyadic {
+  amounts.first_where(a => amounts.all(b => a.compare(b) >= 0)) else Dyadic.from_int(0)
+}
+
+// Whether README.md promises that the board is checked, even if none of its pairs cancel.
+pub fn is_small(edit table: Table, values: [Value]) -> Bool {
+  var product = 1
+  for value in values { product = product.saturating_mul(size(edit table, value)) }
+  product <= 10_000
+}
+
+fn size(edit table: Table, value: Value) -> Int {
+  if table.as_number(value) is not none { return 1 }
+  moves = table.options(value, :left) + table.options(value, :right)
+  1 + moves.map(move => size(edit table, move)).sum()
+}
+
 // No temperature of the games below has more binary digits than this after the point.
 const digits = 12
 
