@@ -57,8 +57,9 @@ data Piece {
 fn Table.piece(edit self, value: Value) -> Piece {
   left_stop = @number(@stop(value, :left))
   right_stop = @number(@stop(value, :right))
-  shape = @subtract(value, left_stop)
-  Piece { value, shape, mirror: @subtract(right_stop, value), left_stop, right_stop }
+  shape = @value(@store.shift(value.id, @store.negate(left_stop.id)))
+  mirror = @value(@store.shift(@store.mirror(value.id), right_stop.id))
+  Piece { value, shape, mirror, left_stop, right_stop }
 }
 
 // An equal board, with one number in place of all the pairs of regions that add up to a number.

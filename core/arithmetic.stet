@@ -109,3 +109,40 @@ fn Store.negated_moves(edit self, player: Player, id: Id) -> List<Id> {
   proof composing.alike_if_equal(opponent, @games_of(negated), negative(game).moves(opponent))
   negated
 }
+
+// The same as `add`, for a number. Simplifying each level compares the one below with new numbers,
+// which is quadratic in a deep form unless its stops are known. So this finds them from the bottom.
+pub fn Store.shift(edit self, id: Id, number: Id) -> Id {
+  proved require @has(id), @has(number)
+  spec total = plus((old self).game(id), (old self).game(number))
+  claim @has(result) and equal(@game(result), total)
+
+  if @nodes[id] is :form(form) and not @sums.has((min(id, number), max(id, number))) {
+    // allow(may-not-terminate): each level makes a move in a finite game.
+    for move in form.left + form.right { _ = @shift(move, number) }
+  }
+
+  @with_stops(@add(id, number))
+}
+
+// The same as `negate`, and quick on a deep form in the way that `shift` is.
+pub fn Store.mirror(edit self, id: Id) -> Id {
+  proved require @has(id)
+  claim @has(result) and equal(@game(result), negative((old self).game(id)))
+
+  if @nodes[id] is :form(form) and not @negatives.has(id) {
+    // allow(may-not-terminate): each level makes a move in a finite game.
+    for move in form.left + form.right { _ = @mirror(move) }
+  }
+
+  @with_stops(@negate(id))
+}
+
+fn Store.with_stops(edit self, id: Id) -> Id {
+  proved require @has(id)
+  claim result == id
+
+  _ = @stop(id, :left)
+  _ = @stop(id, :right)
+  id
+}

@@ -65,6 +65,15 @@ fn a_deep_urgent_form() {
     confirm(table.temperature(cooled) == expected, "an urgent form cooled by {amount}")
   }
 
+  // The form cancels its negative, but not itself.
+  for (partner, margin) in [(table.negate(value), 0), (value, depth)] {
+    regions = [value, partner].map(form => {
+      Region { left: table.options(form, :left), right: table.options(form, :right) }
+    })
+
+    confirm(table.estimate(regions).margin == Dyadic.from_int(margin), "a pair of urgent forms")
+  }
+
   // Left's second move is only the better one under the lowest of those corners.
   choice = table.value_of([value, table.number(half)], [table.integer(mean - 4 * depth)])
   confirm(table.temperature(choice) == Dyadic.from_int(2 * depth), "a choice of an urgent form")
@@ -83,10 +92,27 @@ fn a_thousand_regions() {
   confirm(estimate.mean == Dyadic.fraction(7985, 4), "the mean of a thousand regions")
 }
 
+fn five_hundred_pairs() {
+  var table = Table.new()
+  var regions = List.filled_by(1000, i => Region {
+    left: [table.integer(i + (i / 2 + 1))],
+    right: [table.integer(i - (i / 2 + 1))],
+  })
+
+  half = Dyadic.fraction(1, 2) else panic("2 is a power of two")
+  regions.push(Region { left: [table.number(half)], right: [table.zero()] })
+
+  start = Clock.monotonic()
+  estimate = table.estimate(regions)
+  confirm(Clock.monotonic() - start < 1s, "the time to estimate five hundred pairs")
+  confirm(estimate.margin == Dyadic.fraction(1, 4), "the margin of five hundred pairs")
+}
+
 fn main() {
   a_million_moves()
   large_heaps()
   a_deep_form()
   a_deep_urgent_form()
   a_thousand_regions()
+  five_hundred_pairs()
 }
