@@ -6,8 +6,42 @@ pub spec fn Table.is_estimate_of(self, estimate: Estimate, regions: [Game]) -> B
   any values: List<Value> {
     @has_all(values)
       and are_equal(@games_of(values), regions)
-      and estimate.sums_up(@games_of(values))
+      and any rough: Estimate { @narrows(estimate, rough, @games_of(values)) }
   }
+}
+
+// Whether this is the rough estimate, but for a narrower margin.
+spec fn Table.narrows(self, estimate: Estimate, rough: Estimate, forms: [Game]) -> Bool {
+  rough.sums_up(forms)
+    and estimate.mean == rough.mean
+    and estimate.most_urgent == rough.most_urgent
+    and every scale: Scale {
+      if scale.digits > @extent() {
+        rough.can_narrow_to(estimate.margin, scale, forms)
+          and covers_left_overs(estimate.margin, scale, forms)
+      }
+    }
+}
+
+// Whether a margin is no greater than the rough one, and still wide enough for the stops.
+spec fn Estimate.can_narrow_to(self, margin: Dyadic, scale: Scale, forms: [Game]) -> Bool {
+  margin.units(scale) <= @margin.units(scale)
+    and Estimate { ..self, margin }.brackets(scale, board(forms))
+}
+
+// Whether a margin is at least every temperature that's left over from the pairs.
+spec fn covers_left_overs(margin: Dyadic, scale: Scale, forms: [Game]) -> Bool {
+  every form in forms {
+    if is_odd_one(scale, forms, scale.temperature(form)) {
+      scale.temperature(form) <= margin.units(scale)
+    }
+  }
+}
+
+// Whether an odd number of the regions have this temperature.
+spec fn is_odd_one(scale: Scale, forms: [Game], temperature: Int) -> Bool {
+  forms.count(form => scale.as_number(form) is none and scale.temperature(form) == temperature) % 2
+    == 1
 }
 
 // Whether each player's stop on the board is within the margin of the mean, on that player's side.
@@ -19,6 +53,7 @@ pub spec fn Estimate.brackets(self, scale: Scale, whole: Game) -> Bool {
     and mean - margin <= scale.score(:right, whole) <= mean
 }
 
+// Whether this is the rough estimate, whose margin is the most urgent region's temperature.
 spec fn Estimate.sums_up(self, forms: [Game]) -> Bool {
   opaque
 
@@ -51,15 +86,13 @@ spec fn is_most_urgent(scale: Scale, forms: [Game], region: Int) -> Bool {
   }
 }
 
-proof fn Estimate.never_misleads(self, scale: Scale, forms: [Game], regions: [Game]) {
-  require @sums_up(forms), are_equal(forms, regions), every form in forms { scale.resolves(form) }
-  claim @brackets(scale, board(regions))
+proof fn Estimate.never_misleads(self, scale: Scale, forms: [Game]) {
+  require @sums_up(forms), every form in forms { scale.resolves(form) }
+  claim @sums_up_on(scale, forms) and @brackets(scale, board(forms))
 
   prove @sums_up_on(scale, forms)
 
   if @most_urgent is some(region) { scale.temperature_decides(forms[region], 0) }
-  boards.equal_boards(forms, regions)
   scale.stop_is_near_mean(:left, forms, @margin.units(scale))
   scale.stop_is_near_mean(:right, forms, @margin.units(scale))
-  scale.same_edge(:left, board(forms), board(regions))
 }

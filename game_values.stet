@@ -2,7 +2,14 @@
 
 pub module
 
-part regions, measuring, margin, best_move, meaning, estimate_lemmas, best_move_lemmas
+part regions
+part measuring
+part margin
+part best_move
+part meaning
+part estimate_lemmas
+part margin_lemmas
+part best_move_lemmas
 
 import ./core/dyadic
 import ./core/player as players
@@ -12,7 +19,7 @@ import ./theory/boards { board }
 import ./theory/charts { Line, follow, follow_unsplit }
 import ./theory/composing { are_equal }
 import ./theory/games { as_good, equal, negative, plus, wins_moving_first }
-import ./theory/measures
+import ./theory/measures { Tax }
 import ./theory/numbers
 import ./theory/standard
 

@@ -6,40 +6,126 @@ const largest_board = 10_000
 
 // The highest temperature that's left over from the pairs, unless that would mislead.
 fn Table.margin(edit self, values: [Value], rough: Estimate) -> Dyadic {
-  left_over = highest_left_over(values.filter_map(value => @temperature(value)))
-  if left_over == rough.margin { return left_over }
-
-  rest = @cancel_pairs(values)
-  cautious = @rough_estimate(rest).margin
-  if cautious == left_over or not @store.is_small(rest.map(value => value.id), largest_board) {
-    return cautious
-  }
-
-  // Some pair doesn't cancel, and only the whole board can tell how much that matters.
-  total = @sum(rest)
-  above = @stop(total, :left).subtract(rough.mean)
-  below = rough.mean.subtract(@stop(total, :right))
-  higher(left_over, higher(above, below))
-}
-
-// The highest of the temperatures that come up an odd number of times, or 0 if there's none.
-fn highest_left_over(temperatures: [Dyadic]) -> Dyadic {
-  var unpaired = Set<Dyadic>()
-  for temperature in temperatures {
-    if unpaired.has(temperature) {
-      unpaired.swap_remove(temperature)
-    } else {
-      unpaired.add(temperature)
+  spec forms = (old self).games_of(values)
+  proved require @has_all(values), rough.sums_up(forms)
+  claim @extends(old self)
+  claim every scale: Scale {
+    if scale.digits > @extent() {
+      rough.can_narrow_to(result, scale, forms) and covers_left_overs(result, scale, forms)
     }
   }
 
-  var highest = Dyadic.from_int(0)
-  for temperature in unpaired { highest = higher(highest, temperature) }
+  left_over = @left_over(values)
+  safe = @safe_margin(values, rough, left_over)
+  spec least = left_over
+  margin = highest_of([left_over, safe])
+  prove @games_of(values) == forms
+  prove every scale: Scale {
+    if scale.digits > @extent() {
+      rough.can_narrow_to(margin, scale, forms) and covers_left_overs(margin, scale, forms)
+    }
+  } by {
+    prove every form in forms { scale.resolves(form) }
+    rough.exceeds_left_over(least, scale, forms)
+  }
+
+  margin
+}
+
+// A margin that doesn't mislead. It's narrowed until it's within `goal`, or as far as can be.
+fn Table.safe_margin(edit self, values: [Value], rough: Estimate, goal: Dyadic) -> Dyadic {
+  spec forms = (old self).games_of(values)
+  proved require @has_all(values), rough.sums_up(forms)
+  claim @extends(old self)
+  claim every scale: Scale {
+    if scale.digits > @extent() { rough.can_narrow_to(result, scale, forms) }
+  } by {
+    prove @games_of(values) == forms
+    rough.never_misleads(scale, forms)
+  }
+
+  if rough.margin.compare(goal) <= 0 { return rough.margin }
+
+  rest = @cancel_pairs(values)
+  spec kept = @games_of(rest)
+  cautious = @rough_estimate(rest)
+  ids = rest.map(value => value.id)
+  if cautious.margin.compare(goal) <= 0 or not @store.is_small(ids, largest_board) {
+    prove @games_of(values) == forms and @games_of(rest) == kept
+    prove every scale: Scale {
+      if scale.digits > @extent() { rough.can_narrow_to(cautious.margin, scale, forms) }
+    } by {
+      rough.narrows_to_rest(cautious, scale, forms, kept)
+    }
+
+    return cautious.margin
+  }
+
+  // Some pair doesn't cancel, and only the whole board can tell how much that matters.
+  prove @games_of(rest) == kept
+  total = @sum(rest)
+  spec whole = @game(total)
+  proof games.equal_through(whole, board(kept), board(forms))
+  (left, right) = (@store.stop(total.id, :left), @store.stop(total.id, :right))
+  reach = highest_of([left.subtract(rough.mean), rough.mean.subtract(right)])
+  prove @games_of(values) == forms and @game(total) == whole
+  prove every scale: Scale {
+    if scale.digits > @extent() { rough.can_narrow_to(reach, scale, forms) }
+  } by {
+    rough.never_misleads(scale, forms)
+    store.stop_is_score(left, :left, whole, board(forms), scale)
+    store.stop_is_score(right, :right, whole, board(forms), scale)
+  }
+
+  reach
+}
+
+// The highest temperature that an odd number of the regions have, or 0 if there's none.
+fn Table.left_over(edit self, values: [Value]) -> Dyadic {
+  proved require @has_all(values)
+  spec forms = (old self).games_of(values)
+  claim @extends(old self)
+  claim every scale: Scale {
+    if forms.all(form => scale.resolves(form)) { is_left_over(result, scale, forms) }
+  }
+
+  spec before = self
+  var unpaired = Set<Dyadic>()
+  for at, value in values {
+    invariant @extends(before) and are_unpaired(unpaired, forms[..at])
+
+    spec earlier = unpaired
+    found = @store.temperature(value.id)
+    if found is some(temperature) and not unpaired.swap_remove(temperature) {
+      unpaired.add(temperature)
+    }
+
+    proof pairs_off(earlier, unpaired, forms[..at], forms[at], found)
+    prove forms[..at + 1] == forms[..at] + [forms[at]]
+  }
+
+  highest = highest_of(unpaired.keys())
+  prove every scale: Scale {
+    if forms.all(form => scale.resolves(form)) { is_left_over(highest, scale, forms) }
+  } by {
+    highest_is_left_over(highest, unpaired, scale, forms)
+  }
+
   highest
 }
 
-fn higher(a: Dyadic, b: Dyadic) -> Dyadic {
-  if a.compare(b) >= 0 { a } else { b }
+// The highest of these amounts and 0.
+fn highest_of(amounts: [Dyadic]) -> Dyadic {
+  claim is_highest(result, amounts)
+
+  var highest = Dyadic.from_int(0)
+  for at, amount in amounts {
+    invariant is_highest(highest, amounts[..at])
+
+    if amount.compare(highest) > 0 { highest = amount }
+  }
+
+  highest
 }
 
 // A region, and what it takes to find another that cancels it. Two regions add up to a number just
@@ -50,33 +136,85 @@ data Piece {
   shape: Value,
   // The shape of the value's negative.
   mirror: Value,
-  left_stop: Value,
-  right_stop: Value,
+  left_stop: Dyadic,
+  right_stop: Dyadic,
 }
 
 fn Table.piece(edit self, value: Value) -> Piece {
-  left_stop = @number(@stop(value, :left))
-  right_stop = @number(@stop(value, :right))
-  shape = @value(@store.shift(value.id, @store.negate(left_stop.id)))
-  mirror = @value(@store.shift(@store.mirror(value.id), right_stop.id))
+  proved require @has(value)
+  claim @extends(old self) and result.value == value and @is_piece(result)
+
+  (left_stop, right_stop) = (@store.stop(value.id, :left), @store.stop(value.id, :right))
+  (left, right) = (@number(left_stop), @number(right_stop))
+  (taken, negated) = (@negate(left), @value(@store.mirror(value.id)))
+  shape = @value(@store.shift(value.id, taken.id))
+  mirror = @value(@store.shift(negated.id, right.id))
+  proof {
+    games.undoes(@game(value), @game(left), @game(taken), @game(shape))
+    games.commutes(@game(negated), @game(right))
+    games.equal_through(
+      @game(mirror),
+      plus(@game(negated), @game(right)),
+      plus(@game(right), @game(negated)),
+    )
+    games.undoes(@game(right), @game(value), @game(negated), @game(mirror))
+  }
+
   Piece { value, shape, mirror, left_stop, right_stop }
+}
+
+// The regions' pieces, with each shape beside its mirror.
+fn Table.sorted_pieces(edit self, values: [Value]) -> List<Piece> {
+  proved require @has_all(values)
+  claim @extends(old self) and every piece in result { @is_piece(piece) }
+  claim is_permutation(result.map(piece => piece.value), values)
+
+  spec before = self
+  var pieces = List<Piece>()
+  for at, value in values {
+    invariant @extends(before) and pieces.map(piece => piece.value) == values[..at]
+    invariant every piece in pieces { @is_piece(piece) }
+
+    pieces.push(@piece(value))
+  }
+
+  spec listed = pieces
+  pieces.sort_by_int(piece => Int(min(piece.shape.id, piece.mirror.id)))
+  proof permutation_map(pieces, listed, piece => piece.value)
+  pieces
 }
 
 // An equal board, with one number in place of all the pairs of regions that add up to a number.
 fn Table.cancel_pairs(edit self, values: [Value]) -> List<Value> {
-  var pieces = values.map(value => @piece(value))
+  proved require @has_all(values)
+  spec forms = (old self).games_of(values)
+  claim @extends(old self) and @has_all(result) and is_rest_of(@games_of(result), forms)
 
-  // This puts each shape beside its mirror.
-  pieces.sort_by_int(piece => Int(min(piece.shape.id, piece.mirror.id)))
-  var kept = List<Piece>(), settled = @zero()
-  for piece in pieces {
+  pieces = @sorted_pieces(values)
+  spec sorted = @games_in(pieces)
+  var kept = List<Piece>(), settled = Dyadic.from_int(0)
+  proof games.zero_adds_nothing(Game {})
+  proof games.reflexive(Game {})
+  for at, piece in pieces {
+    invariant every each in kept { pieces.has(each) }
+    invariant equal(plus(board(@games_in(kept)), number_game(settled)), board(sorted[..at]))
+
+    spec (earlier, so_far) = (kept, settled)
+    prove sorted[..at + 1] == sorted[..at] + [@game(piece.value)]
     if kept.last() is some(last) and last.shape == piece.mirror {
-      settled = @add(settled, @add(last.left_stop, piece.right_stop))
+      pair = last.left_stop.add(piece.right_stop)
+      settled = settled.add(pair)
+      proof @pair_cancels(earlier, piece, sorted[..at], so_far, pair, settled)
       _ = kept.pop()
     } else {
       kept.push(piece)
+      proof @piece_is_kept(earlier, piece, sorted[..at], settled)
     }
   }
 
-  kept.map(piece => piece.value) + [settled]
+  spec forms_left = @games_in(kept) + [number_game(settled)]
+  proof @leaves_rest(values, pieces, kept, settled)
+  rest = kept.map(piece => piece.value) + [@number(settled)]
+  prove @games_of(rest) == forms_left
+  rest
 }

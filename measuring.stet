@@ -93,8 +93,19 @@ pub fn Table.estimate(edit self, regions: [Region]) -> Estimate {
   }
 
   values = @values_of(regions)
-  rough = @rough_estimate(values)
-  Estimate { ..rough, margin: @margin(values, rough) }
+  var estimate = @rough_estimate(values)
+  spec (forms, rough) = (@games_of(values), estimate)
+  estimate.margin = @margin(values, estimate)
+  prove @narrows(estimate, rough, @games_of(values))
+  proof boards.equal_boards(forms, given)
+  prove every scale: Scale {
+    if scale.digits > @extent() { estimate.brackets(scale, board(given)) }
+  } by {
+    scale.same_edge(:left, board(forms), board(given))
+    scale.same_edge(:right, board(forms), board(given))
+  }
+
+  estimate
 }
 
 fn Table.values_of(edit self, regions: [Region]) -> List<Value> {

@@ -118,8 +118,14 @@ pub fn Store.shift(edit self, id: Id, number: Id) -> Id {
   claim @has(result) and equal(@game(result), total)
 
   if @nodes[id] is :form(form) and not @sums.has((min(id, number), max(id, number))) {
-    // allow(may-not-terminate): each level makes a move in a finite game.
-    for move in form.left + form.right { _ = @shift(move, number) }
+    spec before = self
+    proof @node_facts(id)
+    for move in form.left + form.right {
+      invariant @extends(before)
+
+      // allow(may-not-terminate): each level makes a move in a finite game.
+      _ = @shift(move, number)
+    }
   }
 
   @with_stops(@add(id, number))
@@ -131,8 +137,14 @@ pub fn Store.mirror(edit self, id: Id) -> Id {
   claim @has(result) and equal(@game(result), negative((old self).game(id)))
 
   if @nodes[id] is :form(form) and not @negatives.has(id) {
-    // allow(may-not-terminate): each level makes a move in a finite game.
-    for move in form.left + form.right { _ = @mirror(move) }
+    spec before = self
+    proof @node_facts(id)
+    for move in form.left + form.right {
+      invariant @extends(before)
+
+      // allow(may-not-terminate): each level makes a move in a finite game.
+      _ = @mirror(move)
+    }
   }
 
   @with_stops(@negate(id))

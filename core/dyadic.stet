@@ -278,6 +278,26 @@ internal proof fn Dyadic.is_on_scale(self, scale: Scale) {
   numbers.rescaled(@name(), scale.digits)
 }
 
+pub proof fn Dyadic.is_number_on(self, scale: Scale) {
+  spec game = numbers.number(@numerator.value(), @exponent)
+  claim if scale.resolves(game) { @fits(scale) }
+  claim if @fits(scale) { game == scale.number(@units(scale)) }
+
+  numbers.digits_are_few(@name())
+  prove @name().game() == game
+  if @fits(scale) { @is_on_scale(scale) }
+}
+
+pub proof fn Dyadic.is_told_by_units(self, other: Dyadic, scale: Scale) {
+  require @fits(scale), other.fits(scale)
+  claim (self == other) == (@units(scale) == other.units(scale))
+
+  same_name(self, other)
+  if @units(scale) == other.units(scale) {
+    numbers.reduction_is_unique(@name().at(scale.digits), @name(), other.name())
+  }
+}
+
 pub proof fn Dyadic.has_spare_digits(self, scale: Scale) {
   claim if @exponent < scale.digits { @units(scale) % 2 == 0 }
   claim if @exponent + 1 < scale.digits { @units(scale) % 4 == 0 }

@@ -298,6 +298,24 @@ proof fn Scale.frozen_board(self, regions: [Game], tax: Int) {
   }
 }
 
+// Equal boards have the same mean, however they're divided into regions.
+pub proof fn Scale.same_total_mean(self, a: [Game], b: [Game], tax: Int) {
+  require @are_exact(a), @are_exact(b), equal(board(a), board(b)), tax > 0
+  require every region in a { @is_frozen(region, tax) }
+  require every region in b { @is_frozen(region, tax) }
+  claim @total_mean(a) == @total_mean(b)
+
+  (first, second) = (@number(@total_mean(a)), @number(@total_mean(b)))
+  @cooling_keeps_order(:left, a, b, tax)
+  @cooling_keeps_order(:right, a, b, tax)
+  @frozen_board(a, tax)
+  @frozen_board(b, tax)
+  games.equal_through(@cooled_board(a, tax), @cooled_board(b, tax), second)
+  games.equal_through(first, @cooled_board(a, tax), second)
+  @orders(:left, @total_mean(a), @total_mean(b))
+  @orders(:right, @total_mean(a), @total_mean(b))
+}
+
 // Moving first is worth something between nothing and the highest temperature.
 pub proof fn Scale.stop_is_near_mean(self, player: Player, regions: [Game], margin: Int) {
   require @are_exact(regions), every region in regions { @is_frozen(region, margin + 1) }

@@ -258,3 +258,48 @@ pub proof fn sum_is_larger(a: Game, b: Game) {
   unfold a.size()
   unfold b.size()
 }
+
+pub proof fn swaps(a: Game, b: Game, c: Game) {
+  claim equal(plus(plus(a, b), c), plus(plus(a, c), b))
+
+  associates(a, b, c)
+  associates(a, c, b)
+  commutes(b, c)
+  reflexive(a)
+  equal_sums(a, plus(b, c), a, plus(c, b))
+}
+
+// Adding `b` undoes adding its negative.
+pub proof fn undoes(a: Game, b: Game, negated: Game, difference: Game) {
+  require equal(negated, negative(b)), equal(difference, plus(a, negated))
+  claim equal(plus(difference, b), a)
+
+  reflexive(a)
+  reflexive(b)
+  equal_sums(difference, b, plus(a, negated), b)
+  swaps(a, negated, b)
+  associates(a, b, negated)
+  equal_sums(b, negated, b, negative(b))
+  inverse(b)
+  equal_through(plus(b, negated), plus(b, negative(b)), Game {})
+  equal_sums(a, plus(b, negated), a, Game {})
+  zero_adds_nothing(a)
+  equal_through(plus(plus(a, negated), b), plus(plus(a, b), negated), a)
+  equal_through(plus(difference, b), plus(plus(a, negated), b), a)
+}
+
+// If a = shape + x and shape + b = y, then a + b = x + y.
+pub proof fn shape_drops_out(a: Game, b: Game, shape: Game, x: Game, y: Game) {
+  require equal(plus(shape, x), a), equal(plus(shape, b), y)
+  claim equal(plus(a, b), plus(x, y))
+
+  reflexive(b)
+  reflexive(x)
+  equal_sums(a, b, plus(shape, x), b)
+  swaps(shape, x, b)
+  equal_sums(plus(shape, b), x, y, x)
+  commutes(y, x)
+  equal_through(plus(a, b), plus(plus(shape, x), b), plus(plus(shape, b), x))
+  equal_through(plus(a, b), plus(plus(shape, b), x), plus(y, x))
+  equal_through(plus(a, b), plus(y, x), plus(x, y))
+}

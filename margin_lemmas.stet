@@ -1,0 +1,250 @@
+// Why pairs can be left out of the margin. None of this is compiled.
+part of game_values
+
+spec fn is_highest(highest: Dyadic, amounts: [Dyadic]) -> Bool {
+  every scale: Scale {
+    if amounts.all(amount => amount.fits(scale)) {
+      highest.fits(scale)
+        and highest.units(scale) >= 0
+        and (every amount in amounts { amount.units(scale) <= highest.units(scale) })
+        and (highest.units(scale) == 0
+          or any amount in amounts { amount.units(scale) == highest.units(scale) })
+    }
+  }
+}
+
+// Whether these are just the temperatures that an odd number of the regions have.
+spec fn are_unpaired(unpaired: Set<Dyadic>, forms: [Game]) -> Bool {
+  every scale: Scale {
+    if forms.all(form => scale.resolves(form)) { are_unpaired_on(unpaired, scale, forms) }
+  }
+}
+
+spec fn are_unpaired_on(unpaired: Set<Dyadic>, scale: Scale, forms: [Game]) -> Bool {
+  (every amount in unpaired {
+    amount.fits(scale) and is_odd_one(scale, forms, amount.units(scale))
+  })
+    and every tax: Tax {
+      if is_odd_one(scale, forms, tax.units) {
+        any amount in unpaired { amount.units(scale) == tax.units }
+      }
+    }
+}
+
+proof fn pairs_off(
+  earlier: Set<Dyadic>,
+  later: Set<Dyadic>,
+  forms: [Game],
+  form: Game,
+  found: Dyadic?,
+) {
+  require are_unpaired(earlier, forms), store.is_temperature(found, form)
+  require every amount: Dyadic {
+    later.has(amount) == (earlier.has(amount) != (found == amount))
+  }
+
+  claim are_unpaired(later, forms + [form])
+
+  prove every scale: Scale {
+    if (forms + [form]).all(each => scale.resolves(each)) {
+      are_unpaired_on(later, scale, forms + [form])
+    }
+  } by {
+    prove are_unpaired_on(earlier, scale, forms)
+    if found is some(temperature) {
+      scale.temperature_decides(form, 0)
+      tax = Tax { units: scale.temperature(form) }
+      prove every amount in earlier {
+        (amount == temperature) == (amount.units(scale) == tax.units)
+      } by {
+        amount.is_told_by_units(temperature, scale)
+      }
+
+      prove is_odd_one(scale, forms, tax.units) == earlier.has(temperature)
+    }
+  }
+}
+
+// Whether this is the highest temperature that's left over from the pairs, or 0 if there's none.
+spec fn is_left_over(amount: Dyadic, scale: Scale, forms: [Game]) -> Bool {
+  amount.fits(scale)
+    and amount.units(scale) >= 0
+    and covers_left_overs(amount, scale, forms)
+    and (amount.units(scale) == 0 or is_odd_one(scale, forms, amount.units(scale)))
+}
+
+proof fn highest_is_left_over(highest: Dyadic, unpaired: Set<Dyadic>, scale: Scale, forms: [Game]) {
+  require is_highest(highest, unpaired.keys()), are_unpaired_on(unpaired, scale, forms)
+  claim is_left_over(highest, scale, forms)
+
+  prove every form in forms {
+    if is_odd_one(scale, forms, scale.temperature(form)) {
+      scale.temperature(form) <= highest.units(scale)
+    }
+  } by {
+    scale.temperature_decides(form, 0)
+    tax = Tax { units: scale.temperature(form) }
+    prove is_odd_one(scale, forms, tax.units)
+  }
+}
+
+proof fn Estimate.exceeds_left_over(self, left_over: Dyadic, scale: Scale, forms: [Game]) {
+  require @sums_up(forms), is_left_over(left_over, scale, forms)
+  require every form in forms { scale.resolves(form) }
+  claim left_over.units(scale) <= @margin.units(scale)
+
+  @never_misleads(scale, forms)
+}
+
+// Whether `rest` is an equal board, made of some of the same regions and a number.
+spec fn is_rest_of(rest: [Game], forms: [Game]) -> Bool {
+  equal(board(rest), board(forms)) and every form in rest {
+    forms.has(form) or any number: Dyadic { form == number_game(number) }
+  }
+}
+
+proof fn Estimate.narrows_to_rest(
+  self,
+  cautious: Estimate,
+  scale: Scale,
+  forms: [Game],
+  rest: [Game],
+) {
+  require @sums_up(forms), cautious.sums_up(rest), is_rest_of(rest, forms)
+  require every form in forms { scale.resolves(form) }
+  require every form in rest { scale.resolves(form) }
+  claim @can_narrow_to(cautious.margin, scale, forms)
+
+  @never_misleads(scale, forms)
+  cautious.never_misleads(scale, rest)
+  prove every number: Dyadic {
+    if scale.resolves(number_game(number)) { scale.as_number(number_game(number)) is not none }
+  } by {
+    number.is_number_on(scale)
+    scale.reads_back(number.units(scale))
+  }
+
+  prove every form in rest { scale.is_frozen(form, @margin.units(scale) + 1) }
+  scale.same_total_mean(rest, forms, @margin.units(scale) + 1)
+  scale.same_edge(:left, board(rest), board(forms))
+  scale.same_edge(:right, board(rest), board(forms))
+}
+
+spec fn Table.is_piece(self, piece: Piece) -> Bool {
+  @has(piece.value)
+    and @has(piece.shape)
+    and @has(piece.mirror)
+    and equal(plus(@game(piece.shape), number_game(piece.left_stop)), @game(piece.value))
+    and equal(plus(@game(piece.mirror), @game(piece.value)), number_game(piece.right_stop))
+}
+
+spec fn Table.games_in(self, pieces: [Piece]) -> [Game] { pieces.map(piece => @game(piece.value)) }
+
+spec fn is_sum(sum: Dyadic, a: Dyadic, b: Dyadic) -> Bool {
+  every scale: Scale {
+    if a.fits(scale) and b.fits(scale) { sum.is_count(scale, a.units(scale) + b.units(scale)) }
+  }
+}
+
+proof fn adds_as_games(sum: Dyadic, a: Dyadic, b: Dyadic) {
+  require is_sum(sum, a, b)
+  claim equal(plus(number_game(a), number_game(b)), number_game(sum))
+
+  scale = Scale { digits: a.exponent + b.exponent }
+  a.is_number_on(scale)
+  b.is_number_on(scale)
+  sum.is_number_on(scale)
+  scale.numbers_add(a.units(scale), b.units(scale))
+}
+
+proof fn Table.piece_is_kept(self, kept: [Piece], piece: Piece, done: [Game], settled: Dyadic) {
+  require equal(plus(board(@games_in(kept)), number_game(settled)), board(done))
+  claim equal(
+    plus(board(@games_in(kept + [piece])), number_game(settled)),
+    board(done + [@game(piece.value)]),
+  )
+
+  (front, form, number) = (board(@games_in(kept)), @game(piece.value), number_game(settled))
+  prove @games_in(kept + [piece]) == @games_in(kept) + [form]
+  games.swaps(front, form, number)
+  games.reflexive(form)
+  games.equal_sums(plus(front, number), form, board(done), form)
+  games.equal_through(
+    plus(plus(front, form), number),
+    plus(plus(front, number), form),
+    plus(board(done), form),
+  )
+}
+
+proof fn Table.pair_cancels(
+  self,
+  kept: [Piece],
+  piece: Piece,
+  done: [Game],
+  so_far: Dyadic,
+  pair: Dyadic,
+  settled: Dyadic,
+) {
+  require kept.size > 0
+
+  spec last = kept[kept.size - 1]
+
+  require @is_piece(last), @is_piece(piece), last.shape == piece.mirror
+  require is_sum(pair, last.left_stop, piece.right_stop), is_sum(settled, so_far, pair)
+  require equal(plus(board(@games_in(kept)), number_game(so_far)), board(done))
+
+  spec front = board(@games_in(kept[..kept.size - 1]))
+  claim equal(plus(front, number_game(settled)), board(done + [@game(piece.value)]))
+
+  (a, b, number) = (@game(last.value), @game(piece.value), number_game(so_far))
+  (x, y) = (number_game(last.left_stop), number_game(piece.right_stop))
+
+  // The two regions add up to `pair`.
+  games.shape_drops_out(a, b, @game(last.shape), x, y)
+  adds_as_games(pair, last.left_stop, piece.right_stop)
+  games.equal_through(plus(a, b), plus(x, y), number_game(pair))
+
+  // So they and the number so far add up to `settled`.
+  games.commutes(plus(a, b), number)
+  games.reflexive(number)
+  games.equal_sums(number, plus(a, b), number, number_game(pair))
+  adds_as_games(settled, so_far, pair)
+  games.equal_through(
+    plus(number, plus(a, b)),
+    plus(number, number_game(pair)),
+    number_game(settled),
+  )
+  games.equal_through(plus(plus(a, b), number), plus(number, plus(a, b)), number_game(settled))
+
+  @piece_is_kept(kept, piece, done, so_far)
+  prove @games_in(kept + [piece]) == @games_in(kept) + [b]
+  prove @games_in(kept) == @games_in(kept[..kept.size - 1]) + [a]
+  prove board(@games_in(kept + [piece])) == plus(plus(front, a), b)
+  games.associates(front, a, b)
+  games.associates(front, plus(a, b), number)
+  games.reflexive(front)
+  games.equal_sums(front, number_game(settled), front, plus(plus(a, b), number))
+  games.equal_through(
+    plus(front, number_game(settled)),
+    plus(front, plus(plus(a, b), number)),
+    board(done + [b]),
+  )
+}
+
+proof fn Table.leaves_rest(self, values: [Value], pieces: [Piece], kept: [Piece], settled: Dyadic) {
+  require is_permutation(pieces.map(piece => piece.value), values)
+  require every piece in kept { pieces.has(piece) }
+  require equal(plus(board(@games_in(kept)), number_game(settled)), board(@games_in(pieces)))
+
+  spec rest = @games_in(kept) + [number_game(settled)]
+  claim is_rest_of(rest, @games_of(values))
+
+  (sorted, forms) = (@games_in(pieces), @games_of(values))
+  permutation_map(pieces.map(piece => piece.value), values, value => @game(value))
+  prove sorted == @games_of(pieces.map(piece => piece.value))
+  boards.reorders(sorted, forms)
+  games.equal_through(board(rest), board(sorted), board(forms))
+  prove every piece in kept { forms.has(@game(piece.value)) } by {
+    permutation_count_of(sorted, forms, @game(piece.value))
+  }
+}
