@@ -73,6 +73,15 @@ The stops are 1 and -4
 {{3|1}|{-4|-6}} cooled by 2 is {0|-3}
 ```
 
+### How the margin is found
+Two regions with the same temperature make a pair, whatever their means and wherever they're listed. So three leave one over, and four leave none. The margin is the highest temperature among the regions that are left over, or 0 if there's none. Numbers play no part. A paired region still counts toward the mean, and can still be the most urgent.
+
+Left's stop is always between the mean and the mean plus the margin, and Right's between the mean minus the margin and the mean. Some pairs would break that, so the margin can be greater, though never more than the most urgent region's temperature:
+
+- A pair *cancels* if it adds up to a number. Two switches such as `{3|-1}` and `{1|-3}` do, and so do any region and its negative. These are crossed off on a board of any size.
+- Other pairs needn't. `{1|-1}` and `{{10|1}|0}` both have temperature 1 and their mean is 1, but the stops are 2 and 0. So if such a pair is more urgent than all that's left over, the regions that haven't cancelled are added up. If a stop is outside the margin, the margin is raised just enough to reach it, here to 1.
+- That's only done if the product of those regions' sizes is at most 10,000. Otherwise the margin is their highest temperature, which is always safe. A size is the number of positions in the standard form's tree of moves, as far as the numbers: 3 for `{1|-1}` or `*`, and 5 for `{{10|1}|0}`.
+
 ## The calls
 All of these are methods of a `Table`, which keeps the values and remembers what it has worked out.
 
@@ -94,7 +103,7 @@ All of these are methods of a `Table`, which keeps the values and remembers what
 | `cool(value, amount)` | The value with each move taxed by `amount`, or just the mean if that's more than the temperature. It fails with `NegativeCooling` if the amount is negative. |
 | `temperature(value)` | The least cooling that makes the two stops equal. A number has none, which isn't the same as 0. |
 | `mean(value)` | The stop at that cooling. A number is its own mean. |
-| `estimate(regions)` | An `Estimate`, made without adding up the board. Its `mean` is the sum of the regions' means. `most_urgent` is the first region with the highest temperature, and `margin` is that temperature, or they're none and 0 if all the regions are numbers. |
+| `estimate(regions)` | An `Estimate`, even of a board that's far too large to add up. Its `mean` is the sum of the regions' means. `most_urgent` is the first region with the highest temperature, or none if all the regions are numbers. Its `margin` is found as above. |
 | `best_move(regions, player)` | A `BestMove`, or none if the player has no move. It has the `move`, its `score`, which is the opponent's stop of the board after it, and whether it `wins`. Among equal scores a winning move comes first, and then the first listed. |
 
 Values from one table are `==` exactly when their games are equal. To compare games from two tables, compare their `text`. A value works with the table that made it, or a later copy of that table. A call panics on a value that its table doesn't have, and `has(value)` asks first.
@@ -117,7 +126,7 @@ Values from one table are `==` exactly when their games are equal. To compare ga
 - Whole numbers of any size are cheap, and so are fractions of up to some 10,000 binary digits. Simplifying a game can play out a fraction's moves, which at 100,000 digits takes 1.2 GB.
 - Heaps are cheap as long as they're only added to or compared with numbers and heaps. Anywhere else a heap's moves are played out. So `{0|*}` plus a heap of 300 takes 6 s, which grows as the cube of the heap, and a heap of a trillion runs out of memory.
 - A standard form that's nested 100,000 deep works, but one that's 300,000 deep overflows the stack, which panics. Whole numbers and heaps don't count as nested. A sum visits each pair of positions, so two deep forms cost far more than one: at 1,000 deep, a form minus itself takes 2 s.
-- Stops, means and temperatures visit each position of a standard form once, and are remembered. A number plus a heap is measured or cooled at once, however large the heap. `estimate` costs that for each region.
+- Stops, means and temperatures visit each position of a standard form once, and are remembered. A number plus a heap is measured or cooled at once, however large the heap. `estimate` costs that for each region. If the most urgent regions are all paired, it also makes shifted and negated copies of each region, to find those that cancel. That takes 0.007 s for 500 pairs like those in the table, and 0.6 s and 300 MB for a pair that's 100,000 deep. Adding up what's left took about 0.1 s on the worst boards that were tried.
 - `cool` also simplifies each position that's hot enough to be left, once for each balance of taxes that it's reached with.
 - A mean can gain a binary digit at each level, so measuring `{100000|{99999|…}}` takes 740 MB. A form that's more urgent at each level, and also has a choice of moves at each, can be quadratic: 6 s and 2.2 GB at 10,000 deep.
 - For each region, `best_move` adds up the others, and then adds each listed move to that. It skips a move whose stops are both worse than both of another's. So it costs about one `total` for each region, or more where a region has many close moves.
@@ -138,7 +147,7 @@ The claims compare each answer with the whole tree of the game's moves. theory/g
 - Stops and cooled values follow their definitions on the standard form, and `cool` fails just when the amount is negative.
 - Cooling makes a value's two stops equal exactly from its temperature up, and they're then its mean. Only numbers have no temperature.
 - Cooling two games by the same amount and adding them gives the same value as cooling their sum.
-- An estimate has the mean, margin and most urgent region that are described above. Left's stop of the whole board is between the mean and the mean plus the margin, and Right's is between the mean minus the margin and the mean.
+- An estimate has the mean and most urgent region that are described above. Its margin is at least every temperature that's left over from the pairs, and at most the most urgent region's. Left's stop of the whole board is between the mean and the mean plus the margin, and Right's is between the mean minus the margin and the mean.
 - The best move is one that you listed, with its true score. No move scores better, and ties go as described above. There's none only if the player has no move.
 - The best move wins if any move does, and is said to win exactly when it leaves the opponent losing against best play.
 
@@ -153,7 +162,8 @@ proved.stet joins these up, from the rules that are given to `explore_parts` to 
 A value from another table is caught by a 64-bit hash of all that its table had made by then. It's proved that no call returns if `has` is false for one of its values, and that the words which are hashed for a value leave out nothing that the table stores of it. Hashing those words, and `has` itself, are only tested, and two hashes could agree by chance. The hash is there to catch mistakes: someone who chooses the numbers can easily make two agree.
 
 ### Only tested
-- That calls end, and don't panic on a table's own values. test/large.stet runs the Nim heaps, the million moves, the forms that are 100,000 deep and the estimate of 1,000 regions.
+- That calls end, and don't panic on a table's own values. test/large.stet runs the Nim heaps, the million moves, the forms that are 100,000 deep and the estimates of 1,000 regions.
+- That the margin is no greater than is described above, so that pairs really are left out of it, and that it's the same in any order.
 - That the rules are asked just once for each player in each position, and that their failure is passed on.
 - The demo's rules for Domineering, and its report.
 
