@@ -40,7 +40,6 @@ fn Table.safe_margin(edit self, values: [Value], rough: Estimate, goal: Dyadic) 
   claim every scale: Scale {
     if scale.digits > @extent() { rough.can_narrow_to(result, scale, forms) }
   } by {
-    prove @games_of(values) == forms
     rough.never_misleads(scale, forms)
   }
 
@@ -101,7 +100,6 @@ fn Table.left_over(edit self, values: [Value]) -> Dyadic {
     }
 
     proof pairs_off(earlier, unpaired, forms[..at], forms[at], found)
-    prove forms[..at + 1] == forms[..at] + [forms[at]]
   }
 
   highest = highest_of(unpaired.keys())
@@ -119,9 +117,7 @@ fn highest_of(amounts: [Dyadic]) -> Dyadic {
   claim is_highest(result, amounts)
 
   var highest = Dyadic.from_int(0)
-  for at, amount in amounts {
-    invariant is_highest(highest, amounts[..at])
-
+  for amount in amounts {
     if amount.compare(highest) > 0 { highest = amount }
   }
 
@@ -178,9 +174,7 @@ fn Table.sorted_pieces(edit self, values: [Value]) -> List<Piece> {
     pieces.push(@piece(value))
   }
 
-  spec listed = pieces
   pieces.sort_by_int(piece => Int(min(piece.shape.id, piece.mirror.id)))
-  proof permutation_map(pieces, listed, piece => piece.value)
   pieces
 }
 

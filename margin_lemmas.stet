@@ -76,16 +76,6 @@ spec fn is_left_over(amount: Dyadic, scale: Scale, forms: [Game]) -> Bool {
 proof fn highest_is_left_over(highest: Dyadic, unpaired: Set<Dyadic>, scale: Scale, forms: [Game]) {
   require is_highest(highest, unpaired.keys()), are_unpaired_on(unpaired, scale, forms)
   claim is_left_over(highest, scale, forms)
-
-  prove every form in forms {
-    if is_odd_one(scale, forms, scale.temperature(form)) {
-      scale.temperature(form) <= highest.units(scale)
-    }
-  } by {
-    scale.temperature_decides(form, 0)
-    tax = Tax { units: scale.temperature(form) }
-    prove is_odd_one(scale, forms, tax.units)
-  }
 }
 
 proof fn Estimate.exceeds_left_over(self, left_over: Dyadic, scale: Scale, forms: [Game]) {
@@ -124,7 +114,6 @@ proof fn Estimate.narrows_to_rest(
     scale.reads_back(number.units(scale))
   }
 
-  prove every form in rest { scale.is_frozen(form, @margin.units(scale) + 1) }
   scale.same_total_mean(rest, forms, @margin.units(scale) + 1)
   scale.same_edge(:left, board(rest), board(forms))
   scale.same_edge(:right, board(rest), board(forms))
@@ -216,6 +205,7 @@ proof fn Table.pair_cancels(
   )
   games.equal_through(plus(plus(a, b), number), plus(number, plus(a, b)), number_game(settled))
 
+  // So `settled` can stand in for those three on the board.
   @piece_is_kept(kept, piece, done, so_far)
   prove @games_in(kept + [piece]) == @games_in(kept) + [b]
   prove @games_in(kept) == @games_in(kept[..kept.size - 1]) + [a]
@@ -240,11 +230,8 @@ proof fn Table.leaves_rest(self, values: [Value], pieces: [Piece], kept: [Piece]
   claim is_rest_of(rest, @games_of(values))
 
   (sorted, forms) = (@games_in(pieces), @games_of(values))
-  permutation_map(pieces.map(piece => piece.value), values, value => @game(value))
   prove sorted == @games_of(pieces.map(piece => piece.value))
   boards.reorders(sorted, forms)
   games.equal_through(board(rest), board(sorted), board(forms))
-  prove every piece in kept { forms.has(@game(piece.value)) } by {
-    permutation_count_of(sorted, forms, @game(piece.value))
-  }
+  prove every piece in kept { forms.has(@game(piece.value)) }
 }

@@ -102,7 +102,6 @@ pub fn Table.estimate(edit self, regions: [Region]) -> Estimate {
     if scale.digits > @extent() { estimate.brackets(scale, board(given)) }
   } by {
     scale.same_edge(:left, board(forms), board(given))
-    scale.same_edge(:right, board(forms), board(given))
   }
 
   estimate
@@ -140,7 +139,6 @@ fn Table.rough_estimate(edit self, values: [Value]) -> Estimate {
 
     (mean, temperature) = (@store.mean(value.id), @store.temperature(value.id))
     estimate.add(at, mean, temperature, proof_only(forms[..at]), proof_only(forms[at]))
-    prove forms[..at + 1] == forms[..at] + [forms[at]]
   }
 
   estimate

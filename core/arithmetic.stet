@@ -119,7 +119,6 @@ pub fn Store.shift(edit self, id: Id, number: Id) -> Id {
 
   if @nodes[id] is :form(form) and not @sums.has((min(id, number), max(id, number))) {
     spec before = self
-    proof @node_facts(id)
     for move in form.left + form.right {
       invariant @extends(before)
 
@@ -138,7 +137,6 @@ pub fn Store.mirror(edit self, id: Id) -> Id {
 
   if @nodes[id] is :form(form) and not @negatives.has(id) {
     spec before = self
-    proof @node_facts(id)
     for move in form.left + form.right {
       invariant @extends(before)
 

@@ -284,7 +284,6 @@ pub proof fn Dyadic.is_number_on(self, scale: Scale) {
   claim if @fits(scale) { game == scale.number(@units(scale)) }
 
   numbers.digits_are_few(@name())
-  prove @name().game() == game
   if @fits(scale) { @is_on_scale(scale) }
 }
 

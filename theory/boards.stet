@@ -205,26 +205,18 @@ pub proof fn reorders(a: [Game], b: [Game]) {
   decreases a.size
   claim equal(board(a), board(b))
 
-  permutation_size(a, b)
   games.reflexive(Game {})
   last = a.last() else return
   front = a[..a.size - 1]
-  permutation_count_of(a, b, last)
   at = b.find(last) else 0
   others = b.without(at)
-  prove every game in front + others { front.count_of(game) == others.count_of(game) } by {
-    permutation_count_of(a, b, game)
-    prove b == b[..at] + [last] + b[at + 1..] and others == b[..at] + b[at + 1..]
-  }
 
   reorders(front, others)
   splits(b, at, last)
   prove b.with_item_at(at, last) == b
-  games.reflexive(last)
   games.equal_sums(board(front), last, board(others), last)
   games.commutes(board(others), last)
   games.equal_through(board(a), plus(board(others), last), plus(last, board(others)))
-  games.equal_through(board(a), plus(last, board(others)), board(b))
 }
 
 pub proof fn one_region(game: Game) {

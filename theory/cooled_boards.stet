@@ -305,6 +305,7 @@ pub proof fn Scale.same_total_mean(self, a: [Game], b: [Game], tax: Int) {
   require every region in b { @is_frozen(region, tax) }
   claim @total_mean(a) == @total_mean(b)
 
+  // The boards are still equal when they're cooled, and each is then just its mean.
   (first, second) = (@number(@total_mean(a)), @number(@total_mean(b)))
   @cooling_keeps_order(:left, a, b, tax)
   @cooling_keeps_order(:right, a, b, tax)

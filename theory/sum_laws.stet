@@ -274,6 +274,7 @@ pub proof fn undoes(a: Game, b: Game, negated: Game, difference: Game) {
   require equal(negated, negative(b)), equal(difference, plus(a, negated))
   claim equal(plus(difference, b), a)
 
+  // (a - b) + b = a + (b - b) = a.
   reflexive(a)
   reflexive(b)
   equal_sums(difference, b, plus(a, negated), b)
@@ -293,6 +294,7 @@ pub proof fn shape_drops_out(a: Game, b: Game, shape: Game, x: Game, y: Game) {
   require equal(plus(shape, x), a), equal(plus(shape, b), y)
   claim equal(plus(a, b), plus(x, y))
 
+  // a + b = (shape + x) + b = (shape + b) + x = y + x.
   reflexive(b)
   reflexive(x)
   equal_sums(a, b, plus(shape, x), b)
