@@ -132,10 +132,10 @@ Values from one table are `==` exactly when their games are equal. To compare ga
 - For each region, `best_move` adds up the others, and then adds each listed move to that. It skips a move whose stops are both worse than both of another's. So it costs about one `total` for each region, or more where a region has many close moves.
 
 ## What's proved
-The claims compare each answer with the whole tree of the game's moves. theory/games.stet, numbers.stet, standard.stet, boards.stet, charts.stet, notation.stet, measures.stet and advice.stet define the terms. They cover the calls that return or fail, and rely on the claims of Stet's `big` package.
+These rules hold whenever a call returns or fails. They don't promise that it will, or say how much time or memory it takes.
 
 - Each move in an explored region has the value of the parts that your rules say it leaves, played side by side. The moves are all there, in your order.
-- A game in which a position can come up again never gets a region. One is only refused with `Repeats` if the position that's named can come up again.
+- A game in which a position can come up again never gets a region. If a game is refused with `Repeats`, the position that's named really can come up again.
 - Simplifying gives an equal game, with no dominated or reversible move. Equal games have the same winner, whatever is played beside them.
 - Two values from one table are `==` exactly when their games are equal, and later calls never change what a value means.
 - Two values have the same `text` exactly when their games are equal, even if they're from different tables. The text is the standard form, with each player's options sorted.
@@ -147,11 +147,13 @@ The claims compare each answer with the whole tree of the game's moves. theory/g
 - Stops and cooled values follow their definitions on the standard form, and `cool` fails just when the amount is negative.
 - Cooling makes a value's two stops equal exactly from its temperature up, and they're then its mean. Only numbers have no temperature.
 - Cooling two games by the same amount and adding them gives the same value as cooling their sum.
-- An estimate has the mean and most urgent region that are described above. Its margin is at least every temperature that's left over from the pairs, and at most the most urgent region's. Left's stop of the whole board is between the mean and the mean plus the margin, and Right's is between the mean minus the margin and the mean.
-- The best move is one that you listed, with its true score. No move scores better, and ties go as described above. There's none only if the player has no move.
+- An estimate's mean is the sum of the regions' means, and its most urgent region is the first with the highest temperature.
+- The margin is at least the highest temperature that's left over from the pairs, and at most the most urgent region's. That pairs really are left out of it is only tested.
+- The estimate never misleads. Left's stop of the whole board is between the mean and the mean plus the margin, and Right's is between the mean minus the margin and the mean.
+- The best move is one that you listed, with its true score. No move scores better. Among equal scores a winning move comes first, and then the first listed. There's none only if the player has no move.
 - The best move wins if any move does, and is said to win exactly when it leaves the opponent losing against best play.
 
-proved.stet joins these up, from the rules that are given to `explore_parts` to the board's total and the recommended move. It also states the laws of cooling and of the estimate in terms of the calls themselves.
+The claims compare each answer with the whole tree of the game's moves, and rely on the claims of Stet's `big` package. theory/games.stet, numbers.stet, standard.stet, boards.stet, charts.stet, notation.stet, measures.stet and advice.stet define the terms. proved.stet joins the claims up, from the rules that are given to `explore_parts` to the board's total and the recommended move. It also states the laws of cooling and of the estimate in terms of the calls themselves.
 
 ### Where the proofs stop
 - Exploring is proved for positions that are Ints, with any rules, and for the demo's positions and rules. The code is the same for your own type of position, but Stet proves it for each type separately.
@@ -159,11 +161,11 @@ proved.stet joins these up, from the rules that are given to `explore_parts` to 
 - They don't cover rules that fail with a `Repeats` of their own, as by exploring another game. That's passed on like any failure, so it names a position of that other game.
 
 ### Checked at run time
-A value from another table is caught by a 64-bit hash of all that its table had made by then. It's proved that no call returns if `has` is false for one of its values, and that the words which are hashed for a value leave out nothing that the table stores of it. Hashing those words, and `has` itself, are only tested, and two hashes could agree by chance. The hash is there to catch mistakes: someone who chooses the numbers can easily make two agree.
+Each call checks its values with `has`, and it's proved that no call answers for a value that `has` rejects. That `has` rejects another table's values is only tested. It goes by a 64-bit hash of the value and all that its table had made before it. No part of a value is left out of what's hashed, which is proved, but two hashes could agree by chance. The hash is there to catch mistakes: someone who chooses the numbers can easily make two agree.
 
 ### Only tested
 - That calls end, and don't panic on a table's own values. test/large.stet runs the Nim heaps, the million moves, the forms that are 100,000 deep and the estimates of 1,000 regions.
-- That the margin is no greater than is described above, so that pairs really are left out of it, and that it's the same in any order.
+- That the margin is no wider than "How the margin is found" says, and is the same in whatever order the regions are listed.
 - That the rules are asked just once for each player in each position, and that their failure is passed on.
 - The demo's rules for Domineering, and its report.
 
