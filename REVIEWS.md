@@ -35,3 +35,31 @@ I found no wrong answer, but three cases take far longer than they should.
 - **The demo gives no estimate of a board that's too large to add up.** On one of three random 40 by 40 boards, it had printed nothing after 30 s and 2.2 GB.
 
 These are as README.md says, and seem unlikely to hurt: a form that's 300,000 deep panics, a `Repeats` from an inner game names that game's position, and a chosen hash collision is accepted. For that last, a new table's 1/8 is read as -4474762625438206733 by a table that made that number first.
+
+## 2027-01-08, a second review, at 042a475
+I looked where the review above didn't, mostly at games that are explored from their rules. I found no wrong answer, but two simple one-pile games take minutes to explore. I didn't repeat the cases above, and the code hasn't changed since.
+
+### What I tried
+- Known answers, which all agreed: 500 Hackenbush stalks, Kayles up to 299, and 20,000 pairs of numbers around 64, 128 and 300 binary digits, which were simplified and subtracted, and as switches measured and cooled.
+- 1,500 boards that mix take-away games, Hackenbush, Toads and Frogs, Cutcake and a game that splits rows. Both players' winning moves agreed with a search of every line of play, written in Python.
+- Positions that are texts, lists, variants and big integers, and a table that's used again after `explore` fails.
+- Three kinds of form that are 100,000 deep, through most calls, and one of them inside tasks. None overflowed the stack.
+- Times for 300 take-away games, for positions with up to 2,000 moves, and for boards of up to 20,000 regions.
+
+### Bugs, worst first
+**4. One useless move makes a Nim heap take minutes to explore.**
+- Input: `explore(2000, moves)`, where either player can move from n to any of 0 to n - 1. From any n above 0, Left can also move to -1, listed last. In -1, Left has no move and Right can move to 0.
+- Right: `*2000`, in about the 0.3 s that it takes without Left's extra move, which is worse than all the others. Every position is a number or a heap, and README.md says that heaps are cheap "as long as they're only added to or compared with numbers and heaps".
+- Seen: the right value, after 188 s. A heap of 1,000 took 18 s, against 0.06 s.
+- Hackenbush meets this too. A stalk of 1,000 green edges takes 0.1 s. With its lowest edge blue, it's worth `1*999` and took 51 s. At 2,000 edges I stopped it after 200 s.
+
+**5. README.md's first example, with one digit changed, takes minutes and gigabytes on a large pile.**
+- Input: its `moves`, with Right taking `[2, 3]` in place of `[1, 2]`. Call `explore(20_000, moves)`, and then `total([region])`.
+- Right: Left wins, within seconds. There are just 20,001 positions, with two moves for each player, and README.md's own rules take 0.05 s and 10 MB on that pile. It says that `explore` visits every position, and that forms 100,000 deep work. Its warnings are about sums and heaps, and there's only one pile here, with no splitting.
+- Seen: the right answer, after 258 s in `explore` and another 46 s in `total`, with 10 GB. A pile of 10,000 took 61 s and 2.6 GB in all, and one of 5,000 took 11 s.
+- The `total` of that one region has nothing to add. `value_of(region.left, region.right)` gives the same value in 0.04 s. At 5,000, `winning_move` and `best_move` each took as long as `total`.
+
+### Named gaps, for the owner to decide
+- **README.md's first example panics on a pile of 700,000**, with its rules unchanged. A pile of 600,000 works. That's the limit on depth, which the review above thought unlikely to hurt, but a user can't tell from the rules that a game will reach it, and the table of costs lists a game of a million moves. On a pile of a million, `explore`, `value_of` and `outcome` still answer, but `total`, `winning_move` and `best_move` overflow the stack.
+- **`text` can fill memory on one small region.** README.md only warns of that for sums. In bug 5's game, a pile of 50 is explored in 0.4 ms, and its text is 402 MB. At 60, I stopped it after 60 s and 3.6 GB. Both README.md's example and the demo print each region's text, and no call says how long it will be.
+- **`best_move` is slow on many easy regions**, as "one `total` for each region" implies. Among 20,000 Nim heaps of 1 to 7 it took 120 s, where `winning_move` took 12 ms to find the same move.
