@@ -1,6 +1,9 @@
-// What the calls cost. Work is counted in the values that a table makes, which no machine's speed
-// can change.
+// What the calls cost. Work is counted in what a table makes and remembers, which no machine's
+// speed can change.
 import random
+import ./tests/measures_model as model
+
+fn Table.work(self) -> Int { store.work(@store) }
 
 // A run of threats by one player. After each, the other may stop and take a prize.
 fn Table.run_of_threats(edit self, edit rng: random.Rng, length: Int) -> Region {
@@ -74,4 +77,17 @@ test "a choice of heaps that both players have isn't played out, however each li
   made = table.store.nodes.size
   _ = table.value_of(relisted(edit rng, heaps), relisted(edit rng, heaps))
   expect table.store.nodes.size <= made + 1
+}
+
+test "adding nothing to a game costs nothing, whichever call does it" (seed: u64) {
+  var table = Table.new(), rng = random.new(seed)
+  region = model.random_region(edit table, edit rng, 6)
+  (zero, empty) = (table.zero(), Region { left: [], right: [] })
+  value = table.value_of(region.left, region.right)
+  work = table.work()
+
+  expect table.total([region]) == value and table.total([empty, region, empty]) == value
+  expect table.sum([value]) == value and table.sum([zero, value, zero]) == value
+  expect table.add(zero, value) == value and table.subtract(value, zero) == value
+  expect table.work() == work
 }
