@@ -7,6 +7,8 @@ pub fn Store.add(edit self, a: Id, b: Id) -> Id {
   spec total = plus((old self).game(a), (old self).game(b))
   claim @has(result) and equal(@game(result), total)
 
+  if @is_zero(a) { return b }
+  if @is_zero(b) { return a }
   if @nodes[a] is :simple(first) and @nodes[b] is :simple(second) {
     return @id_of(first.add(second))
   }

@@ -76,6 +76,10 @@ pub fn Store.id_of(edit self, take simple: Simple) -> Id {
 
 fn Store.is_number(self, id: Id) -> Bool { @nodes[id] is :simple(simple) and simple.heap == 0 }
 
+fn Store.is_zero(self, id: Id) -> Bool {
+  @nodes[id] is :simple(Simple { number, heap: 0 }) and number.is_zero()
+}
+
 // The moves that a player has in a standard form.
 pub fn Store.moves(edit self, id: Id, player: Player) -> List<Id> {
   proved require @has(id)
