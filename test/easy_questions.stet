@@ -28,4 +28,36 @@ fn a_lone_pile() {
   confirm(table.winning_move(board, :right) == move, "Right's move in a lone pile")
 }
 
-fn main() { in_time(10s, "a lone pile", () => a_lone_pile()) }
+// Left can also move to position -1, which is worth -1.
+fn heap_moves(size: Int, player: Player) -> List<Int> {
+  if size < 0 {
+    return if player is :left { [] } else { [0] }
+  }
+
+  smaller = List.filled_by(size, i => i)
+  if size > 0 and player is :left { smaller + [-1] } else { smaller }
+}
+
+// A Hackenbush stalk whose lowest edge is blue, and the rest green.
+fn stalk_moves(height: Int, player: Player) -> List<Int> {
+  List.filled_by(height, i => i).filter(rest => rest > 0 or player is :left)
+}
+
+fn explored_text(start: Int, moves: fn(Int, Player) -> List<Int>) -> Text {
+  var table = Table.new()
+  region = table.explore(start, moves)
+  value = table.total([region])
+  table.text(value)
+}
+
+fn heaps_with_uneven_moves() {
+  heap = in_time(5s, "a heap with a useless move", () => explored_text(2000, heap_moves))
+  confirm(heap == "*2000", "a heap with a useless move")
+  stalk = in_time(2s, "a stalk with a blue edge", () => explored_text(1000, stalk_moves))
+  confirm(stalk == "1*999", "a stalk with a blue edge")
+}
+
+fn main() {
+  in_time(10s, "a lone pile", () => a_lone_pile())
+  heaps_with_uneven_moves()
+}
