@@ -1,5 +1,6 @@
 // What the calls cost. Work is counted in what a table makes and remembers, which no machine's
 // speed can change.
+import big
 import random
 import ./tests/measures_model as model
 
@@ -90,4 +91,46 @@ test "adding nothing to a game costs nothing, whichever call does it" (seed: u64
   expect table.sum([value]) == value and table.sum([zero, value, zero]) == value
   expect table.add(zero, value) == value and table.subtract(value, zero) == value
   expect table.work() == work
+}
+
+// A number with up to 200 binary digits after the point.
+fn random_number(edit rng: random.Rng) -> Dyadic {
+  var numerator = big.Integer.from_int(rng.below(9) - 4)
+  digits = [0, 0, 1, 2, rng.below(200)][rng.below(5)]
+  for _ in 0..digits { numerator = numerator.shl(1).add_int(rng.below(2)) }
+  Dyadic.new(numerator, digits)
+}
+
+// Moves to `best` plus each heap below `count`, and perhaps to other heaps and worse numbers.
+fn Table.simple_moves(
+  edit self,
+  edit rng: random.Rng,
+  player: Player,
+  best: Dyadic,
+  count: Size,
+) -> List<Value> {
+  var moves = List.filled_by(count, size => @add(@number(best), @heap(size)))
+  for _ in 0..rng.below(4) {
+    number = @number(best.subtract(model.eighths(player.sign() * rng.below(3))))
+    moves.push(@add(number, @heap(rng.below(12))))
+  }
+
+  relisted(edit rng, moves)
+}
+
+test "a number plus a heap isn't played out, whatever numbers and heaps its moves are" (seed: u64) {
+  var table = Table.new(), rng = random.new(seed)
+  (low, count) = (random_number(edit rng), [0, 1, rng.below(10)][rng.below(3)])
+  step = Dyadic.new(big.Integer.from_int(1 + rng.below(5)), rng.below(200))
+  high = [low, low.add(step), random_number(edit rng)][rng.below(3)]
+  left = table.simple_moves(edit rng, :left, low, count)
+  right = table.simple_moves(edit rng, :right, high, [count, count, 0, 1][rng.below(4)])
+
+  work = table.work()
+  value = table.value_of(left, right)
+  if table.store.nodes[value.id] is :simple(_) { expect table.work() <= work + 1 }
+
+  // A useless move to a switch changes nothing, but has the game simplified move by move.
+  useless = table.value_of([table.integer(-50)], [table.integer(-60)])
+  expect table.value_of(left + [useless], right) == value
 }
