@@ -188,51 +188,57 @@ internal fn Dyadic.move_for(self, player: Player) -> Dyadic? {
   Dyadic.new(@numerator.sub_int(player.sign()), @exponent)
 }
 
-// Returns the number whose only moves are exactly these, if there is one.
-internal fn Dyadic.with_moves(left: Dyadic?, right: Dyadic?) -> Dyadic? {
-  claim if result is some(found) { has_moves(found.name(), left, right) }
-  claim every name: Name {
-    if has_moves(name, left, right) { result is not none }
+// The number strictly between two bounds that has the fewest binary digits after the point, and
+// then is nearest to zero. Either bound may be missing.
+internal fn Dyadic.simplest_between(low: Dyadic?, high: Dyadic?) -> Dyadic {
+  proved require are_in_order(low, high)
+  claim are_in_order(low, result) and are_in_order(result, high)
+
+  if low is some(bound) and bound.numerator.sign() >= 0 { return bound.simplest_above(high) }
+  if high is some(bound) and bound.numerator.sign() <= 0 {
+    return bound.negate().simplest_above(low?.negate()).negate()
   }
 
-  number = match (left, right) {
-    (none, none) => Dyadic.from_int(0)
-    (some(low), none) => low.add(Dyadic.from_int(1))
-    (none, some(high)) => high.add(Dyadic.from_int(-1))
-    (some(low), some(high)) => {
-      total = low.add(high)
-      spec sum = total.name()
-      middle = Dyadic.new(total.numerator, total.exponent + 1)
-      prove every name: Name {
-        if has_moves(name, left, right) { middle.name() == name }
-      } by {
-        is_midpoint(name, low.name(), high.name(), sum, middle.name())
-      }
+  Dyadic.from_int(0)
+}
 
-      middle
-    }
+fn Dyadic.simplest_above(self, limit: Dyadic?) -> Dyadic {
+  proved require are_in_order(self, limit)
+  claim are_in_order(self, result) and are_in_order(result, limit)
+
+  high = limit else return @next_above(0)
+  gap = high.subtract(self)
+
+  // Numbers with this many digits are further apart than the bounds, and those with one more
+  // aren't. So if neither kind is between the bounds, the bounds are neighbors of the second kind.
+  few = gap.exponent - gap.numerator.magnitude.bit_length()
+  for digits in [few, few + 1] {
+    next = @next_above(max(digits, 0))
+    if next.compare(high) < 0 { return next }
   }
 
-  (own_left, own_right) = (number.move_for(:left), number.move_for(:right))
-  proof {
-    move_is_unique(number.name(), :left, own_left, left)
-    move_is_unique(number.name(), :right, own_right, right)
-  }
+  @add(gap.half())
+}
 
-  if own_left == left and own_right == right { number } else { none }
+// The least greater number that has at most this many binary digits after the point.
+fn Dyadic.next_above(self, digits: Size) -> Dyadic {
+  claim are_in_order(self, result)
+
+  exponent = max(@exponent, digits)
+  Dyadic.new(@numerator_at(exponent).shr(exponent - digits).add_int(1), digits)
+}
+
+// Whether the first number is less than the second, if both are there.
+internal spec fn are_in_order(low: Dyadic?, high: Dyadic?) -> Bool {
+  (some(a), some(b)) = (low, high) else return true
+  common = max(a.exponent, b.exponent)
+  a.name().at(common).n < b.name().at(common).n
 }
 
 // Whether `moved` is the player's move in the named number, or is none because they have no move.
 internal spec fn is_move(name: Name, player: Player, moved: Dyadic?) -> Bool {
   reached = moved else return name.move_count(player) == 0
   name.move_count(player) == 1 and name.moved(player, 0).reduces_to(reached.name())
-}
-
-internal spec fn has_moves(name: Name, left: Dyadic?, right: Dyadic?) -> Bool {
-  name.is_lowest()
-    and name.heap == 0
-    and is_move(name, :left, left)
-    and is_move(name, :right, right)
 }
 
 internal proof fn same_name(a: Dyadic, b: Dyadic) {
@@ -300,37 +306,6 @@ pub proof fn Dyadic.is_told_by_units(self, other: Dyadic, scale: Scale) {
 pub proof fn Dyadic.has_spare_digits(self, scale: Scale) {
   claim if @exponent < scale.digits { @units(scale) % 2 == 0 }
   claim if @exponent + 1 < scale.digits { @units(scale) % 4 == 0 }
-}
-
-proof fn move_is_unique(name: Name, player: Player, a: Dyadic?, b: Dyadic?) {
-  require is_move(name, player, a)
-  claim (a == b) == is_move(name, player, b)
-
-  if a is some(first) and b is some(second) {
-    same_name(first, second)
-    if is_move(name, player, b) {
-      numbers.reduction_is_unique(name.moved(player, 0), first.name(), second.name())
-    }
-  }
-}
-
-// A fraction is halfway between its two moves.
-proof fn is_midpoint(name: Name, low: Name, high: Name, total: Name, middle: Name) {
-  spec common = max(low.exponent, high.exponent)
-
-  require name.is_lowest(), middle.is_lowest(), name.heap == 0, name.exponent > 0
-  require Name { ..name, n: name.n - 1 }.reduces_to(low),
-    Name { ..name, n: name.n + 1 }.reduces_to(high)
-  require low.at(common).add(high.at(common)).reduces_to(total)
-  require Name { ..total, exponent: total.exponent + 1 }.reduces_to(middle)
-
-  claim middle == name
-
-  numbers.rescaled_twice(low, common, name.exponent)
-  numbers.rescaled_twice(high, common, name.exponent)
-  numbers.rescaled_twice(total, common, name.exponent)
-  numbers.rescaled_twice(middle, total.exponent + 1, name.exponent + 1)
-  numbers.reduction_is_unique(name.at(name.exponent + 1), middle, name)
 }
 
 proof fn same_power(count: Int) {

@@ -33,14 +33,19 @@ test "a number's moves lead to simpler numbers" {
 
 test "a number is known by its moves" (n: i16) {
   number = over(n, each(1, 16))
-  expect Dyadic.with_moves(number.move_for(:left), number.move_for(:right)) == number
+  expect Dyadic.simplest_between(number.move_for(:left), number.move_for(:right)) == number
 }
 
-test "no number has other moves" {
-  expect Dyadic.with_moves(over(1, 1), over(0, 1)) is none
-  expect Dyadic.with_moves(over(0, 1), over(2, 1)) is none
-  expect Dyadic.with_moves(over(1, 2), none) is none
-  expect Dyadic.with_moves(none, over(1, 1)) is none
+test "the simplest number between two has the smallest denominator, and then is nearest to zero" {
+  by_simplicity = List.filled_by(129, i => i - 64).sorted_by(n => (over(n, 16).exponent, n.abs()))
+  bounds = List.filled_by(50, i => if i < 49 { 2 * (i - 24) } else { none })
+  for low in bounds {
+    for high in bounds {
+      simplest = by_simplicity.first_where(n => (low else -99) < n < (high else 99)) else continue
+      expect Dyadic.simplest_between(low.map(n => over(n, 16)), high.map(n => over(n, 16)))
+        == over(simplest, 16)
+    }
+  }
 }
 
 // At these lengths, only a reduction that takes many digits at a time can finish.

@@ -80,51 +80,71 @@ pub fn Simple.negate(self) -> Simple {
   Simple { number: @number.negate(), heap: @heap }
 }
 
-// The game in which both players can move to any of `moves`, if those all have the same number.
-// Its heap is the smallest that's missing among them.
-pub fn Simple.with_shared_moves(moves: [Simple]) -> Simple? {
-  claim if result is some(found) {
-    equal(found.game(), Game { left: games_of(moves), right: games_of(moves) })
+// The number plus a heap that the game with these moves is worth, if there is one. The moves
+// needn't be simplified, and each is only looked at a few times.
+pub fn Simple.with_moves(left: [Simple], right: [Simple]) -> Simple? {
+  claim if result is some(found) { equal(found.game(), game_with(left, right)) }
+  claim if are_standard_moves(left, right) { result is not none }
+
+  (low, high) = (best_number(:left, left), best_number(:right, right))
+  if low is some(number) and high is some(other) and number.compare(other) >= 0 {
+    return if number == other { Simple.heap_beside(number, left, right) } else { none }
   }
 
-  claim (result is not none) == share_a_number(moves)
-
-  number = (try moves.first()).number
-  if moves.any(move => move.number != number) { return none }
-  heaps = Set.of(moves.map(move => move.heap))
-  var heap: HeapSize = 0
-  while heaps.has(heap) { heap += 1 }
-
-  found = Simple { number, heap }
-  proof {
-    game = Game { left: games_of(moves), right: games_of(moves) }
-    sizes = moves.map(move => Int(move.heap))
-    standard.smallest_missing(:left, game, sizes, found.name())
-    standard.smallest_missing(:right, game, sizes, found.name())
-  }
-
-  found
+  Simple.number_from(Dyadic.simplest_between(low, high), left, right)
 }
 
-// The number whose standard form has exactly these moves, if there is one.
-pub fn Simple.number_with_moves(left: [Simple], right: [Simple]) -> Simple? {
-  claim if result is some(found) {
-    found.game() == Game { left: games_of(left), right: games_of(right) }
+fn best_number(player: Player, moves: [Simple]) -> Dyadic? {
+  if moves.is_empty() { return none }
+  var best = 0
+  for at, move in moves {
+    rival = moves[best].number
+    if move.number != rival and move.number.is_better(player, rival) { best = at }
   }
 
-  claim if are_moves_of_number(left, right) { result is not none }
+  moves[best].number
+}
 
-  if left.size > 1 or right.size > 1 { return none }
-  if left.any(move => move.heap > 0) or right.any(move => move.heap > 0) { return none }
-  number = try Dyadic.with_moves(left.first()?.number, right.first()?.number)
-  proof {
-    numbers.moves_of_name(:left, number.name())
-    numbers.moves_of_name(:right, number.name())
-    if left.size > 0 { numbers.rescaled(left[0].name(), number.exponent) }
-    if right.size > 0 { numbers.rescaled(right[0].name(), number.exponent) }
+// Where both players' best moves have the same number, the heap is the smallest that's missing
+// beside it. That has to be the same for both.
+fn Simple.heap_beside(number: Dyadic, left: [Simple], right: [Simple]) -> Simple? {
+  heap = smallest_missing(number, left)
+  if heap != smallest_missing(number, right) { return none }
+  Simple { number, heap }
+}
+
+fn smallest_missing(number: Dyadic, moves: [Simple]) -> HeapSize {
+  var is_there = List.filled(moves.size, false)
+  for move in moves {
+    if move.heap < moves.size and move.number == number { is_there[move.heap] = true }
   }
 
-  Simple { number }
+  is_there.find(false) else moves.size
+}
+
+// A game is worth the simplest number that no move is as good as. Moving in `start`, which is such
+// a number, leads to simpler ones, as from 1/2 to 0 in {*|1}.
+fn Simple.number_from(take start: Dyadic, left: [Simple], right: [Simple]) -> Simple {
+  for player in Player.all {
+    number = start.move_for(player) else continue
+    if Simple { number }.is_between(left, right) { return Simple.number_from(number, left, right) }
+  }
+
+  Simple { number: start }
+}
+
+fn Simple.is_between(self, left: [Simple], right: [Simple]) -> Bool {
+  not left.any(move => move.is_as_good(:left, self))
+    and not right.any(move => move.is_as_good(:right, self))
+}
+
+internal spec fn game_with(left: [Simple], right: [Simple]) -> Game {
+  Game { left: games_of(left), right: games_of(right) }
+}
+
+// Whether these look like the moves in the standard form of a number plus a heap.
+internal spec fn are_standard_moves(left: [Simple], right: [Simple]) -> Bool {
+  (left == right and share_a_number(left)) or are_moves_of_number(left, right)
 }
 
 internal spec fn share_a_number(moves: [Simple]) -> Bool {

@@ -8,7 +8,7 @@ pub fn Store.simplify(edit self, form: Form) -> Id {
 
   spec given = @game_of(form)
 
-  // A position in which both players have the same moves often needs no comparisons at all.
+  // A position whose moves are all numbers and heaps often needs no comparisons at all.
   if @recognize(form) is some(simple) { return @id_of(simple) }
 
   // Dominated moves go first, since each one would slow down every comparison with the draft.
@@ -45,21 +45,7 @@ fn Store.recognize(self, form: Form) -> Simple? {
 
   proof games.reflexive(@game_of(form))
   proof if @is_standard(form) and numbers.is_simple(@game_of(form)) { @is_recognizable(form) }
-  left = try @all_simple(form.left)
-  if not left.is_empty() and form.is_impartial() {
-    proof @shares_moves(form)
-    return Simple.with_shared_moves(left)
-  }
-
-  Simple.number_with_moves(left, try @all_simple(form.right))
-}
-
-// Whether both players have the same moves, in any order and however often each is listed.
-fn Form.is_impartial(self) -> Bool {
-  claim result == have_same_ids(@left, @right)
-
-  // Most rules list them alike, which needs no sets.
-  @left == @right or Set.of(@left) == Set.of(@right)
+  Simple.with_moves(try @all_simple(form.left), try @all_simple(form.right))
 }
 
 fn Store.all_simple(self, ids: [Id]) -> List<Simple>? {

@@ -40,31 +40,6 @@ spec fn Store.simples_of(self, ids: [Id]) -> [Simple] {
   })
 }
 
-spec fn have_same_ids(a: [Id], b: [Id]) -> Bool {
-  (every id in a { b.has(id) }) and every id in b { a.has(id) }
-}
-
-// If the players have the same moves, Left's list can stand for both.
-proof fn Store.shares_moves(self, form: Form) {
-  require @has_form(form), have_same_ids(form.left, form.right)
-
-  spec left = @games_of(form.left)
-  spec alike = Game { left, right: left }
-  claim every game: Game {
-    if equal(game, alike) { equal(game, @game_of(form)) }
-  }
-
-  right = @games_of(form.right)
-  prove every at, id in form.left { equal(left[at], left[at]) and right.has(left[at]) } by {
-    prove form.right.has(id)
-  }
-
-  // Each list has a move as good as any of the other's, so they're worth the same.
-  standard.alike_if_covering(:left, left, left)
-  standard.alike_if_covering(:right, left, right)
-  standard.equal_if_alike(@game_of(form), alike)
-}
-
 // A standard form that equals a number plus a heap has the moves that `recognize` looks for.
 proof fn Store.is_recognizable(self, form: Form) {
   require @has_form(form), @is_standard(form), numbers.is_simple(@game_of(form))
@@ -78,9 +53,7 @@ proof fn Store.is_recognizable(self, form: Form) {
 
 spec fn Store.looks_simple(self, form: Form) -> Bool {
   if not @are_simple(form.left) or not @are_simple(form.right) { return false }
-  (left, right) = (@simples_of(form.left), @simples_of(form.right))
-  (form.left == form.right and simple.share_a_number(left))
-    or simple.are_moves_of_number(left, right)
+  simple.are_standard_moves(@simples_of(form.left), @simples_of(form.right))
 }
 
 proof fn Store.has_moves_of(self, form: Form, name: Name) {
