@@ -1,5 +1,5 @@
 // Times questions that have simple answers, however large they are.
-import game_values { Move, Player, Region, Table }
+import game_values { Dyadic, Move, Player, Region, Table, Value }
 
 fn confirm(is_right: Bool, what: Str) {
   if not is_right { panic("wrong: {what}") }
@@ -57,7 +57,38 @@ fn heaps_with_uneven_moves() {
   confirm(stalk == "1*999", "a stalk with a blue edge")
 }
 
+fn halves(count: Int) -> Dyadic { Dyadic.fraction(count, 2) else panic("2 is a power of two") }
+
+// The players take turns to threaten, and each threat is greater than the one inside it.
+fn zigzag(edit table: Table, depth: Int) -> Value {
+  var value = table.zero()
+  for i in 1..=depth {
+    value = if i % 2 == 1 {
+      table.value_of([value], [table.integer(-(3 * i + 1) / 2)])
+    } else {
+      table.value_of([table.integer(3 * i / 2)], [value])
+    }
+  }
+
+  value
+}
+
+fn sums_with_a_deep_form() {
+  for (count, heap) in [(1, 0), (200_000, 0), (-200_000, 0), (0, 1)] {
+    var table = Table.new()
+    form = zigzag(edit table, 100_000)
+    added = table.add(table.number(halves(count)), table.heap(heap))
+    what = "a deep form plus {table.text(added)}"
+    sum = in_time(5s, what, () => table.add(form, added))
+    confirm(table.mean(sum) == halves(100_000 + count), "the mean of {what}")
+    confirm(table.temperature(sum) == Dyadic.from_int(100_000), "the temperature of {what}")
+    confirm(table.stop(sum, :left) == halves(300_000 + count), "Left's stop of {what}")
+    confirm(table.stop(sum, :right) == halves(count), "Right's stop of {what}")
+  }
+}
+
 fn main() {
   in_time(10s, "a lone pile", () => a_lone_pile())
   heaps_with_uneven_moves()
+  sums_with_a_deep_form()
 }

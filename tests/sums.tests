@@ -1,6 +1,7 @@
 import game_values { Dyadic, Table, Value }
 import random
 import ./model
+import ./written
 
 fn random_value(edit table: Table, edit rng: random.Rng, depth: Int) -> Value {
   model.value_of(edit table, model.random_tree(edit rng, depth))
@@ -68,4 +69,11 @@ test "a large number is added without counting up to it" {
   switch = table.value_of([table.integer(1)], [table.heap(1)])
   sum = table.add(switch, table.integer(1_000_000_000_000))
   expect table.text(sum) == `{1000000000001|1000000000000*}`
+}
+
+test "a number is added to each score in a form" {
+  var table = Table.new()
+  form = written.value(edit table, `{6|{{3|{0|-2}}|-5}}`)
+  sum = table.add(form, written.value(edit table, "1/2"))
+  expect table.text(sum) == `{13/2|{{7/2|{1/2|-3/2}}|-9/2}}`
 }
