@@ -134,3 +134,48 @@ test "a number plus a heap isn't played out, whatever numbers and heaps its move
   useless = table.value_of([table.integer(-50)], [table.integer(-60)])
   expect table.value_of(left + [useless], right) == value
 }
+
+// Regions that each lead to the one before. In each, one player may stop and take a prize instead.
+fn Table.nested_threats(edit self, edit rng: random.Rng, last: Value, count: Size) -> List<Region> {
+  var regions = List<Region>(), next = last, prize = 0, taker = Player.left
+  turns = rng.below(5)
+  for _ in 0..count {
+    prize += 1 + rng.below(3)
+    if rng.below(4) < turns { taker = taker.opponent() }
+    region = match taker {
+      :left => Region { left: [@integer(prize)], right: [next] }
+      :right => Region { left: [next], right: [@integer(-prize)] }
+    }
+
+    next = @total([region])
+    regions.push(region)
+  }
+
+  regions
+}
+
+test "adding a number to a form, or negating it, costs no more than copying it" (seed: u64) {
+  var table = Table.new(), rng = random.new(seed)
+  last = [table.heap(rng.below(50)), model.random_value(edit table, edit rng, 5)][rng.below(2)]
+  form = table.total(table.nested_threats(edit rng, last, 1 + rng.below(200)).last_items(1))
+  number = table.number(random_number(edit rng))
+  (size, work) = (table.store.nodes.size, table.work())
+
+  _ = match rng.below(3) {
+    0 => table.add(form, number)
+    1 => table.sum([number, form])
+    else => table.negate(form)
+  }
+
+  expect table.work() <= work + 2 * size
+}
+
+test "adding a star to a run of threats costs a few steps for each" (seed: u64) {
+  var table = Table.new(), rng = random.new(seed)
+  depth = 1 + rng.below(300)
+  form = table.total(table.nested_threats(edit rng, table.zero(), depth).last_items(1))
+  star = table.add(table.number(random_number(edit rng)), table.heap(1))
+  work = table.work()
+  _ = table.add(form, star)
+  expect table.work() <= work + 30 * depth
+}
