@@ -1,5 +1,6 @@
 // Times questions that have simple answers, however large they are.
-import game_values { Dyadic, Move, Player, Region, Table, Value }
+import big
+import game_values { Dyadic, Estimate, Move, Player, Region, Table, Value }
 
 fn confirm(is_right: Bool, what: Str) {
   if not is_right { panic("wrong: {what}") }
@@ -87,8 +88,39 @@ fn sums_with_a_deep_form() {
   }
 }
 
+fn switch(edit table: Table, left: Int, right: Int) -> Region {
+  Region { left: [table.integer(left)], right: [table.integer(right)] }
+}
+
+fn estimate_beside_a_pair(edit table: Table, regions: [Region]) -> Estimate {
+  board = regions + List.filled(2, switch(edit table, 1000, -1000))
+  in_time(1s, "an estimate beside a pair", () => table.estimate(board))
+}
+
+fn regions_over_a_large_heap() {
+  var table = Table.new()
+  low = table.value_of([table.zero()], [table.heap(1000)])
+  regions = List.filled_by(998, i => Region { left: [table.integer(i + 1)], right: [low] })
+  expected = Estimate { mean: halves(498_501), margin: Dyadic.from_int(499), most_urgent: 998 }
+  confirm(estimate_beside_a_pair(edit table, regions) == expected, "regions over a large heap")
+}
+
+fn corridors() {
+  var table = Table.new(), regions = List<Region>()
+  for i in 0..998 {
+    regions.push(Region { left: [table.integer(i)], right: [table.total(regions.last_items(1))] })
+  }
+
+  tiny = Dyadic.new(big.Integer.from_int(1), 997)
+  (mean, margin) = (Dyadic.from_int(496_507).subtract(tiny), Dyadic.from_int(1).subtract(tiny))
+  expected = Estimate { mean, margin, most_urgent: 998 }
+  confirm(estimate_beside_a_pair(edit table, regions) == expected, "corridors")
+}
+
 fn main() {
   in_time(10s, "a lone pile", () => a_lone_pile())
   heaps_with_uneven_moves()
+  corridors()
+  regions_over_a_large_heap()
   sums_with_a_deep_form()
 }
