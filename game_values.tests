@@ -179,3 +179,26 @@ test "adding a star to a run of threats costs a few steps for each" (seed: u64) 
   _ = table.add(form, star)
   expect table.work() <= work + 30 * depth
 }
+
+fn Table.region_of(edit self, value: Value) -> Region {
+  Region { left: @options(value, :left), right: @options(value, :right) }
+}
+
+test "an estimate costs about as much as making its board, whatever is paired" (seed: u64) {
+  var table = Table.new(), rng = random.new(seed)
+  nested = table.nested_threats(edit rng, table.heap(rng.below(20)), rng.below(100))
+  urgent = Region { left: [table.integer(1000)], right: [table.integer(-1000)] }
+  var regions = nested + [urgent, urgent]
+  for region in nested {
+    match rng.below(4) {
+      0 => regions.push(region)
+      1 => regions.push(table.region_of(table.negate(table.total([region]))))
+      else => {}
+    }
+  }
+
+  rng.shuffle(edit regions)
+  work = table.work()
+  _ = table.estimate(regions)
+  expect table.work() <= 3 * work + 20
+}
