@@ -127,6 +127,8 @@ fn smallest_missing(number: Dyadic, moves: [Simple]) -> HeapSize {
 fn Simple.number_from(take start: Dyadic, left: [Simple], right: [Simple]) -> Simple {
   for player in Player.all {
     number = start.move_for(player) else continue
+
+    // allow(may-not-terminate): each level makes a move in a finite game.
     if Simple { number }.is_between(left, right) { return Simple.number_from(number, left, right) }
   }
 
