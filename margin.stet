@@ -142,9 +142,9 @@ fn Table.piece(edit self, value: Value) -> Piece {
 
   (left_stop, right_stop) = (@store.stop(value.id, :left), @store.stop(value.id, :right))
   (left, right) = (@number(left_stop), @number(right_stop))
-  (taken, negated) = (@negate(left), @value(@store.mirror(value.id)))
-  shape = @value(@store.shift(value.id, taken.id))
-  mirror = @value(@store.shift(negated.id, right.id))
+  (taken, negated) = (@negate(left), @negate(value))
+  shape = @add(value, taken)
+  mirror = @add(negated, right)
   proof {
     games.undoes(@game(value), @game(left), @game(taken), @game(shape))
     games.commutes(@game(negated), @game(right))

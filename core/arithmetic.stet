@@ -26,7 +26,9 @@ pub fn Store.add(edit self, a: Id, b: Id) -> Id {
   form = Form { left, right }
   spec game = @game_of(form)
   proof standard.equal_if_alike(total, game)
-  sum = @simplify(form)
+
+  // A number shifts every move alike, so it makes none dominated or reversible.
+  sum = if @is_number(a) or @is_number(b) { @id_of_reduced(form) } else { @simplify(form) }
   proof games.equal_through(@game(sum), game, total)
   @sums[pair] = sum
   sum
@@ -83,7 +85,7 @@ pub fn Store.negate(edit self, id: Id) -> Id {
   form = Form { left, right }
   spec game = @game_of(form)
   proof standard.equal_if_alike(mirror, game)
-  negated = @simplify(form)
+  negated = @id_of_reduced(form)
   proof games.equal_through(@game(negated), game, mirror)
   @negatives[id] = negated
   negated
@@ -110,51 +112,4 @@ fn Store.negated_moves(edit self, player: Player, id: Id) -> List<Id> {
   proof games.moves_of_negative(opponent, game)
   proof composing.alike_if_equal(opponent, @games_of(negated), negative(game).moves(opponent))
   negated
-}
-
-// The same as `add`, for a number. Simplifying each level compares the one below with new numbers,
-// which is quadratic in a deep form unless its stops are known. So this finds them from the bottom.
-pub fn Store.shift(edit self, id: Id, number: Id) -> Id {
-  proved require @has(id), @has(number)
-  spec total = plus((old self).game(id), (old self).game(number))
-  claim @has(result) and equal(@game(result), total)
-
-  if @nodes[id] is :form(form) and not @sums.has((min(id, number), max(id, number))) {
-    spec before = self
-    for move in form.left + form.right {
-      invariant @extends(before)
-
-      // allow(may-not-terminate): each level makes a move in a finite game.
-      _ = @shift(move, number)
-    }
-  }
-
-  @with_stops(@add(id, number))
-}
-
-// The same as `negate`, and quick on a deep form in the way that `shift` is.
-pub fn Store.mirror(edit self, id: Id) -> Id {
-  proved require @has(id)
-  claim @has(result) and equal(@game(result), negative((old self).game(id)))
-
-  if @nodes[id] is :form(form) and not @negatives.has(id) {
-    spec before = self
-    for move in form.left + form.right {
-      invariant @extends(before)
-
-      // allow(may-not-terminate): each level makes a move in a finite game.
-      _ = @mirror(move)
-    }
-  }
-
-  @with_stops(@negate(id))
-}
-
-fn Store.with_stops(edit self, id: Id) -> Id {
-  proved require @has(id)
-  claim result == id
-
-  _ = @stop(id, :left)
-  _ = @stop(id, :right)
-  id
 }

@@ -31,9 +31,19 @@ pub fn Store.simplify(edit self, form: Form) -> Id {
     games.equal_through(outcome, game, given)
   }
 
-  if @recognize(reduced) is some(simple) { return @id_of(simple) }
+  @id_of_reduced(reduced)
+}
 
-  @intern(:form(reduced))
+// The same as `simplify`, for a form that has no dominated or reversible move.
+fn Store.id_of_reduced(edit self, take form: Form) -> Id {
+  proved require @has_form(form), standard.is_standard(@game_of(form))
+  claim @has(result) and equal(@game(result), (old self).game_of(old form))
+
+  form.left.sort()
+  form.right.sort()
+  if @recognize(form) is some(simple) { return @id_of(simple) }
+
+  @intern(:form(form))
 }
 
 // Returns the number plus a heap that a form equals. It may miss one unless the form is standard.
@@ -69,12 +79,11 @@ fn Store.all_simple(self, ids: [Id]) -> List<Simple>? {
   simples
 }
 
-// Returns the player's moves in the draft's standard form, in the order of their ids.
+// Returns the player's moves in the draft's standard form.
 fn Store.standard_moves(edit self, player: Player, edit draft: Draft) -> List<Id> {
   proved require @has_draft(draft), standard.none_is_dominated(player, draft.game.moves(player))
   claim @has_draft(draft) and draft.game == old draft.game
-  claim @has_all(result) and is_ascending(result)
-  claim standard.is_final(player, draft.game, @games_of(result))
+  claim @has_all(result) and standard.is_final(player, draft.game, @games_of(result))
 
   spec (before, game) = (self, draft.game)
   proof standard.own_moves_replace(player, game)
@@ -88,12 +97,7 @@ fn Store.standard_moves(edit self, player: Player, edit draft: Draft) -> List<Id
     // So the moves are final once a round finds nothing to bypass.
     invariant standard.none_is_dominated(player, @games_of(moves))
 
-    bypassed = @bypass_reversible(player, moves, edit draft) else {
-      spec unsorted = moves
-      sorted = moves.sorted()
-      proof sorting_keeps_final(@games, player, game, unsorted, sorted)
-      return sorted
-    }
+    bypassed = @bypass_reversible(player, moves, edit draft) else return moves
 
     // Dropping dominated moves leaves a list that can still stand in for the draft's.
     spec offered = @games_of(bypassed)
