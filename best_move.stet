@@ -64,7 +64,7 @@ fn Table.best_move_in(
   spec (before, moves) = (self, given[region].moves(player))
   ids = options.map(option => option.id)
   prove @store.games_of(ids) == moves
-  assured = @store.best_stop(ids, player) else panic("the region has a move")
+  assured = @store.stop(@store.best_scoring(ids, player), player.opponent())
   spec leader = store.leader(assured, player, moves)
   var best: BestMove? = none
   for option, reached in options {

@@ -61,11 +61,6 @@ fn Store.cooled_plus(edit self, id: Id, shift: Dyadic, edit cooling: Cooling) ->
   cooled = @simplify(form)
   proof cools_form(@game(cooled), draft, game, cooling.tax, shift)
   cooling.done[(id, shift)] = cooled
-
-  // Simplifying the next level compares this one with new numbers, which is quick if its stops are
-  // known, and can otherwise be quadratic in a deep form.
-  _ = @stop(cooled, :left)
-  _ = @stop(cooled, :right)
   cooled
 }
 

@@ -161,6 +161,7 @@ pub fn Dyadic.compare(self, other: Dyadic) -> Int {
     same_order(self, other, scale)
   }
 
+  if @exponent == other.exponent { return @numerator.compare(other.numerator) }
   exponent = max(@exponent, other.exponent)
   @numerator_at(exponent).compare(other.numerator_at(exponent))
 }

@@ -11,12 +11,9 @@ pub fn Store.is_as_good(edit self, player: Player, game: Id, other: Id) -> Bool 
   proof @ids_are_unique(game, other)
   if game == other { return true }
   if @nodes[game] is :simple(a) and @nodes[other] is :simple(b) { return a.is_as_good(player, b) }
+  if @settled_by_stops(player, game, other) is some(answer) { return answer }
   pair = if player is :left { (game, other) } else { (other, game) }
   if @comparisons.get(pair) is some(known) { return known }
-  if not @stops.is_empty() {
-    if @settled_by_stop(player, game, other) is some(answer) { return answer }
-    if @settled_by_stop(player.opponent(), other, game) is some(answer) { return answer }
-  }
 
   proof {
     @number_is_avoided(player.opponent(), game, other)

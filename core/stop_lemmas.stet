@@ -10,6 +10,12 @@ pub spec fn is_stop(stop: Dyadic, player: Player, game: Game) -> Bool {
   }
 }
 
+spec fn Stops.describe(self, nodes: [Node], game: Game) -> Bool {
+  every player: Player {
+    nodes.get(@of(player)) is some(:simple(end)) and is_stop(end.number, player, game)
+  }
+}
+
 // Whether `best` is the opponent's stop after one of the moves, and no move leaves a better one.
 pub spec fn is_best_stop(best: Dyadic, player: Player, moves: [Game]) -> Bool {
   opaque

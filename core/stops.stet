@@ -1,61 +1,70 @@
 // Finds the score that a game comes to.
 part of store
 
-// The number at which play stops, if this player moves first and both play for the best score.
-pub fn Store.stop(edit self, id: Id, player: Player) -> Dyadic {
-  proved require @has(id)
-  claim is_stop(result, player, (old self).game(id))
+// The number, or number plus a heap, that play comes to when each player moves first. They're found
+// as each form is stored, so that comparisons can always use them.
+data Stops { left: Id, right: Id }
 
-  if @nodes[id] is :simple(simple) {
-    proof stop_of_simple(simple, player)
-    return simple.number
+fn Stops.of(self, player: Player) -> Id {
+  match player {
+    :left => @left
+    :right => @right
   }
-
-  if @stops.get((id, player)) is some(known) { return known }
-
-  // allow(may-not-terminate): each level makes a move in a finite game.
-  stop = @best_stop(@moves(id, player), player) else panic("only a number can lack a move")
-  proof stop_of_form(stop, player, @game(id))
-  @stops[(id, player)] = stop
-  stop
 }
 
-// The best score that the player can get by one of these moves, with the opponent to move next.
-pub fn Store.best_stop(edit self, moves: [Id], player: Player) -> Dyadic? {
+// The number at which play stops, if this player moves first and both play for the best score.
+pub fn Store.stop(self, id: Id, player: Player) -> Dyadic {
+  proved require @has(id)
+  claim is_stop(result, player, @game(id))
+
+  @stored_stop(id, player)
+}
+
+// The same, without a copy.
+fn Store.stored_stop(self, id: Id, player: Player) -> read Dyadic {
+  proved require @has(id)
+  claim is_stop(result, player, @game(id))
+
+  :simple(end) = @nodes[@stops[id].of(player)] else panic("play only stops at a simple game")
+  end.number
+}
+
+// The stops of a node that's about to be stored with this id.
+fn Store.stops_of(self, id: Id, node: Node) -> Stops {
+  :form(form) = node else return Stops { left: id, right: id }
+  Stops {
+    left: @stops[@best_scoring(form.left, :left)].right,
+    right: @stops[@best_scoring(form.right, :right)].left,
+  }
+}
+
+// The one of these moves that gets the player the best score, with the opponent to move next.
+pub fn Store.best_scoring(self, moves: [Id], player: Player) -> Id {
   proved require @has_all(moves)
-  spec given = (old self).games_of(moves)
-  claim if result is some(best) { is_best_stop(best, player, given) } else { moves.size == 0 }
+  claim @has(result)
+    and is_best_stop(@stored_stop(result, player.opponent()), player, @games_of(moves))
 
-  spec before = self
-  var best: Dyadic? = none
-  for at, move in moves {
-    invariant @extends(before)
-
-    stop = @stop(move, player.opponent())
-    proof best_stop_grows(player, best, given[..at], stop, given[at])
-    if best is some(rival) and not stop.is_better(player, rival) { continue }
-    best = stop
+  opponent = player.opponent()
+  var best = moves.first() else panic("only a number can lack a move")
+  for move in moves[1..] {
+    if @stored_stop(move, opponent).is_better(player, @stored_stop(best, opponent)) { best = move }
   }
 
   best
 }
 
-// Whether a number is as good for the player as a game, if the game's stop is known and settles it.
-// Otherwise the comparison would walk the game again for each new number.
-fn Store.settled_by_stop(self, player: Player, number: Id, game: Id) -> Bool? {
-  proved require @has(number), @has(game)
-  claim if result is some(answer) { answer == as_good(player, @game(number), @game(game)) }
+// Whether `game` is as good for the player as `other`, if their stops settle it. Otherwise two deep
+// forms would be played out against each other, however far apart their scores are.
+fn Store.settled_by_stops(self, player: Player, game: Id, other: Id) -> Bool? {
+  proved require @has(game), @has(other)
+  claim if result is some(answer) { answer == as_good(player, @game(game), @game(other)) }
 
-  :simple(Simple { number: offered, heap: 0 }) = @nodes[number] else return none
-  stop = try @stops.get((game, player))
-  order = offered.compare(stop)
-  proof {
-    scale = Scale { digits: @game(game).size() + offered.exponent + 1 }
-    @node_facts(number)
-    offered.is_on_scale(scale)
-    scale.stop_is_near_edge(player, @game(game))
-    scale.edge_decides(player, @game(game), offered.units(scale))
+  opponent = player.opponent()
+  if @stored_stop(other, player).is_better(player, @stored_stop(game, player)) { return false }
+  if @stored_stop(other, opponent).is_better(player, @stored_stop(game, opponent)) { return false }
+  if @stored_stop(game, opponent).is_better(player, @stored_stop(other, player)) {
+    true
+  } else {
+    none
   }
-
-  if order == 0 { none } else { order == player.sign() }
 }

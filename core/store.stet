@@ -34,17 +34,17 @@ pub type Store {
   pub readonly nodes: List<Node> = [],
   // For each node, a hash of it and all those before it.
   pub readonly stamps: List<u64> = [],
+  stops: List<Stops> = [],
   ids: Map<Node, Id> = Map(),
   // For each pair that has been compared, whether the first is at least as good for Left.
   comparisons: Map<(Id, Id), Bool> = Map(),
   sums: Map<(Id, Id), Id> = Map(),
   negatives: Map<Id, Id> = Map(),
-  stops: Map<(Id, Player), Dyadic> = Map(),
   thermographs: Map<Id, Thermograph> = Map(),
   // The tree that each node stands for.
   games: ProofOnly<List<Game>> = proof_only([]),
 }
-  claim @games.size == @nodes.size and @stamps.size == @nodes.size
+  claim @games.size == @nodes.size and @stamps.size == @nodes.size and @stops.size == @nodes.size
   claim every id in 0..@nodes.size { describes(@games, @nodes[id], @games[id]) }
   // No two ids stand for equal games.
   claim are_distinct(@games)
@@ -62,7 +62,7 @@ pub type Store {
   claim every id, mirror in @negatives {
     max(id, mirror) < @games.size and equal(@games[mirror], negative(@games[id]))
   }
-  claim every key, stop in @stops { key.0 < @games.size and is_stop(stop, key.1, @games[key.0]) }
+  claim every id, found in @stops { found.describe(@nodes, @games[id]) }
   claim every id, found in @thermographs { id < @games.size and found.describes(@games[id]) }
   claim every method { @extends(old self) }
 
@@ -163,6 +163,7 @@ fn Store.intern(edit self, take node: Node) -> Id {
   }
 
   id = Id(@nodes.size)
+  @stops.push(@stops_of(id, node))
   @ids[node] = id
   @stamps.push(stamp.after(@stamps.last() else 0, node))
   @nodes.push(node)
