@@ -3,6 +3,7 @@
 pub module
 
 part regions
+part pairs
 part measuring
 part margin
 part best_move

@@ -123,92 +123,3 @@ fn highest_of(amounts: [Dyadic]) -> Dyadic {
 
   highest
 }
-
-// A region, and what it takes to find another that cancels it. Two regions add up to a number just
-// when one's shape is the other's mirror.
-data Piece {
-  value: Value,
-  // The value less Left's stop, so that regions which only differ by a number have the same shape.
-  shape: Value,
-  // The shape of the value's negative.
-  mirror: Value,
-  left_stop: Dyadic,
-  right_stop: Dyadic,
-}
-
-fn Table.piece(edit self, value: Value) -> Piece {
-  proved require @has(value)
-  claim @extends(old self) and result.value == value and @is_piece(result)
-
-  (left_stop, right_stop) = (@store.stop(value.id, :left), @store.stop(value.id, :right))
-  (left, right) = (@number(left_stop), @number(right_stop))
-  (taken, negated) = (@negate(left), @negate(value))
-  shape = @add(value, taken)
-  mirror = @add(negated, right)
-  proof {
-    games.undoes(@game(value), @game(left), @game(taken), @game(shape))
-    games.commutes(@game(negated), @game(right))
-    games.equal_through(
-      @game(mirror),
-      plus(@game(negated), @game(right)),
-      plus(@game(right), @game(negated)),
-    )
-    games.undoes(@game(right), @game(value), @game(negated), @game(mirror))
-  }
-
-  Piece { value, shape, mirror, left_stop, right_stop }
-}
-
-// The regions' pieces, with each shape beside its mirror.
-fn Table.sorted_pieces(edit self, values: [Value]) -> List<Piece> {
-  proved require @has_all(values)
-  claim @extends(old self) and every piece in result { @is_piece(piece) }
-  claim is_permutation(result.map(piece => piece.value), values)
-
-  spec before = self
-  var pieces = List<Piece>()
-  for at, value in values {
-    invariant @extends(before) and pieces.map(piece => piece.value) == values[..at]
-    invariant every piece in pieces { @is_piece(piece) }
-
-    pieces.push(@piece(value))
-  }
-
-  pieces.sort_by_int(piece => Int(min(piece.shape.id, piece.mirror.id)))
-  pieces
-}
-
-// An equal board, with one number in place of all the pairs of regions that add up to a number.
-fn Table.cancel_pairs(edit self, values: [Value]) -> List<Value> {
-  proved require @has_all(values)
-  spec forms = (old self).games_of(values)
-  claim @extends(old self) and @has_all(result) and is_rest_of(@games_of(result), forms)
-
-  pieces = @sorted_pieces(values)
-  spec sorted = @games_in(pieces)
-  var kept = List<Piece>(), settled = Dyadic.from_int(0)
-  proof games.zero_adds_nothing(Game {})
-  proof games.reflexive(Game {})
-  for at, piece in pieces {
-    invariant every each in kept { pieces.has(each) }
-    invariant equal(plus(board(@games_in(kept)), number_game(settled)), board(sorted[..at]))
-
-    spec (earlier, so_far) = (kept, settled)
-    prove sorted[..at + 1] == sorted[..at] + [@game(piece.value)]
-    if kept.last() is some(last) and last.shape == piece.mirror {
-      pair = last.left_stop.add(piece.right_stop)
-      settled = settled.add(pair)
-      proof @pair_cancels(earlier, piece, sorted[..at], so_far, pair, settled)
-      _ = kept.pop()
-    } else {
-      kept.push(piece)
-      proof @piece_is_kept(earlier, piece, sorted[..at], settled)
-    }
-  }
-
-  spec forms_left = @games_in(kept) + [number_game(settled)]
-  proof @leaves_rest(values, pieces, kept, settled)
-  rest = kept.map(piece => piece.value) + [@number(settled)]
-  prove @games_of(rest) == forms_left
-  rest
-}

@@ -119,16 +119,6 @@ proof fn Estimate.narrows_to_rest(
   scale.same_edge(:right, board(rest), board(forms))
 }
 
-spec fn Table.is_piece(self, piece: Piece) -> Bool {
-  @has(piece.value)
-    and @has(piece.shape)
-    and @has(piece.mirror)
-    and equal(plus(@game(piece.shape), number_game(piece.left_stop)), @game(piece.value))
-    and equal(plus(@game(piece.mirror), @game(piece.value)), number_game(piece.right_stop))
-}
-
-spec fn Table.games_in(self, pieces: [Piece]) -> [Game] { pieces.map(piece => @game(piece.value)) }
-
 spec fn is_sum(sum: Dyadic, a: Dyadic, b: Dyadic) -> Bool {
   every scale: Scale {
     if a.fits(scale) and b.fits(scale) { sum.is_count(scale, a.units(scale) + b.units(scale)) }
@@ -144,94 +134,4 @@ proof fn adds_as_games(sum: Dyadic, a: Dyadic, b: Dyadic) {
   b.is_number_on(scale)
   sum.is_number_on(scale)
   scale.numbers_add(a.units(scale), b.units(scale))
-}
-
-proof fn Table.piece_is_kept(self, kept: [Piece], piece: Piece, done: [Game], settled: Dyadic) {
-  require equal(plus(board(@games_in(kept)), number_game(settled)), board(done))
-  claim equal(
-    plus(board(@games_in(kept + [piece])), number_game(settled)),
-    board(done + [@game(piece.value)]),
-  )
-
-  (front, form, number) = (board(@games_in(kept)), @game(piece.value), number_game(settled))
-  prove @games_in(kept + [piece]) == @games_in(kept) + [form]
-  games.swaps(front, form, number)
-  games.reflexive(form)
-  games.equal_sums(plus(front, number), form, board(done), form)
-  games.equal_through(
-    plus(plus(front, form), number),
-    plus(plus(front, number), form),
-    plus(board(done), form),
-  )
-}
-
-proof fn Table.pair_cancels(
-  self,
-  kept: [Piece],
-  piece: Piece,
-  done: [Game],
-  so_far: Dyadic,
-  pair: Dyadic,
-  settled: Dyadic,
-) {
-  require kept.size > 0
-
-  spec last = kept[kept.size - 1]
-
-  require @is_piece(last), @is_piece(piece), last.shape == piece.mirror
-  require is_sum(pair, last.left_stop, piece.right_stop), is_sum(settled, so_far, pair)
-  require equal(plus(board(@games_in(kept)), number_game(so_far)), board(done))
-
-  spec front = board(@games_in(kept[..kept.size - 1]))
-  claim equal(plus(front, number_game(settled)), board(done + [@game(piece.value)]))
-
-  (a, b, number) = (@game(last.value), @game(piece.value), number_game(so_far))
-  (x, y) = (number_game(last.left_stop), number_game(piece.right_stop))
-
-  // The two regions add up to `pair`.
-  games.shape_drops_out(a, b, @game(last.shape), x, y)
-  adds_as_games(pair, last.left_stop, piece.right_stop)
-  games.equal_through(plus(a, b), plus(x, y), number_game(pair))
-
-  // So they and the number so far add up to `settled`.
-  games.commutes(plus(a, b), number)
-  games.reflexive(number)
-  games.equal_sums(number, plus(a, b), number, number_game(pair))
-  adds_as_games(settled, so_far, pair)
-  games.equal_through(
-    plus(number, plus(a, b)),
-    plus(number, number_game(pair)),
-    number_game(settled),
-  )
-  games.equal_through(plus(plus(a, b), number), plus(number, plus(a, b)), number_game(settled))
-
-  // So `settled` can stand in for those three on the board.
-  @piece_is_kept(kept, piece, done, so_far)
-  prove @games_in(kept + [piece]) == @games_in(kept) + [b]
-  prove @games_in(kept) == @games_in(kept[..kept.size - 1]) + [a]
-  prove board(@games_in(kept + [piece])) == plus(plus(front, a), b)
-  games.associates(front, a, b)
-  games.associates(front, plus(a, b), number)
-  games.reflexive(front)
-  games.equal_sums(front, number_game(settled), front, plus(plus(a, b), number))
-  games.equal_through(
-    plus(front, number_game(settled)),
-    plus(front, plus(plus(a, b), number)),
-    board(done + [b]),
-  )
-}
-
-proof fn Table.leaves_rest(self, values: [Value], pieces: [Piece], kept: [Piece], settled: Dyadic) {
-  require is_permutation(pieces.map(piece => piece.value), values)
-  require every piece in kept { pieces.has(piece) }
-  require equal(plus(board(@games_in(kept)), number_game(settled)), board(@games_in(pieces)))
-
-  spec rest = @games_in(kept) + [number_game(settled)]
-  claim is_rest_of(rest, @games_of(values))
-
-  (sorted, forms) = (@games_in(pieces), @games_of(values))
-  prove sorted == @games_of(pieces.map(piece => piece.value))
-  boards.reorders(sorted, forms)
-  games.equal_through(board(rest), board(sorted), board(forms))
-  prove every piece in kept { forms.has(@game(piece.value)) }
 }

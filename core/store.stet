@@ -1,6 +1,6 @@
 // Keeps each standard form once, so that two games are equal exactly when their ids are.
 part meaning, simplify_lemmas, order, simplify, arithmetic, writing_lemmas, writing
-part stop_lemmas, stops, thermograph_lemmas, thermographs, cooling_lemmas, cooling
+part stop_lemmas, stops, outlines, thermograph_lemmas, thermographs, cooling_lemmas, cooling
 
 import ./dyadic { Dyadic }
 import ./player { Player }
@@ -40,6 +40,7 @@ pub type Store {
   comparisons: Map<(Id, Id), Bool> = Map(),
   sums: Map<(Id, Id), Id> = Map(),
   negatives: Map<Id, Id> = Map(),
+  outlines: Map<Id, Outline> = Map(),
   thermographs: Map<Id, Thermograph> = Map(),
   // The tree that each node stands for.
   games: ProofOnly<List<Game>> = proof_only([]),
