@@ -210,3 +210,54 @@ test "a region's partner is found even if another has the same hash" {
   expect table.take_partner(kept[0], kept, edit places) is none
   expect places == [1]
 }
+
+// Puts some regions and their negatives anywhere among these.
+fn Table.with_pairs(edit self, edit rng: random.Rng, take regions: List<Region>) -> List<Region> {
+  for _ in 0..rng.below(7) {
+    region = model.random_region(edit self, edit rng, 3)
+    for added in [region, @region_of(@negate(@total([region])))] {
+      regions.insert(rng.below(regions.size + 1), added)
+    }
+  }
+
+  regions
+}
+
+test "regions and their negatives aren't added up, wherever they're listed" (seed: u64) {
+  var table = Table.new(), rng = random.new(seed)
+  odd_one = model.random_region(edit table, edit rng, 3)
+  expected = table.total([odd_one])
+  regions = table.with_pairs(edit rng, [odd_one])
+  values = regions.map(region => table.total([region]))
+  (size, work) = (table.store.nodes.size, table.work())
+
+  expect table.total(regions) == expected and table.sum(values) == expected
+  expect table.work() <= work + 4 * size
+}
+
+test "a move among regions and their negatives costs no more than in each pair alone" (seed: u64) {
+  var table = Table.new(), rng = random.new(seed)
+  star = table.region_of(table.heap(1))
+  regions = table.with_pairs(edit rng, [star])
+  var alone = copy table
+  for region in regions {
+    pair = [region, alone.region_of(alone.negate(alone.total([region]))), star]
+    for player in Player.all { _ = alone.best_move(pair, player) }
+  }
+
+  for player in Player.all {
+    expect table.winning_move(regions, player) is not none
+    expect table.best_move(regions, player)?.wins == true
+  }
+
+  expect table.work() <= 2 * alone.work()
+}
+
+test "pairs don't make a long region play against its own copy" {
+  var table = Table.new(), rng = random.new(1)
+  var regions = [table.run_of_threats(edit rng, 100)].list()
+  regions += List.filled(400, Region { left: [table.integer(1)], right: [table.integer(-1)] })
+  work = table.work()
+  for player in Player.all { _ = table.winning_move(regions, player) }
+  expect table.work() <= 2 * work
+}
