@@ -118,6 +118,18 @@ pub fn Table.sum(edit self, values: [Value]) -> Value {
   claim @has(result) and equal(@game(result), board(given))
 
   @check(values)
+
+  // Numbers and heaps add up at once. Other games can grow a vast sum before their negatives come.
+  if values.all(value => @store.nodes[value.id] is :simple(_)) { return @sum_in_order(values) }
+  rest = @cancel_pairs(values)
+  @sum_in_order(rest)
+}
+
+fn Table.sum_in_order(edit self, values: [Value]) -> Value {
+  proved require @has_all(values)
+  spec given = (old self).games_of(values)
+  claim @extends(old self) and @has(result) and equal(@game(result), board(given))
+
   spec before = self
   var total = @zero()
   for at, value in values {

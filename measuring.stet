@@ -107,25 +107,6 @@ pub fn Table.estimate(edit self, regions: [Region]) -> Estimate {
   estimate
 }
 
-fn Table.values_of(edit self, regions: [Region]) -> List<Value> {
-  spec given = (old self).regions_of(regions)
-  claim every region in regions { (old self).has_region(region) }
-  claim @extends(old self) and @has_all(result) and are_equal(@games_of(result), given)
-
-  @check_regions(regions)
-  spec before = self
-  var values = List<Value>()
-  for at, region in regions {
-    invariant @extends(before) and values.size == at and @has_all(values)
-    invariant every i, value in values { equal(@game(value), given[i]) }
-
-    proof @keeps_region(before, region)
-    values.push(@value_of(region.left, region.right))
-  }
-
-  values
-}
-
 // An estimate whose margin is the highest temperature, whether that's in a pair or not.
 fn Table.rough_estimate(edit self, values: [Value]) -> Estimate {
   proved require @has_all(values)

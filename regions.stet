@@ -39,20 +39,27 @@ pub fn Table.total(edit self, regions: [Region]) -> Value {
   claim every region in regions { (old self).has_region(region) }
   claim @has(result) and equal(@game(result), board(given))
 
+  values = @values_of(regions)
+  @sum(values)
+}
+
+fn Table.values_of(edit self, regions: [Region]) -> List<Value> {
+  spec given = (old self).regions_of(regions)
+  claim every region in regions { (old self).has_region(region) }
+  claim @extends(old self) and @has_all(result) and are_equal(@games_of(result), given)
+
   @check_regions(regions)
   spec before = self
-  var total = @zero()
+  var values = List<Value>()
   for at, region in regions {
-    invariant @extends(before) and @has(total) and equal(@game(total), board(given[..at]))
+    invariant @extends(before) and values.size == at and @has_all(values)
+    invariant every i, value in values { equal(@game(value), given[i]) }
 
     proof @keeps_region(before, region)
-    value = @value_of(region.left, region.right)
-    sum = @add(total, value)
-    proof boards.adds_region(given, at, @game(total), @game(value), @game(sum))
-    total = sum
+    values.push(@value_of(region.left, region.right))
   }
 
-  total
+  values
 }
 
 // Returns the first move that leaves the opponent losing against best play, or none if there's no
