@@ -23,7 +23,8 @@ pub fn Table.best_move(edit self, regions: [Region], player: Player) -> BestMove
       and best.wins == wins_moving_first(player, board(given))
   }
 
-  @check_regions(regions)
+  values = @values_of(regions)
+  uncancelled = @cancel_pairs(values)
   spec before = self
   var best: BestMove? = none
   for at, region in regions {
@@ -34,9 +35,7 @@ pub fn Table.best_move(edit self, regions: [Region], player: Player) -> BestMove
 
     // Subtracting the region from the total would play it against its own copy there, which can
     // cost many times more than adding up the others again.
-    others = regions[..at] + regions[at + 1..]
-    prove @regions_of(others) == given.without(at)
-    rest = @total(others)
+    rest = @sum_without(uncancelled, values[at])
     proof @keeps_region(before, region)
     found = @best_move_in(at, region.options(player), rest, player, proof_only(given))
     kept = better_of(player, best, found)

@@ -79,22 +79,22 @@ pub fn Table.winning_move(edit self, regions: [Region], player: Player) -> Move?
       }
   }
 
-  @check_regions(regions)
+  values = @values_of(regions)
+  rest = @cancel_pairs(values)
   spec before = self
-  total = @total(regions)
+  total = @sum_in_order(rest)
   proof games.substitute(@game(total), board(given), Game {})
   proof games.zero_decides(player.opponent(), board(given))
   if @is_as_good(player.opponent(), total, @zero()) { return none }
 
-  board_size = @board_size(regions)
+  board_size = rest.sum(value => @store.size_of(value.id))
 
   // The moves come from the regions, since a standard form's may not be legal on the board.
   for at, region in regions {
     invariant @extends(before) and @has(total) and equal(@game(total), board(given))
     invariant every earlier in 0..at { not boards.has_winning_move(player, given, earlier) }
 
-    proof @keeps_regions(before, regions)
-    needed = @needed_in(regions, at, total, board_size)
+    needed = @needed_in(values[at], rest, total, board_size)
     spec (so_far, target) = (self, @game(needed))
     for option, reached in region.options(player) {
       invariant @extends(so_far)
@@ -117,51 +117,41 @@ pub fn Table.winning_move(edit self, regions: [Region], player: Player) -> Move?
   none
 }
 
-// The negative of all the regions but one, which a move in that one has to make up for.
+// The negative of all the regions but one, which a move in that one has to make up for. `rest` is
+// the board with its pairs crossed off, and `board_size` is the sizes of those forms, added up.
 fn Table.needed_in(
   edit self,
-  regions: [Region],
-  at: Size,
+  value: Value,
+  rest: [Value],
   total: Value,
   board_size: i128,
 ) -> Value {
-  proved require at < regions.size, every region in regions { @has_region(region) }
-  proved require @has(total), equal(@game(total), board(@regions_of(regions)))
-  spec given = (old self).regions_of(regions)
-  claim @extends(old self) and @has(result) and boards.offsets_the_rest(@game(result), given, at)
-
-  spec before = self
-  value = @value_of(regions[at].left, regions[at].right)
+  proved require @has(value),
+    @has_all(rest),
+    @has(total),
+    equal(@game(total), board(@games_of(rest)))
+  claim @extends(old self) and @has(result)
+  claim equal(plus(@game(result), (old self).game(total)), (old self).game(value))
 
   // One subtraction is the quick way among many small regions. But it plays the region against its
   // own copy in the total, which for a large one costs far more than adding up the others again.
-  // Large means over a quarter of the board, so at most three regions go that way.
+  // Large means over a quarter of the rest, so at most three of those go that way.
   if 4 * @store.size_of(value.id) <= board_size or 4 * @store.size_of(total.id) <= board_size {
-    needed = @subtract(value, total)
-    proof boards.difference_offsets(given, at, @game(value), @game(total), @game(needed))
-    return needed
+    return @subtract(value, total)
   }
 
-  others = regions[..at] + regions[at + 1..]
-  proof @keeps_regions(before, regions)
-  prove @regions_of(others) == given.without(at)
-  rest = @total(others)
-  needed = @negate(rest)
-  proof boards.negative_offsets(given, at, @game(rest), @game(needed))
-  needed
+  @negate(@sum_without(rest, value))
 }
 
-// The sizes of all the regions' standard forms, added up.
-fn Table.board_size(edit self, regions: [Region]) -> i128 {
-  claim @extends(old self)
+// The sum of some values, less one that needn't be among them.
+fn Table.sum_without(edit self, values: [Value], value: Value) -> Value {
+  proved require @has_all(values), @has(value)
+  spec whole = board((old self).games_of(values))
+  claim @extends(old self) and @has(result)
+  claim equal(plus(@game(result), (old self).game(value)), whole)
 
-  var size: i128 = 0
-  for region in regions {
-    value = @value_of(region.left, region.right)
-    size += @store.size_of(value.id)
-  }
-
-  size
+  if values.find(value) is some(at) { return @sum(values[..at] + values[at + 1..]) }
+  @sum(values + [@negate(value)])
 }
 
 // Returns the region that begins at `start`, where `moves` lists the positions that a player can
