@@ -195,6 +195,8 @@ internal fn Dyadic.simplest_between(low: Dyadic?, high: Dyadic?) -> Dyadic {
   proved require are_in_order(low, high)
   claim are_in_order(low, result) and are_in_order(result, high)
 
+  proof if low is some(bound) { order_with_zero(bound) }
+  proof if high is some(bound) { order_with_zero(bound) }
   if low is some(bound) and bound.numerator.sign() >= 0 { return bound.simplest_above(high) }
   if high is some(bound) and bound.numerator.sign() <= 0 {
     return bound.negate().simplest_above(low?.negate()).negate()
@@ -218,7 +220,17 @@ fn Dyadic.simplest_above(self, limit: Dyadic?) -> Dyadic {
     if next.compare(high) < 0 { return next }
   }
 
-  @add(gap.half())
+  middle = @add(gap.half())
+  proof {
+    scale = Scale { digits: @exponent + high.exponent + gap.exponent + middle.exponent + 1 }
+    same_order(self, high, scale)
+    same_order(self, middle, scale)
+    same_order(middle, high, scale)
+    prove gap.units(scale) == high.units(scale) - @units(scale)
+    prove 2 * middle.units(scale) == @units(scale) + high.units(scale)
+  }
+
+  middle
 }
 
 // The least greater number that has at most this many binary digits after the point.
@@ -226,7 +238,15 @@ fn Dyadic.next_above(self, digits: Size) -> Dyadic {
   claim are_in_order(self, result)
 
   exponent = max(@exponent, digits)
-  Dyadic.new(@numerator_at(exponent).shr(exponent - digits).add_int(1), digits)
+  next = Dyadic.new(@numerator_at(exponent).shr(exponent - digits).add_int(1), digits)
+  proof {
+    same_power(exponent - digits)
+    numbers.rescaled_twice(next.name(), digits, exponent)
+    prove @name().at(exponent).n < next.name().at(exponent).n
+    same_order(self, next, Scale { digits: exponent })
+  }
+
+  next
 }
 
 // Whether the first number is less than the second, if both are there.
@@ -234,6 +254,13 @@ internal spec fn are_in_order(low: Dyadic?, high: Dyadic?) -> Bool {
   (some(a), some(b)) = (low, high) else return true
   common = max(a.exponent, b.exponent)
   a.name().at(common).n < b.name().at(common).n
+}
+
+// Whether the player would rather have the first number.
+internal spec fn beats(player: Player, a: Dyadic, b: Dyadic) -> Bool {
+  opaque
+
+  if player is :left { are_in_order(b, a) } else { are_in_order(a, b) }
 }
 
 // Whether `moved` is the player's move in the named number, or is none because they have no move.
@@ -270,6 +297,39 @@ proof fn same_order(a: Dyadic, b: Dyadic, scale: Scale) {
 
   numbers.rescaled_twice(a.name(), common, scale.digits)
   numbers.rescaled_twice(b.name(), common, scale.digits)
+}
+
+proof fn order_with_zero(number: Dyadic) {
+  claim every zero: Dyadic {
+    if zero.numerator.value() == 0 {
+      are_in_order(number, zero) == (number.numerator.value() < 0)
+        and are_in_order(zero, number) == (number.numerator.value() > 0)
+    }
+  }
+}
+
+internal proof fn order_is_total(player: Player, a: Dyadic, b: Dyadic) {
+  claim beats(player, a, b) == (a != b and not beats(player, b, a))
+
+  scale = Scale { digits: a.exponent + b.exponent }
+  same_order(a, b, scale)
+  a.is_told_by_units(b, scale)
+}
+
+internal proof fn order_is_transitive(player: Player, a: Dyadic, b: Dyadic, c: Dyadic) {
+  claim if beats(player, a, b) and beats(player, b, c) { beats(player, a, c) }
+
+  scale = Scale { digits: a.exponent + b.exponent + c.exponent }
+  same_order(a, b, scale)
+  same_order(b, c, scale)
+  same_order(a, c, scale)
+}
+
+internal proof fn moves_are_in_order(name: Name, low: Dyadic, high: Dyadic) {
+  require name.heap == 0, is_move(name, :left, low), is_move(name, :right, high)
+  claim are_in_order(low, high)
+
+  same_order(low, high, Scale { digits: name.exponent })
 }
 
 pub proof fn Dyadic.keeps_sign(self, scale: Scale) {

@@ -1,8 +1,10 @@
 // Games that are a number plus a Nim heap. They're kept as two numbers and not as moves, so that a
 // million costs no more than one.
-import ./dyadic { Dyadic }
+part simple_lemmas
+
+import ./dyadic { Dyadic, beats }
 import ./player { Player }
-import ../theory/games { Game, as_good, equal, negative, plus }
+import ../theory/games { Game, any_as_good, as_good, equal, negative, plus }
 import ../theory/notation
 import ../theory/numbers { Name }
 import ../theory/standard
@@ -46,13 +48,7 @@ pub fn Simple.moves(self, player: Player) -> List<Simple> {
 pub fn Simple.is_as_good(self, player: Player, other: Simple) -> Bool {
   claim result == as_good(player, @game(), other.game())
 
-  proof {
-    common = max(@number.exponent, other.number.exponent)
-    numbers.rescaled(@name(), common)
-    numbers.order_of_names(player, @name().at(common), other.name().at(common))
-    is_unique(self, other)
-  }
-
+  proof order_of(player, self, other)
   self == other or @number.compare(other.number) == player.sign()
 }
 
@@ -87,18 +83,34 @@ pub fn Simple.with_moves(left: [Simple], right: [Simple]) -> Simple? {
   claim if are_standard_moves(left, right) { result is not none }
 
   (low, high) = (best_number(:left, left), best_number(:right, right))
+  proof if are_standard_moves(left, right) { standard_bounds(left, right, low, high) }
   if low is some(number) and high is some(other) and number.compare(other) >= 0 {
     return if number == other { Simple.heap_beside(number, left, right) } else { none }
   }
 
-  Simple.number_from(Dyadic.simplest_between(low, high), left, right)
+  between = Dyadic.simplest_between(low, high)
+  proof beats_all(:left, between, low, left)
+  proof beats_all(:right, between, high, right)
+  Simple.number_from(between, left, right)
 }
 
 fn best_number(player: Player, moves: [Simple]) -> Dyadic? {
+  claim is_best(player, result, moves)
+
   if moves.is_empty() { return none }
   var best = 0
   for at, move in moves {
+    invariant best < moves.size
+    invariant every i in 0..at { not beats(player, moves[i].number, moves[best].number) }
+
     rival = moves[best].number
+    proof dyadic.order_is_total(player, move.number, move.number)
+    prove every i in 0..at {
+      not beats(player, moves[i].number, move.number) or not beats(player, move.number, rival)
+    } by {
+      dyadic.order_is_transitive(player, moves[i].number, move.number, rival)
+    }
+
     if move.number != rival and move.number.is_better(player, rival) { best = at }
   }
 
@@ -108,64 +120,66 @@ fn best_number(player: Player, moves: [Simple]) -> Dyadic? {
 // Where both players' best moves have the same number, the heap is the smallest that's missing
 // beside it. That has to be the same for both.
 fn Simple.heap_beside(number: Dyadic, left: [Simple], right: [Simple]) -> Simple? {
-  heap = smallest_missing(number, left)
-  if heap != smallest_missing(number, right) { return none }
-  Simple { number, heap }
+  proved require is_best(:left, number, left), is_best(:right, number, right)
+  claim if result is some(found) {
+    equal(found.game(), game_with(left, right))
+  } else {
+    left != right
+  }
+
+  found = Simple { number, heap: smallest_missing(number, left) }
+  if found.heap != smallest_missing(number, right) { return none }
+  proof {
+    heap_is_reached(:left, found, left)
+    heap_is_reached(:right, found, right)
+    standard.equal_if_reached(game_with(left, right), found.game())
+  }
+
+  found
 }
 
 fn smallest_missing(number: Dyadic, moves: [Simple]) -> HeapSize {
-  var is_there = List.filled(moves.size, false)
-  for move in moves {
-    if move.heap < moves.size and move.number == number { is_there[move.heap] = true }
+  claim is_smallest_missing(Simple { number, heap: result }, moves)
+
+  var is_there = List.filled(moves.size + 1, false)
+  for at, move in moves {
+    invariant is_there.size == moves.size + 1
+    invariant every heap, found in is_there { found == moves[..at].has(Simple { number, heap }) }
+
+    if move.heap < is_there.size and move.number == number { is_there[move.heap] = true }
   }
 
-  is_there.find(false) else moves.size
+  is_there.find(false) else panic("there are more sizes here than moves")
 }
 
 // A game is worth the simplest number that no move is as good as. Moving in `start`, which is such
 // a number, leads to simpler ones, as from 1/2 to 0 in {*|1}.
-fn Simple.number_from(take start: Dyadic, left: [Simple], right: [Simple]) -> Simple {
-  for player in Player.all {
-    number = start.move_for(player) else continue
+fn Simple.number_from(start: Dyadic, left: [Simple], right: [Simple]) -> Simple {
+  spec game = game_with(left, right)
+  proved require standard.lies_between(Simple { number: start }.game(), game)
+  claim equal(result.game(), game)
+
+  spec target = Simple { number: start }.game()
+  for at, player in Player.all {
+    invariant every done in Player.all[..at] { standard.just_reach(done, game.moves(done), target) }
+
+    moved = start.move_for(player)
+    proof number_is_reached(player, start, moved, game)
+    number = moved else continue
 
     // allow(may-not-terminate): each level makes a move in a finite game.
     if Simple { number }.is_between(left, right) { return Simple.number_from(number, left, right) }
   }
 
+  proof standard.equal_if_reached(game, target)
   Simple { number: start }
 }
 
 fn Simple.is_between(self, left: [Simple], right: [Simple]) -> Bool {
+  claim result == standard.lies_between(@game(), game_with(left, right))
+
   not left.any(move => move.is_as_good(:left, self))
     and not right.any(move => move.is_as_good(:right, self))
-}
-
-internal spec fn game_with(left: [Simple], right: [Simple]) -> Game {
-  Game { left: games_of(left), right: games_of(right) }
-}
-
-// Whether these look like the moves in the standard form of a number plus a heap.
-internal spec fn are_standard_moves(left: [Simple], right: [Simple]) -> Bool {
-  (left == right and share_a_number(left)) or are_moves_of_number(left, right)
-}
-
-internal spec fn share_a_number(moves: [Simple]) -> Bool {
-  moves.size > 0 and every move in moves { move.number == moves[0].number }
-}
-
-internal spec fn are_moves_of_number(left: [Simple], right: [Simple]) -> Bool {
-  any name: Name {
-    name.is_lowest()
-      and name.heap == 0
-      and are_moves(name, :left, left)
-      and are_moves(name, :right, right)
-  }
-}
-
-// Whether these are the player's moves in the named number.
-internal spec fn are_moves(name: Name, player: Player, moves: [Simple]) -> Bool {
-  moves.size == name.move_count(player)
-    and every move in moves { name.moved(player, 0).reduces_to(move.name()) }
 }
 
 pub proof fn is_unique(a: Simple, b: Simple) {

@@ -269,24 +269,20 @@ proof fn reply_overshoots(player: Player, n: Int, exponent: Int) {
   if exponent > 0 and n % 2 == 0 { reply_overshoots(player, n / 2, exponent - 1) }
 }
 
-// The mex rule: a choice of heaps is the smallest heap that isn't among them.
-pub proof fn smallest_missing(player: Player, game: Game, heaps: [Int], name: Name) {
-  require heaps.size > 0, game.left == game.right, game.left.size == heaps.size
-  require every at, heap in heaps {
-    heap >= 0 and heap != name.heap and game.left[at] == simple(name.n, name.exponent, heap)
-  }
+// Whether neither player has a move in `game` that's as good for them as `target`.
+pub spec fn lies_between(target: Game, game: Game) -> Bool {
+  not can_match(:left, game, target) and not can_match(:right, game, target)
+}
 
-  require every heap in 0..name.heap { heaps.has(heap) }
-  claim as_good(player, game, name.game())
+// Whether `moves` do all that the player's moves in `target` can, and none is as good as `target`.
+pub spec fn just_reach(player: Player, moves: [Game], target: Game) -> Bool {
+  covers(player, moves, target.moves(player)) and not any_as_good(player, moves, target)
+}
 
-  opponent = player.opponent()
-  prove every at, move in game.left { not as_good(opponent, move, name.game()) } by {
-    numbers.order_of_names(opponent, Name { ..name, heap: heaps[at] }, name)
-  }
+pub proof fn equal_if_reached(game: Game, target: Game) {
+  require just_reach(:left, game.left, target), just_reach(:right, game.right, target)
+  claim equal(target, game)
 
-  numbers.moves_of_name(player, name)
-  prove every at, move in name.game().moves(player) { not as_good(player, move, game) } by {
-    ours = Name { ..name, heap: if name.heap > 0 { at } else { heaps[0] } }
-    numbers.order_of_names(player, ours, name.moved(player, at))
-  }
+  prove every move in target.left { not as_good(:left, move, game) }
+  prove every move in target.right { not as_good(:right, move, game) }
 }
