@@ -7,6 +7,12 @@ pub fn Store.add(edit self, a: Id, b: Id) -> Id {
   spec total = plus((old self).game(a), (old self).game(b))
   claim @has(result) and equal(@game(result), total)
 
+  proof {
+    games.zero_adds_nothing(@game(a))
+    games.zero_adds_nothing(@game(b))
+    games.reflexive(total)
+  }
+
   if @is_zero(a) { return b }
   if @is_zero(b) { return a }
   if @nodes[a] is :simple(first) and @nodes[b] is :simple(second) {
@@ -25,7 +31,12 @@ pub fn Store.add(edit self, a: Id, b: Id) -> Id {
   right = @moves_in_sum(:right, a, b)
   form = Form { left, right }
   spec game = @game_of(form)
-  proof standard.equal_if_alike(total, game)
+  proof {
+    standard.equal_if_alike(total, game)
+    games.equal_through(game, total, plus(@game(b), @game(a)))
+    @shift_is_standard(a, b, form)
+    @shift_is_standard(b, a, form)
+  }
 
   // A number shifts every move alike, so it makes none dominated or reversible.
   sum = if @is_number(a) or @is_number(b) { @id_of_reduced(form) } else { @simplify(form) }
@@ -38,6 +49,8 @@ fn Store.moves_in_sum(edit self, player: Player, a: Id, b: Id) -> List<Id> {
   proved require @has(a), @has(b), not @are_simple([a, b])
   spec total = plus((old self).game(a), (old self).game(b))
   claim @has_all(result) and standard.are_alike(player, @games_of(result), total.moves(player))
+  claim (old self).are_shifted(player, @games_of(result), a, b)
+  claim (old self).are_shifted(player, @games_of(result), b, a)
 
   first = @moves_beside(player, a, b)
   second = @moves_beside(player, b, a)
@@ -54,6 +67,7 @@ fn Store.moves_beside(edit self, player: Player, game: Id, other: Id) -> List<Id
   spec first = before.game(game)
   spec second = before.game(other)
   claim @has_all(result) and composing.stands_beside(player, first, second, @games_of(result))
+  claim result.size == if before.is_number(game) { 0 } else { first.moves(player).size }
 
   var reached = List<Id>()
   if @is_number(game) { return reached }
@@ -84,7 +98,8 @@ pub fn Store.negate(edit self, id: Id) -> Id {
   right = @negated_moves(:left, id)
   form = Form { left, right }
   spec game = @game_of(form)
-  proof standard.equal_if_alike(mirror, game)
+  proof composing.equal_if_moves_are(game, mirror)
+  proof @negative_is_standard(id, form)
   negated = @id_of_reduced(form)
   proof games.equal_through(@game(negated), game, mirror)
   @negatives[id] = negated
@@ -97,7 +112,7 @@ fn Store.negated_moves(edit self, player: Player, id: Id) -> List<Id> {
   spec game = before.game(id)
   spec opponent = player.opponent()
   claim @has_all(result)
-  claim standard.are_alike(opponent, @games_of(result), negative(game).moves(opponent))
+  claim composing.are_equal(@games_of(result), negative(game).moves(opponent))
 
   var negated = List<Id>()
   moves = @moves(id, player)
@@ -110,6 +125,5 @@ fn Store.negated_moves(edit self, player: Player, id: Id) -> List<Id> {
   }
 
   proof games.moves_of_negative(opponent, game)
-  proof composing.alike_if_equal(opponent, @games_of(negated), negative(game).moves(opponent))
   negated
 }

@@ -18,6 +18,7 @@ pub fn Store.outline(edit self, id: Id) -> Outline {
         mirror: u64(heap),
       }
       :form(form) => {
+        proof @node_facts(next)
         missing = (form.left + form.right).filter(move => not @outlines.has(move))
         if missing.is_empty() {
           @outlines[next] = Outline {
@@ -38,6 +39,8 @@ pub fn Store.outline(edit self, id: Id) -> Outline {
 // A hash of a form as one player sees it: who has each move, what it does to this player's stop,
 // and what it leaves. The moves' hashes are added up, since their order differs from form to form.
 fn Store.hash_for(self, player: Player, id: Id, form: Form) -> u64 {
+  proved require @has(id), @has_form(form)
+
   var hash: u64 = 0
   for side, mover in [player, player.opponent()] {
     for move in form.moves(mover) {

@@ -31,7 +31,9 @@ pub fn Store.simplify(edit self, form: Form) -> Id {
     games.equal_through(outcome, game, given)
   }
 
-  @id_of_reduced(reduced)
+  id = @id_of_reduced(reduced)
+  proof games.equal_through(@game(id), outcome, given)
+  id
 }
 
 // The same as `simplify`, for a form that has no dominated or reversible move.
@@ -39,9 +41,15 @@ fn Store.id_of_reduced(edit self, take form: Form) -> Id {
   proved require @has_form(form), standard.is_standard(@game_of(form))
   claim @has(result) and equal(@game(result), (old self).game_of(old form))
 
+  spec given = form
   form.left.sort()
   form.right.sort()
-  if @recognize(form) is some(simple) { return @id_of(simple) }
+  spec game = @game_of(form)
+  proof @sorting_keeps_standard(given, form)
+  if @recognize(form) is some(simple) {
+    proof games.equal_through(simple.game(), game, @game_of(given))
+    return @id_of(simple)
+  }
 
   @intern(:form(form))
 }

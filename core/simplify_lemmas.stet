@@ -1,13 +1,30 @@
 // Why sorting a form's moves is harmless, and why no number or heap goes unrecognized.
 part of store
 
-proof fn sorting_keeps_final(trees: [Game], player: Player, game: Game, moves: [Id], sorted: [Id]) {
-  require are_within(trees, moves), standard.is_final(player, game, games_at(trees, moves))
-  require is_permutation(sorted, moves)
-  require every j in 0..sorted.size {
+spec fn is_sorting_of(sorted: [Id], moves: [Id]) -> Bool {
+  is_permutation(sorted, moves) and every j in 0..sorted.size {
     every i in 0..j { sorted[i] <= sorted[j] }
   }
+}
 
+proof fn Store.sorting_keeps_standard(self, given: Form, sorted: Form) {
+  require @has_form(given), standard.is_standard(@game_of(given))
+  require is_sorting_of(sorted.left, given.left), is_sorting_of(sorted.right, given.right)
+  claim @has_form(sorted) and @is_standard(sorted) and equal(@game_of(sorted), @game_of(given))
+
+  game = @game_of(given)
+  standard.own_moves_replace(:left, game)
+  standard.own_moves_replace(:right, game)
+  sorting_keeps_final(@games, :left, game, given.left, sorted.left)
+  sorting_keeps_final(@games, :right, game, given.right, sorted.right)
+  standard.equal_if_replaced(game, @game_of(sorted))
+  standard.reduced_against(:left, game, @game_of(sorted))
+  standard.reduced_against(:right, game, @game_of(sorted))
+}
+
+proof fn sorting_keeps_final(trees: [Game], player: Player, game: Game, moves: [Id], sorted: [Id]) {
+  require are_within(trees, moves), standard.is_final(player, game, games_at(trees, moves))
+  require is_sorting_of(sorted, moves)
   claim are_within(trees, sorted) and is_ascending(sorted)
   claim standard.is_final(player, game, games_at(trees, sorted))
 

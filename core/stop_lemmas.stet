@@ -11,9 +11,11 @@ pub spec fn is_stop(stop: Dyadic, player: Player, game: Game) -> Bool {
 }
 
 spec fn Stops.describe(self, nodes: [Node], game: Game) -> Bool {
-  every player: Player {
-    nodes.get(@of(player)) is some(:simple(end)) and is_stop(end.number, player, game)
-  }
+  ends_play(nodes.get(@left), :left, game) and ends_play(nodes.get(@right), :right, game)
+}
+
+spec fn ends_play(node: Node?, player: Player, game: Game) -> Bool {
+  node is some(:simple(end)) and is_stop(end.number, player, game)
 }
 
 // Whether `best` is the opponent's stop after one of the moves, and no move leaves a better one.
@@ -84,4 +86,37 @@ pub proof fn stop_is_score(stop: Dyadic, player: Player, game: Game, other: Game
   stop.has_spare_digits(scale)
   scale.stop_is_near_edge(player, game)
   scale.same_edge(player, game, other)
+}
+
+// A game that's as good as another scores as well, whoever moves first.
+proof fn Store.stops_follow_order(self, player: Player, game: Id, other: Id, first: Player) {
+  require @has(game), @has(other)
+  claim if @stored_stop(other, first).is_better(player, @stored_stop(game, first)) {
+    not as_good(player, @game(game), @game(other))
+  }
+
+  (a, b) = (@game(game), @game(other))
+  scale = Scale { digits: a.size() + b.size() }
+  games.reflexive(a)
+  games.reflexive(b)
+  stop_is_score(@stored_stop(game, first), first, a, a, scale)
+  stop_is_score(@stored_stop(other, first), first, b, b, scale)
+  scale.stops_follow_order(player, a, b, first)
+}
+
+// A game is the better one if it scores more even without the first move than the other does with
+// it.
+proof fn Store.order_follows_stops(self, player: Player, game: Id, other: Id) {
+  require @has(game), @has(other)
+  claim if @stored_stop(game, player.opponent()).is_better(player, @stored_stop(other, player)) {
+    as_good(player, @game(game), @game(other))
+  }
+
+  (a, b) = (@game(game), @game(other))
+  scale = Scale { digits: a.size() + b.size() }
+  games.reflexive(a)
+  games.reflexive(b)
+  stop_is_score(@stored_stop(game, player.opponent()), player.opponent(), a, a, scale)
+  stop_is_score(@stored_stop(other, player), player, b, b, scale)
+  scale.order_follows_stops(player, a, b)
 }

@@ -1,5 +1,12 @@
 // Keeps each standard form once, so that two games are equal exactly when their ids are.
-part meaning, simplify_lemmas, order, simplify, arithmetic, writing_lemmas, writing
+part meaning
+part simplify_lemmas
+part order
+part simplify
+part arithmetic_lemmas
+part arithmetic
+part writing_lemmas
+part writing
 part stop_lemmas, stops, outlines, thermograph_lemmas, thermographs, cooling_lemmas, cooling
 
 import ./dyadic { Dyadic }
@@ -8,6 +15,7 @@ import ./simple { HeapSize, Simple }
 import ./stamp
 import ./wall { Wall }
 import ../theory/composing
+import ../theory/copying
 import ../theory/games { Game, any_as_good, as_good, equal, negative, plus }
 import ../theory/measures { Scale, Tax }
 import ../theory/notation
@@ -78,6 +86,11 @@ pub fn Store.id_of(edit self, take simple: Simple) -> Id {
 fn Store.is_number(self, id: Id) -> Bool { @nodes[id] is :simple(simple) and simple.heap == 0 }
 
 fn Store.is_zero(self, id: Id) -> Bool {
+  proved require @has(id)
+  claim if result { @game(id) == Game {} }
+
+  proof @node_facts(id)
+  proof numbers.zero_is_empty(0)
   @nodes[id] is :simple(Simple { number, heap: 0 }) and number.is_zero()
 }
 

@@ -204,7 +204,7 @@ pub proof fn same_moves(player: Player, a: Game, b: Game) {
   }
 }
 
-proof fn is_covered(player: Player, a: Game, b: Game) {
+pub proof fn is_covered(player: Player, a: Game, b: Game) {
   require equal(a, b), is_reduced(player, a)
   claim covers(player, b.moves(player), a.moves(player))
 

@@ -39,6 +39,31 @@ pub proof fn Scale.stop_is_near_edge(self, player: Player, game: Game) {
   }
 }
 
+pub proof fn Scale.stops_follow_order(self, player: Player, a: Game, b: Game, first: Player) {
+  claim if as_good(player, a, b) { toward(player, @stop(first, b) - @stop(first, a)) <= 1 }
+
+  (high, low) = if first == player { (a, b) } else { (b, a) }
+  edge = @edge(first, high)
+  @stop_is_near_edge(first, a)
+  @stop_is_near_edge(first, b)
+  @edge_decides(first, high, edge)
+  @edge_decides(first, low, edge)
+  games.transitive(first, @number(edge), high, low)
+}
+
+pub proof fn Scale.order_follows_stops(self, player: Player, a: Game, b: Game) {
+  claim if toward(player, @stop(player.opponent(), a) - @stop(player, b)) >= 2 {
+    as_good(player, a, b)
+  }
+
+  edge = @edge(player, b)
+  @stop_is_near_edge(player.opponent(), a)
+  @stop_is_near_edge(player, b)
+  @edge_decides(player.opponent(), a, edge)
+  @edge_decides(player, b, edge)
+  games.transitive(player, a, @number(edge), b)
+}
+
 // A heap makes a number something else, however small it is.
 pub proof fn number_of_name(scale: Scale, name: Name) {
   require name.exponent == scale.digits

@@ -188,6 +188,29 @@ pub proof fn moves_of_negative(player: Player, game: Game) {
   claim negative(game).moves(player) == game.moves(player.opponent()).map(move => negative(move))
 }
 
+pub proof fn negatives_swap(player: Player, a: Game, b: Game) {
+  decreases (a.size() + b.size(), 1)
+  claim as_good(player, negative(a), negative(b)) == as_good(player.opponent(), a, b)
+
+  negatives_match(player.opponent(), a, b)
+  negatives_match(player, b, a)
+  order_by_moves(player, negative(a), negative(b))
+  order_by_moves(player.opponent(), a, b)
+}
+
+pub proof fn negatives_match(player: Player, a: Game, b: Game) {
+  decreases (a.size() + b.size(), 0)
+  claim can_match(player, negative(a), negative(b)) == can_match(player.opponent(), a, b)
+
+  moves_of_negative(player, a)
+  prove every at, move in a.moves(player.opponent()) {
+    as_good(player, negative(a).moves(player)[at], negative(b))
+      == as_good(player.opponent(), move, b)
+  } by {
+    negatives_swap(player, move, b)
+  }
+}
+
 // Any game plus its negative is zero, since the second player can copy each move.
 pub proof fn inverse(game: Game) {
   claim equal(plus(game, negative(game)), Game {})
