@@ -23,19 +23,22 @@ pub fn Table.best_move(edit self, regions: [Region], player: Player) -> BestMove
       and best.wins == wins_moving_first(player, board(given))
   }
 
-  values = @values_of(regions)
-  uncancelled = @cancel_pairs(values)
   spec before = self
+  (values, uncancelled) = @values_and_rest(regions)
+  spec (listed, whole) = (self, board(@games_of(uncancelled)))
   var best: BestMove? = none
   for at, region in regions {
-    invariant @extends(before) and @choice(player, given).is_best(best, at)
+    invariant @extends(listed) and @choice(player, given).is_best(best, at)
 
     spec earlier = @choice(player, given)
     if region.options(player).is_empty() { continue }
 
     // Subtracting the region from the total would play it against its own copy there, which can
     // cost many times more than adding up the others again.
+    prove @games_of(uncancelled) == listed.games_of(uncancelled)
+    prove @game(values[at]) == listed.game(values[at])
     rest = @sum_without(uncancelled, values[at])
+    proof boards.difference_is_the_rest(given, at, listed.game(values[at]), whole, @game(rest))
     proof @keeps_region(before, region)
     found = @best_move_in(at, region.options(player), rest, player, proof_only(given))
     kept = better_of(player, best, found)

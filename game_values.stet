@@ -8,6 +8,7 @@ part measuring
 part margin
 part best_move
 part meaning
+part pair_lemmas
 part estimate_lemmas
 part margin_lemmas
 part best_move_lemmas
@@ -22,6 +23,7 @@ import ./theory/composing { are_equal }
 import ./theory/games { as_good, equal, negative, plus, wins_moving_first }
 import ./theory/measures { Tax }
 import ./theory/numbers
+import ./theory/pairing
 import ./theory/standard
 
 pub type Player = players.Player
@@ -122,7 +124,10 @@ pub fn Table.sum(edit self, values: [Value]) -> Value {
   // Numbers and heaps add up at once. Other games can grow a vast sum before their negatives come.
   if values.all(value => @store.nodes[value.id] is :simple(_)) { return @sum_in_order(values) }
   rest = @cancel_pairs(values)
-  @sum_in_order(rest)
+  spec whole = board(@games_of(rest))
+  total = @sum_in_order(rest)
+  proof games.equal_through(@game(total), whole, board(given))
+  total
 }
 
 fn Table.sum_in_order(edit self, values: [Value]) -> Value {

@@ -86,13 +86,6 @@ proof fn Estimate.exceeds_left_over(self, left_over: Dyadic, scale: Scale, forms
   @never_misleads(scale, forms)
 }
 
-// Whether `rest` is an equal board, made of some of the same regions and a number.
-spec fn is_rest_of(rest: [Game], forms: [Game]) -> Bool {
-  equal(board(rest), board(forms)) and every form in rest {
-    forms.has(form) or any number: Dyadic { form == number_game(number) }
-  }
-}
-
 proof fn Estimate.narrows_to_rest(
   self,
   cautious: Estimate,
@@ -117,21 +110,4 @@ proof fn Estimate.narrows_to_rest(
   scale.same_total_mean(rest, forms, @margin.units(scale) + 1)
   scale.same_edge(:left, board(rest), board(forms))
   scale.same_edge(:right, board(rest), board(forms))
-}
-
-spec fn is_sum(sum: Dyadic, a: Dyadic, b: Dyadic) -> Bool {
-  every scale: Scale {
-    if a.fits(scale) and b.fits(scale) { sum.is_count(scale, a.units(scale) + b.units(scale)) }
-  }
-}
-
-proof fn adds_as_games(sum: Dyadic, a: Dyadic, b: Dyadic) {
-  require is_sum(sum, a, b)
-  claim equal(plus(number_game(a), number_game(b)), number_game(sum))
-
-  scale = Scale { digits: a.exponent + b.exponent }
-  a.is_number_on(scale)
-  b.is_number_on(scale)
-  sum.is_number_on(scale)
-  scale.numbers_add(a.units(scale), b.units(scale))
 }

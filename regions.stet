@@ -40,13 +40,17 @@ pub fn Table.total(edit self, regions: [Region]) -> Value {
   claim @has(result) and equal(@game(result), board(given))
 
   values = @values_of(regions)
-  @sum(values)
+  spec whole = board(@games_of(values))
+  total = @sum(values)
+  proof games.equal_through(@game(total), whole, board(given))
+  total
 }
 
 fn Table.values_of(edit self, regions: [Region]) -> List<Value> {
   spec given = (old self).regions_of(regions)
   claim every region in regions { (old self).has_region(region) }
   claim @extends(old self) and @has_all(result) and are_equal(@games_of(result), given)
+  claim equal(board(@games_of(result)), board(given))
 
   @check_regions(regions)
   spec before = self
@@ -59,6 +63,7 @@ fn Table.values_of(edit self, regions: [Region]) -> List<Value> {
     values.push(@value_of(region.left, region.right))
   }
 
+  proof boards.equal_boards(@games_of(values), given)
   values
 }
 
@@ -79,41 +84,69 @@ pub fn Table.winning_move(edit self, regions: [Region], player: Player) -> Move?
       }
   }
 
-  values = @values_of(regions)
-  rest = @cancel_pairs(values)
   spec before = self
+  (values, rest) = @values_and_rest(regions)
+  spec (listed, whole) = (self, board(@games_of(rest)))
   total = @sum_in_order(rest)
-  proof games.substitute(@game(total), board(given), Game {})
+  spec worth = @game(total)
+  proof games.equal_through(worth, whole, board(given))
+  proof games.substitute(worth, board(given), Game {})
   proof games.zero_decides(player.opponent(), board(given))
-  if @is_as_good(player.opponent(), total, @zero()) { return none }
+  zero = @zero()
+  prove @game(total) == worth
+  if @is_as_good(player.opponent(), total, zero) { return none }
 
   board_size = rest.sum(value => @store.size_of(value.id))
 
   // The moves come from the regions, since a standard form's may not be legal on the board.
+  spec summed = self
   for at, region in regions {
-    invariant @extends(before) and @has(total) and equal(@game(total), board(given))
+    invariant @extends(summed)
     invariant every earlier in 0..at { not boards.has_winning_move(player, given, earlier) }
 
+    prove @games_of(rest) == listed.games_of(rest) and @game(values[at]) == listed.game(values[at])
+    prove @game(total) == worth
     needed = @needed_in(values[at], rest, total, board_size)
-    spec (so_far, target) = (self, @game(needed))
-    for option, reached in region.options(player) {
-      invariant @extends(so_far)
-      invariant every earlier in 0..option {
-        not boards.is_winning_move(player, given, at, earlier)
-      }
-
-      // Naming the two trees once keeps the proof quick.
-      prove @game(reached) == given[at].moves(player)[option] and @game(needed) == target
-      proof boards.judges_move(player, given, at, option, target)
-      wins = @is_as_good(player, reached, needed)
-
-      // Stating the answer here spares the prover a long search at the top of the loop.
-      prove wins == boards.is_winning_move(player, given, at, option)
-      if wins { return Move { region: at, option } }
-    }
+    proof boards.difference_offsets(given, at, listed.game(values[at]), worth, @game(needed))
+    proof @keeps_region(before, region)
+    found = @winning_option(at, region.options(player), needed, player, proof_only(given))
+    if found is some(option) { return Move { region: at, option } }
   }
 
   proof boards.loses_without_a_move(player, given)
+  none
+}
+
+// The first of one region's moves that makes up for all the other regions.
+fn Table.winning_option(
+  edit self,
+  region: Size,
+  options: [Value],
+  needed: Value,
+  player: Player,
+  given: ProofOnly<List<Game>>,
+) -> Size? {
+  proved require @has(needed), boards.offsets_the_rest(@game(needed), given, region)
+  proved require @has_all(options), @games_of(options) == given[region].moves(player)
+  claim @extends(old self)
+  claim if result is some(option) { boards.is_winning_move(player, given, region, option) }
+  claim every earlier in 0..(result else options.size) {
+    not boards.is_winning_move(player, given, region, earlier)
+  }
+
+  spec (before, target) = (self, @game(needed))
+  for option, reached in options {
+    invariant @extends(before)
+    invariant every earlier in 0..option {
+      not boards.is_winning_move(player, given, region, earlier)
+    }
+
+    // Naming the two trees once keeps the proof quick.
+    prove @game(reached) == given[region].moves(player)[option] and @game(needed) == target
+    proof boards.judges_move(player, given, region, option, target)
+    if @is_as_good(player, reached, needed) { return option }
+  }
+
   none
 }
 
@@ -137,21 +170,19 @@ fn Table.needed_in(
   // own copy in the total, which for a large one costs far more than adding up the others again.
   // Large means over a quarter of the rest, so at most three of those go that way.
   if 4 * @store.size_of(value.id) <= board_size or 4 * @store.size_of(total.id) <= board_size {
-    return @subtract(value, total)
+    needed = @subtract(value, total)
+    proof games.reflexive(negative(@game(total)))
+    proof games.undoes(@game(value), @game(total), negative(@game(total)), @game(needed))
+    return needed
   }
 
-  @negate(@sum_without(rest, value))
-}
-
-// The sum of some values, less one that needn't be among them.
-fn Table.sum_without(edit self, values: [Value], value: Value) -> Value {
-  proved require @has_all(values), @has(value)
-  spec whole = board((old self).games_of(values))
-  claim @extends(old self) and @has(result)
-  claim equal(plus(@game(result), (old self).game(value)), whole)
-
-  if values.find(value) is some(at) { return @sum(values[..at] + values[at + 1..]) }
-  @sum(values + [@negate(value)])
+  spec (part, whole, sum) = (@game(value), board(@games_of(rest)), @game(total))
+  others = @sum_without(rest, value)
+  spec others_game = @game(others)
+  needed = @negate(others)
+  proof games.equal_through(plus(others_game, part), whole, sum)
+  proof games.leaves_part(others_game, part, sum, @game(needed))
+  needed
 }
 
 // Returns the region that begins at `start`, where `moves` lists the positions that a player can

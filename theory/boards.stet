@@ -53,43 +53,56 @@ pub spec fn offsets_the_rest(needed: Game, regions: [Game], at: Int) -> Bool {
   0 <= at < regions.size and equal(plus(needed, board(regions.without(at))), Game {})
 }
 
-pub proof fn difference_offsets(regions: [Game], at: Int, value: Game, total: Game, needed: Game) {
+// A board's total is the other regions plus the value of any one.
+pub proof fn others_plus_one(regions: [Game], at: Int, value: Game, total: Game) {
   require 0 <= at < regions.size, equal(value, regions[at]), equal(total, board(regions))
-  require equal(needed, plus(value, negative(total)))
-  claim offsets_the_rest(needed, regions, at)
+  claim equal(total, plus(board(regions.without(at)), value))
 
-  (rest, mirror) = (board(regions.without(at)), negative(total))
-  games.reflexive(rest)
-
-  // The total is the value plus the rest.
+  others = board(regions.without(at))
   splits(regions, at, regions[at])
-  games.equal_sums(regions[at], rest, value, rest)
-  games.equal_through(total, plus(regions[at], rest), plus(value, rest))
-
-  // So needed + rest = (-total + value) + rest = -total + total = 0.
-  games.commutes(value, mirror)
-  games.equal_sums(needed, rest, plus(mirror, value), rest)
-  games.associates(mirror, value, rest)
-  games.equal_sums(mirror, plus(value, rest), mirror, total)
-  games.commutes(mirror, total)
-  games.inverse(total)
-  games.equal_through(plus(mirror, total), plus(total, mirror), Game {})
-  games.equal_through(plus(needed, rest), plus(mirror, plus(value, rest)), Game {})
+  prove regions.with_item_at(at, regions[at]) == regions
+  games.reflexive(others)
+  games.equal_sums(regions[at], others, value, others)
+  games.commutes(value, others)
+  games.equal_through(total, board(regions), plus(regions[at], others))
+  games.equal_through(total, plus(regions[at], others), plus(value, others))
+  games.equal_through(total, plus(value, others), plus(others, value))
 }
 
-pub proof fn negative_offsets(regions: [Game], at: Int, rest: Game, needed: Game) {
-  require 0 <= at < regions.size, equal(rest, board(regions.without(at)))
-  require equal(needed, negative(rest))
+pub proof fn difference_is_the_rest(
+  regions: [Game],
+  at: Int,
+  value: Game,
+  total: Game,
+  rest: Game,
+) {
+  require 0 <= at < regions.size, equal(value, regions[at]), equal(total, board(regions))
+  require equal(plus(rest, value), total)
+  claim equal(rest, board(regions.without(at)))
+
+  others = board(regions.without(at))
+  others_plus_one(regions, at, value, total)
+  games.equal_through(plus(rest, value), total, plus(others, value))
+  games.cancels(:left, rest, others, value)
+  games.cancels(:right, rest, others, value)
+}
+
+pub proof fn difference_offsets(regions: [Game], at: Int, value: Game, total: Game, needed: Game) {
+  require 0 <= at < regions.size, equal(value, regions[at]), equal(total, board(regions))
+  require equal(plus(needed, total), value)
   claim offsets_the_rest(needed, regions, at)
 
-  (others, mirror) = (board(regions.without(at)), negative(rest))
+  others = board(regions.without(at))
+  others_plus_one(regions, at, value, total)
 
-  // needed + others = -rest + rest = 0.
-  games.equal_sums(needed, others, mirror, rest)
-  games.commutes(mirror, rest)
-  games.inverse(rest)
-  games.equal_through(plus(mirror, rest), plus(rest, mirror), Game {})
-  games.equal_through(plus(needed, others), plus(mirror, rest), Game {})
+  // (needed + others) + value = needed + total = 0 + value.
+  games.reflexive(needed)
+  games.equal_sums(needed, plus(others, value), needed, total)
+  games.associates(needed, others, value)
+  games.equal_through(plus(plus(needed, others), value), plus(needed, total), value)
+  games.zero_adds_nothing(value)
+  games.cancels(:left, plus(needed, others), Game {}, value)
+  games.cancels(:right, plus(needed, others), Game {}, value)
 }
 
 // A move wins exactly when it makes up for all the other regions.

@@ -312,19 +312,20 @@ pub proof fn undoes(a: Game, b: Game, negated: Game, difference: Game) {
   equal_through(plus(difference, b), plus(plus(a, negated), b), a)
 }
 
-// If a = shape + x and shape + b = y, then a + b = x + y.
-pub proof fn shape_drops_out(a: Game, b: Game, shape: Game, x: Game, y: Game) {
-  require equal(plus(shape, x), a), equal(plus(shape, b), y)
-  claim equal(plus(a, b), plus(x, y))
+// If rest + part = total, then total - rest = part.
+pub proof fn leaves_part(rest: Game, part: Game, total: Game, negated: Game) {
+  require equal(plus(rest, part), total), equal(negated, negative(rest))
+  claim equal(plus(negated, total), part)
 
-  // a + b = (shape + x) + b = (shape + b) + x = y + x.
-  reflexive(b)
-  reflexive(x)
-  equal_sums(a, b, plus(shape, x), b)
-  swaps(shape, x, b)
-  equal_sums(plus(shape, b), x, y, x)
-  commutes(y, x)
-  equal_through(plus(a, b), plus(plus(shape, x), b), plus(plus(shape, b), x))
-  equal_through(plus(a, b), plus(plus(shape, b), x), plus(y, x))
-  equal_through(plus(a, b), plus(y, x), plus(x, y))
+  // -rest + total = -rest + (rest + part) = (-rest + rest) + part = part.
+  reflexive(rest)
+  reflexive(part)
+  equal_sums(negated, total, negative(rest), plus(rest, part))
+  associates(negative(rest), rest, part)
+  commutes(negative(rest), rest)
+  inverse(rest)
+  equal_through(plus(negative(rest), rest), plus(rest, negative(rest)), Game {})
+  equal_sums(plus(negative(rest), rest), part, Game {}, part)
+  zero_adds_nothing(part)
+  equal_through(plus(negated, total), plus(negative(rest), plus(rest, part)), part)
 }
