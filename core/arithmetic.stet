@@ -69,15 +69,18 @@ fn Store.moves_beside(edit self, player: Player, game: Id, other: Id) -> List<Id
   claim @has_all(result) and composing.stands_beside(player, first, second, @games_of(result))
   claim result.size == if before.is_number(game) { 0 } else { first.moves(player).size }
 
-  var reached = List<Id>()
-  if @is_number(game) { return reached }
-  moves = @moves(game, player)
-  for at, move in moves {
-    invariant @extends(before) and @has_all(moves) and @games_of(moves) == first.moves(player)
-    invariant reached.size == at and @has_all(reached)
-    invariant every i, id in reached { equal(@game(id), plus(first.moves(player)[i], second)) }
+  if @is_number(game) { return [] }
 
-    reached.push(@add(move, other))
+  // One list serves for the moves and the sums, since a smaller stack frame allows a deeper form.
+  var reached = @moves(game, player)
+  for at in 0..reached.size {
+    invariant @extends(before) and @has_all(reached) and reached.size == first.moves(player).size
+    invariant every i, id in reached {
+      move = first.moves(player)[i]
+      if i < at { equal(@game(id), plus(move, second)) } else { @game(id) == move }
+    }
+
+    reached[at] = @add(reached[at], other)
   }
 
   reached
@@ -114,14 +117,15 @@ fn Store.negated_moves(edit self, player: Player, id: Id) -> List<Id> {
   claim @has_all(result)
   claim composing.are_equal(@games_of(result), negative(game).moves(opponent))
 
-  var negated = List<Id>()
-  moves = @moves(id, player)
-  for at, move in moves {
-    invariant @extends(before) and @has_all(moves) and @games_of(moves) == game.moves(player)
-    invariant negated.size == at and @has_all(negated)
-    invariant every i, made in negated { equal(@game(made), negative(game.moves(player)[i])) }
+  var negated = @moves(id, player)
+  for at in 0..negated.size {
+    invariant @extends(before) and @has_all(negated) and negated.size == game.moves(player).size
+    invariant every i, made in negated {
+      move = game.moves(player)[i]
+      if i < at { equal(@game(made), negative(move)) } else { @game(made) == move }
+    }
 
-    negated.push(@negate(move))
+    negated[at] = @negate(negated[at])
   }
 
   proof games.moves_of_negative(opponent, game)

@@ -88,14 +88,15 @@ fn Store.cooled_moves(
   spec (before, tax) = (self, cooling.tax)
   taxed = shift.subtract(cooling.tax.toward(player))
   prove taxed.exponent <= tax.exponent and is_taxed(taxed, shift, player, tax)
-  var cooled = List<Id>()
-  moves = @moves(id, player)
-  for at, move in moves {
-    invariant @extends(before) and @has_all(moves) and @games_of(moves) == game.moves(player)
-    invariant cooled.size == at and @has_all(cooled)
-    invariant every i, made in cooled { is_cooled(@game(made), game.moves(player)[i], tax, taxed) }
+  var cooled = @moves(id, player)
+  for at in 0..cooled.size {
+    invariant @extends(before) and @has_all(cooled) and cooled.size == game.moves(player).size
+    invariant every i, made in cooled {
+      move = game.moves(player)[i]
+      if i < at { is_cooled(@game(made), move, tax, taxed) } else { @game(made) == move }
+    }
 
-    cooled.push(@cooled_plus(move, taxed, edit cooling))
+    cooled[at] = @cooled_plus(cooled[at], taxed, edit cooling)
   }
 
   proof cools_moves(@games_of(cooled), player, game, tax, shift, taxed)
