@@ -161,9 +161,12 @@ pub fn Dyadic.compare(self, other: Dyadic) -> Int {
     same_order(self, other, scale)
   }
 
-  if @exponent == other.exponent { return @numerator.compare(other.numerator) }
-  exponent = max(@exponent, other.exponent)
-  @numerator_at(exponent).compare(other.numerator_at(exponent))
+  if @exponent < other.exponent {
+    return @numerator_at(other.exponent).compare(other.numerator)
+  }
+
+  if @exponent > other.exponent { return @numerator.compare(other.numerator_at(@exponent)) }
+  @numerator.compare(other.numerator)
 }
 
 // Whether the player would rather have this score than the other.
@@ -213,11 +216,15 @@ fn Dyadic.simplest_above(self, limit: Dyadic?) -> Dyadic {
   gap = high.subtract(self)
 
   // Numbers with this many digits are further apart than the bounds, and those with one more
-  // aren't. So if neither kind is between the bounds, the bounds are neighbors of the second kind.
+  // aren't. So one of them is between the bounds, unless those are neighbors, as a fraction's own
+  // moves are.
   few = gap.exponent - gap.numerator.magnitude.bit_length()
-  for digits in [few, few + 1] {
-    next = @next_above(max(digits, 0))
-    if next.compare(high) < 0 { return next }
+  are_neighbors = few + 1 == max(@exponent, high.exponent)
+  if not are_neighbors {
+    for digits in [few, few + 1] {
+      next = @next_above(max(digits, 0))
+      if next.compare(high) < 0 { return next }
+    }
   }
 
   middle = @add(gap.half())
