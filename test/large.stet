@@ -65,6 +65,9 @@ fn a_deep_urgent_form() {
     confirm(table.temperature(cooled) == expected, "an urgent form cooled by {amount}")
   }
 
+  star = table.heap(1)
+  confirm(table.sum([value, star, table.negate(value)]) == star, "an urgent form and its negative")
+
   // The form cancels its negative, but not itself.
   for (partner, margin) in [(table.negate(value), 0), (value, depth)] {
     regions = [value, partner].map(form => {
