@@ -1,8 +1,7 @@
 # Notes
 
 ## Open questions
-1. **Should the margin leave out a pair even where that makes the estimate wrong?** The ticket "Leave pairs of equally urgent regions out of the margin" pairs any two regions with the same temperature, but they needn't cancel. `{1|-1}` and `{{10|1}|0}` both have temperature 1, so it asks for 1, give or take 0. Yet Left's stop is 2 and Right's is 0. That breaks rule 8, which the ticket doesn't name, so rule 8 is kept: where the ticket's margin would mislead, it's raised just enough, here to 1.
-2. **Is a cautious margin acceptable on a board that's too large to check?** Telling whether the ticket's margin misleads can take adding up the board. Pairs that cancel exactly, as all the ticket's do, are crossed off on a board of any size. But if what's left is too large to add up, its other pairs stay in the margin, which may then be greater than both the ticket and rule 8 call for. README.md says how large that is.
+None.
 
 ## Rules that must always hold
 1. Simplifying a region never changes what it's worth, whatever is added to it.
@@ -17,8 +16,11 @@
 10. Cooling two games by the same amount and adding them gives the same value as cooling their sum.
 11. The margin is never greater than the most urgent region's temperature. Pairs change neither the mean nor which region is the most urgent.
 12. The margin is the same in whatever order I list the regions.
+13. A region and its negative are as cheap to add up when listed far apart as side by side.
 
 ## Other rules
+- A margin that would mislead is raised just enough to keep rule 8, even though regions with the same temperature are paired.
+- Beyond the size of board that README.md gives, the margin may be more cautious than rule 8 needs.
 - A position counts as repeated if any run of moves leads back to it, even one in which a player moves twice running, since the other may be playing elsewhere. So passing isn't allowed.
 - Zero is both a number and the empty heap. A number plus a heap, such as `1*`, is neither.
 - `text` sorts each player's options by their bytes, so `{*,0|0}` has the star first. Only numbers and heaps get short names, so "up" is written `{0|*}`.
