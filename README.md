@@ -115,21 +115,31 @@ Values from one table are `==` exactly when their games are equal. To compare ga
 |-|-|-|
 | Exploring Nim heaps of 1000, 999 and 500, and finding the move | 0.1 s | 50 MB |
 | Exploring a game that lasts a million moves | 0.7 s | 360 MB |
-| An empty Domineering board of 5 by 5 | 5 s | 60 MB |
-| Both players' moves among 30 regions like `{9\|-4}` | 1 s | 160 MB |
-| The same among 10, or 12, regions like `{{9\|2}\|{-1\|-7}}` | 3 s, or 18 s | 340 MB, or 1.6 GB |
-| Both players' best moves among 10, or 12, such regions | 3 s, or 13 s | 320 MB, or 1.3 GB |
-| The estimate of 1,000 such regions | 0.002 s | 13 MB |
-| The mean, the temperature and cooling of a form that's 100,000 deep | 0.4 s | 200 MB |
+| Exploring a Hackenbush stalk of 2,000 edges, whose upper half is green | 0.3 s | 110 MB |
+| The first example's game on a pile of 700,000, with its total and winning moves | 2 s | 400 MB |
+| An empty Domineering board of 5 by 5 | 5 s | 45 MB |
+| Both players' moves among 30 regions like `{9\|-4}` | 0.4 s | 75 MB |
+| The same among 10, or 12, regions `{{9+i\|2}\|{-1\|-7}}`, for i from 0 | 0.4 s, or 1.4 s | 55 MB, or 170 MB |
+| Both players' best moves among 10, or 12, such regions | 0.8 s, or 4 s | 100 MB, or 370 MB |
+| The estimate of 1,000 regions like those | 0.002 s | 13 MB |
+| Both players' best moves among 500 switches, their negatives and a star | 0.002 s | 13 MB |
+| Adding a number, or `*`, to a form that's 100,000 deep | 0.1 s, or 0.3 s | 120 MB, or 140 MB |
+| The mean, the temperature and cooling of such a form | 0.4 s | 180 MB |
 
-- The standard form of a sum of many urgent regions grows exponentially, as the boards of 10 and 12 regions show, and its `text` grows faster still.
-- Whole numbers of any size are cheap, and so are fractions of up to some 10,000 binary digits. Simplifying a game can play out a fraction's moves, which at 100,000 digits takes 1.2 GB.
-- Heaps are cheap as long as they're only added to or compared with numbers and heaps. Anywhere else a heap's moves are played out. So `{0|*}` plus a heap of 300 takes 6 s, which grows as the cube of the heap, and a heap of a trillion runs out of memory.
-- A standard form that's nested 100,000 deep works, but one that's 300,000 deep overflows the stack, which panics. Whole numbers and heaps don't count as nested. A sum visits each pair of positions, so two deep forms cost far more than one: at 1,000 deep, a form minus itself takes 2 s.
-- Stops, means and temperatures visit each position of a standard form once, and are remembered. A number plus a heap is measured or cooled at once, however large the heap. `estimate` costs that for each region. If the most urgent regions are all paired, it also makes shifted and negated copies of each region, to find those that cancel. That takes 0.007 s for 500 pairs like those in the table, and 0.6 s and 300 MB for a pair that's 100,000 deep. Adding up what's left took about 0.1 s on the worst boards that were tried.
+- Exploring one pile can be quadratic. Where Left takes 1 or 3 and Right takes 2 or 3, a pile of 10,000 takes over half a minute and 1.4 GB. But a game whose positions are all numbers, heaps or a number plus a heap costs about as much as Nim with as many moves.
+- One region's `text` can fill memory. In that game, a pile of 50 has a text of 402 MB.
+- Simple rules on a large pile can reach the limit on depth. A standard form that's nested 100,000 deep works, but a deeper one can overflow the stack, which panics. So the first example's pile of 700,000 has a total and a winning move by itself, but its mean panics, and so does adding another region to it. Whole numbers and heaps don't count as nested.
+- A lone region's total costs what the `value_of` its options does.
+- `total`, `sum`, `winning_move` and `best_move` first cross off the pairs of regions that add up to a number, wherever they're listed. That visits each position once, and may copy one region of each pair. The rest are added in the order listed.
+- The standard form of a sum of many urgent regions grows exponentially, as the boards of 10 and 12 regions show, and its `text` grows faster still. Regions that differ in all their numbers can cost ten times as much as those.
+- Adding a number to a form, or negating it, just copies each position. Any other sum visits each pair of positions, and simplifies it. So two deep forms cost far more than one: 2 s at 1,000 deep, and 6 s at 300 if each level is more urgent. Adding `*` is linear in a run of threats, but can be quadratic where each level has a choice of deep moves: one such form took 10 s at 8,000 deep.
+- Whole numbers of any size are cheap, and so are fractions of up to some 10,000 binary digits. Building a fraction move by move, or playing out its moves beside an urgent game, takes 1.2 GB at 100,000 digits.
+- Heaps are cheap as long as they're only added to or compared with numbers and heaps. Anywhere else a heap's moves may be played out. So `{0|*}` plus a heap of 300 takes 5 s, which grows as the cube of the heap, and a heap of a trillion runs out of memory.
+- Stops are kept with each form. Means and temperatures visit each position once, and are remembered. A number plus a heap is measured or cooled at once, however large the heap. `estimate` costs that for each region. If the most urgent regions are all paired, it also crosses off those that cancel. That takes 0.005 s for 500 pairs like those in the table, and 0.4 s and 230 MB for a pair that's 100,000 deep. Adding up what's left took about 0.1 s on the worst boards that were tried.
 - `cool` also simplifies each position that's hot enough to be left, once for each balance of taxes that it's reached with.
 - A mean can gain a binary digit at each level, so measuring `{100000|{99999|…}}` takes 740 MB. A form that's more urgent at each level, and also has a choice of moves at each, can be quadratic: 6 s and 2.2 GB at 10,000 deep.
-- For each region, `best_move` adds up the others, and then adds each listed move to that. It skips a move whose stops are both worse than both of another's. So it costs about one `total` for each region, or more where a region has many close moves.
+- For each region, `best_move` adds up the others, and then adds each listed move to that. It skips a move whose stops are both worse than both of another's. So it costs about one `total` for each region, or more where a region has many close moves. That goes for a region that's crossed off too, since each of its moves is added to its partner.
+- Finding a move is slow where a large heap stands beside urgent regions, and so is the best move among many thousands of regions.
 
 ## What's proved
 These rules hold whenever a call returns or fails. They don't promise that it will, or say how much time or memory it takes.
@@ -165,6 +175,7 @@ Each call checks its values with `has`, and it's proved that no call answers for
 
 ### Only tested
 - That calls end, and don't panic on a table's own values. test/large.stet runs the Nim heaps, the million moves, the forms that are 100,000 deep and the estimates of 1,000 regions.
+- What calls cost. game_values.tests counts the work on random games, and test/easy_questions.stet times mirrored boards, estimates beside a pair, a lone pile, heaps with uneven moves and sums with a deep form.
 - That the margin is no wider than "How the margin is found" says, and is the same in whatever order the regions are listed.
 - That the rules are asked just once for each player in each position, and that their failure is passed on.
 - The demo's rules for Domineering, and its report.
