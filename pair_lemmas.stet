@@ -35,7 +35,6 @@ proof fn Table.zeros_add_nothing(self, values: [Value], zero: Value) {
   kept = front.filter(value => value != zero)
   @zeros_add_nothing(front, zero)
   games.zero_adds_nothing(board(@games_of(front)))
-  prove values == front + [last]
   prove @games_of(values) == @games_of(front) + [@game(last)]
   prove @games_of(kept + [last]) == @games_of(kept) + [@game(last)]
 }

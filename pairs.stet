@@ -8,7 +8,6 @@ fn Table.cancel_pairs(edit self, values: [Value]) -> List<Value> {
   spec forms = (old self).games_of(values)
   claim @extends(old self) and @has_all(result) and is_rest_of(@games_of(result), forms)
 
-  proof games.reflexive(board(forms))
   if values.size < 2 { return values }
 
   zero = @zero()
@@ -77,8 +76,6 @@ fn Table.take_partner(
   }
 
   for at in reverse 0..places.size {
-    invariant @extends(before)
-
     other = kept[places[at]]
     pair = @store.stop(other.id, :left).add(@store.stop(value.id, :right))
     needed = @subtract(@number(pair), value)
@@ -100,7 +97,6 @@ fn Table.values_and_rest(edit self, regions: [Region]) -> (List<Value>, List<Val
   values = @values_of(regions)
   spec forms = @games_of(values)
   rest = @cancel_pairs(values)
-  prove @games_of(values) == forms
   proof games.equal_through(board(@games_of(rest)), board(forms), board(given))
   (values, rest)
 }
@@ -118,7 +114,6 @@ fn Table.sum_without(edit self, rest: [Value], value: Value) -> Value {
     _ = others.remove(at)
     prove @games_of(others) == forms.without(at)
     proof games.reflexive(game)
-    proof games.reflexive(board(forms))
     proof boards.others_plus_one(forms, at, game, board(forms))
   } else {
     negated = @negate(value)
@@ -131,7 +126,6 @@ fn Table.sum_without(edit self, rest: [Value], value: Value) -> Value {
   spec whole = board(@games_of(others))
   sum = @sum(others)
   proof {
-    games.reflexive(game)
     games.equal_sums(@game(sum), game, whole, game)
     games.equal_through(plus(@game(sum), game), plus(whole, game), board(forms))
   }

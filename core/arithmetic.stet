@@ -10,7 +10,6 @@ pub fn Store.add(edit self, a: Id, b: Id) -> Id {
   proof {
     games.zero_adds_nothing(@game(a))
     games.zero_adds_nothing(@game(b))
-    games.reflexive(total)
   }
 
   if @is_zero(a) { return b }

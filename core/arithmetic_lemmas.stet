@@ -25,7 +25,6 @@ proof fn Store.shift_is_standard(self, id: Id, number: Id, form: Form) {
 
   :simple(named) = @nodes[number] else return
   if named.heap > 0 { return }
-  @node_facts(id)
   @node_facts(number)
   prove every player: Player { standard.is_reduced(player, game) } by {
     @moves_are_standard(form.moves(player))

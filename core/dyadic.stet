@@ -199,7 +199,6 @@ internal fn Dyadic.simplest_between(low: Dyadic?, high: Dyadic?) -> Dyadic {
   claim are_in_order(low, result) and are_in_order(result, high)
 
   proof if low is some(bound) { order_with_zero(bound) }
-  proof if high is some(bound) { order_with_zero(bound) }
   if low is some(bound) and bound.numerator.sign() >= 0 { return bound.simplest_above(high) }
   if high is some(bound) and bound.numerator.sign() <= 0 {
     return bound.negate().simplest_above(low?.negate()).negate()
@@ -233,8 +232,6 @@ fn Dyadic.simplest_above(self, limit: Dyadic?) -> Dyadic {
     same_order(self, high, scale)
     same_order(self, middle, scale)
     same_order(middle, high, scale)
-    prove gap.units(scale) == high.units(scale) - @units(scale)
-    prove 2 * middle.units(scale) == @units(scale) + high.units(scale)
   }
 
   middle
@@ -313,14 +310,6 @@ proof fn order_with_zero(number: Dyadic) {
         and are_in_order(zero, number) == (number.numerator.value() > 0)
     }
   }
-}
-
-internal proof fn order_is_total(player: Player, a: Dyadic, b: Dyadic) {
-  claim beats(player, a, b) == (a != b and not beats(player, b, a))
-
-  scale = Scale { digits: a.exponent + b.exponent }
-  same_order(a, b, scale)
-  a.is_told_by_units(b, scale)
 }
 
 internal proof fn order_is_transitive(player: Player, a: Dyadic, b: Dyadic, c: Dyadic) {

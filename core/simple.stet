@@ -100,11 +100,9 @@ fn best_number(player: Player, moves: [Simple]) -> Dyadic? {
   if moves.is_empty() { return none }
   var best = 0
   for at, move in moves {
-    invariant best < moves.size
     invariant every i in 0..at { not beats(player, moves[i].number, moves[best].number) }
 
     rival = moves[best].number
-    proof dyadic.order_is_total(player, move.number, move.number)
     prove every i in 0..at {
       not beats(player, moves[i].number, move.number) or not beats(player, move.number, rival)
     } by {
@@ -130,6 +128,7 @@ fn Simple.heap_beside(number: Dyadic, left: [Simple], right: [Simple]) -> Simple
   found = Simple { number, heap: smallest_missing(number, left) }
   if found.heap != smallest_missing(number, right) { return none }
   proof {
+    // A game equals any target that both players' moves just reach.
     heap_is_reached(:left, found, left)
     heap_is_reached(:right, found, right)
     standard.equal_if_reached(game_with(left, right), found.game())
@@ -143,7 +142,6 @@ fn smallest_missing(number: Dyadic, moves: [Simple]) -> HeapSize {
 
   var is_there = List.filled(moves.size + 1, false)
   for at, move in moves {
-    invariant is_there.size == moves.size + 1
     invariant every heap, found in is_there { found == moves[..at].has(Simple { number, heap }) }
 
     if move.heap < is_there.size and move.number == number { is_there[move.heap] = true }
@@ -171,6 +169,7 @@ fn Simple.number_from(start: Dyadic, left: [Simple], right: [Simple]) -> Simple 
     if Simple { number }.is_between(left, right) { return Simple.number_from(number, left, right) }
   }
 
+  // No simpler number fits, so both players' moves just reach this one.
   proof standard.equal_if_reached(game, target)
   Simple { number: start }
 }

@@ -45,7 +45,6 @@ proof fn order_of(player: Player, a: Simple, b: Simple) {
 
   common = max(a.number.exponent, b.number.exponent)
   numbers.rescaled(a.name(), common)
-  numbers.rescaled(b.name(), common)
   numbers.order_of_names(player, a.name().at(common), b.name().at(common))
   is_unique(a, b)
 }
@@ -90,7 +89,6 @@ proof fn heap_is_matched(player: Player, found: Simple, moves: [Simple], at: Int
   if moves.find_where(move => move.number == found.number and (found.heap == 0 or move.heap == at))
       is some(place) {
     numbers.order_of_names(player, moves[place].name(), found.name().moved(player, at))
-    prove as_good(player, games_of(moves)[place], found.name().moved(player, at).game())
   }
 }
 
@@ -104,7 +102,6 @@ proof fn number_is_reached(player: Player, number: Dyadic, moved: Dyadic?, game:
     or (moved is some(simpler) and standard.lies_between(Simple { number: simpler }.game(), game))
 
   opponent = player.opponent()
-  numbers.moves_of_name(player, number.name())
   simpler = moved else return
   reached = Simple { number: simpler }.game()
   numbers.rescaled(simpler.name(), number.exponent)

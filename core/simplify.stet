@@ -31,9 +31,7 @@ pub fn Store.simplify(edit self, form: Form) -> Id {
     games.equal_through(outcome, game, given)
   }
 
-  id = @id_of_reduced(reduced)
-  proof games.equal_through(@game(id), outcome, given)
-  id
+  @id_of_reduced(reduced)
 }
 
 // The same as `simplify`, for a form that has no dominated or reversible move.
@@ -44,12 +42,8 @@ fn Store.id_of_reduced(edit self, take form: Form) -> Id {
   spec given = form
   form.left.sort()
   form.right.sort()
-  spec game = @game_of(form)
   proof @sorting_keeps_standard(given, form)
-  if @recognize(form) is some(simple) {
-    proof games.equal_through(simple.game(), game, @game_of(given))
-    return @id_of(simple)
-  }
+  if @recognize(form) is some(simple) { return @id_of(simple) }
 
   @intern(:form(form))
 }

@@ -98,7 +98,6 @@ proof fn Store.stops_follow_order(self, player: Player, game: Id, other: Id, fir
   (a, b) = (@game(game), @game(other))
   scale = Scale { digits: a.size() + b.size() }
   games.reflexive(a)
-  games.reflexive(b)
   stop_is_score(@stored_stop(game, first), first, a, a, scale)
   stop_is_score(@stored_stop(other, first), first, b, b, scale)
   scale.stops_follow_order(player, a, b, first)
@@ -115,7 +114,6 @@ proof fn Store.order_follows_stops(self, player: Player, game: Id, other: Id) {
   (a, b) = (@game(game), @game(other))
   scale = Scale { digits: a.size() + b.size() }
   games.reflexive(a)
-  games.reflexive(b)
   stop_is_score(@stored_stop(game, player.opponent()), player.opponent(), a, a, scale)
   stop_is_score(@stored_stop(other, player), player, b, b, scale)
   scale.order_follows_stops(player, a, b)

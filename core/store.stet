@@ -90,7 +90,6 @@ fn Store.is_zero(self, id: Id) -> Bool {
   claim if result { @game(id) == Game {} }
 
   proof @node_facts(id)
-  proof numbers.zero_is_empty(0)
   @nodes[id] is :simple(Simple { number, heap: 0 }) and number.is_zero()
 }
 

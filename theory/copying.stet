@@ -30,8 +30,6 @@ pub proof fn stay_needed(player: Player, game: Game, moves: [Game], form: Game) 
     standard.is_covered(opponent, move, moves[at])
     standard.covering_matches(opponent, moves[at].moves(opponent), move.moves(opponent), game)
   }
-
-  standard.reduced_against(player, game, form)
 }
 
 pub proof fn negated_moves_are_needed(player: Player, game: Game) {
@@ -40,7 +38,6 @@ pub proof fn negated_moves_are_needed(player: Player, game: Game) {
 
   opponent = player.opponent()
   (own, negated) = (game.moves(opponent), negative(game).moves(player))
-  games.moves_of_negative(player, game)
   prove every i, a in negated {
     every j, b in negated { i == j or not as_good(player, a, b) }
   } by {
@@ -81,7 +78,6 @@ proof fn has_no_reply(player: Player, game: Game, at: Int, name: Name) {
   opponent = player.opponent()
   (move, number) = (game.moves(player)[at], name.game())
   total = plus(game, number)
-  prove not is_reversible(player, game, move)
   prove every reply in move.moves(opponent) {
     not as_good(opponent, plus(reply, number), total)
   } by {
@@ -101,15 +97,12 @@ proof fn has_no_reply(player: Player, game: Game, at: Int, name: Name) {
       }
     } else {
       numbers.translates(opponent, move, name)
-      prove numbers.has_better_move(opponent, move, number, plus(move, number.moves(opponent)[0]))
       prove every reply in move.moves(opponent) {
         not as_good(opponent, plus(reply, number), answer) or not as_good(opponent, answer, total)
       } by {
         games.transitive(opponent, plus(reply, number), answer, total)
       }
     }
-
-    prove not as_good(opponent, answer, total)
   }
 
   games.match_in_sum(opponent, move, number, total)
@@ -150,7 +143,6 @@ proof fn falls_short(player: Player, game: Game, at: Int, score: Name, better: N
   claim not as_good(player, game, better.game())
 
   move = game.moves(player)[at]
-  numbers.order_of_names(:left, score, better)
   numbers.order_of_names(:right, score, better)
   games.substitute(move, score.game(), better.game())
   prove every other in game.moves(player) { not as_good(player, other, better.game()) } by {
@@ -159,5 +151,4 @@ proof fn falls_short(player: Player, game: Game, at: Int, score: Name, better: N
 
   numbers.avoids_number(player.opponent(), game, better)
   games.order_by_moves(player, better.game(), game)
-  prove not equal(game, better.game())
 }

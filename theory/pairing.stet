@@ -69,7 +69,6 @@ proof fn takes_out(regions: [Game], at: Int) {
   boards.splits(regions, at, Game {})
   games.zero_adds_nothing(others)
   games.reflexive(game)
-  games.reflexive(board(regions))
   boards.others_plus_one(regions, at, game, board(regions))
   games.equal_sums(others, game, rest, game)
   games.equal_through(board(regions), plus(others, game), plus(rest, game))

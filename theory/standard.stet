@@ -282,7 +282,4 @@ pub spec fn just_reach(player: Player, moves: [Game], target: Game) -> Bool {
 pub proof fn equal_if_reached(game: Game, target: Game) {
   require just_reach(:left, game.left, target), just_reach(:right, game.right, target)
   claim equal(target, game)
-
-  prove every move in target.left { not as_good(:left, move, game) }
-  prove every move in target.right { not as_good(:right, move, game) }
 }
