@@ -184,6 +184,14 @@ fn Table.region_of(edit self, value: Value) -> Region {
   Region { left: @options(value, :left), right: @options(value, :right) }
 }
 
+// README.md has the regions that don't cancel added up, if they're small enough.
+fn work_to_check_margin(take table: Table, regions: [Region]) -> Int {
+  (_, rest) = table.values_and_rest(regions)
+  work = table.work()
+  if table.store.is_small(rest.map(value => value.id), 10_000) { _ = table.sum_in_order(rest) }
+  table.work() - work
+}
+
 test "an estimate costs about as much as making its board, whatever is paired" (seed: u64) {
   var table = Table.new(), rng = random.new(seed)
   nested = table.nested_threats(edit rng, table.heap(rng.below(20)), rng.below(100))
@@ -198,9 +206,9 @@ test "an estimate costs about as much as making its board, whatever is paired" (
   }
 
   rng.shuffle(edit regions)
-  work = table.work()
+  allowed = 3 * table.work() + 20 + work_to_check_margin(table, regions)
   _ = table.estimate(regions)
-  expect table.work() <= 3 * work + 20
+  expect table.work() <= allowed
 }
 
 test "a region's partner is found even if another has the same hash" {
