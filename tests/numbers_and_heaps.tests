@@ -1,6 +1,7 @@
 import big
 import game_values { Dyadic, Table, Value }
 import ./model
+import ./written
 
 fn eighths(edit table: Table, n: Int) -> Value {
   table.number(Dyadic.fraction(n, 8) else panic("8 is a power of two"))
@@ -125,4 +126,14 @@ test "two fractions with millions of binary digits add up to a whole number" {
   tiny = table.number(Dyadic.new(one, digits))
   rest = table.number(Dyadic.new(one.shl(digits).sub(one), digits))
   expect table.add(tiny, rest) == table.integer(1)
+}
+
+test "a choice of numbers plus heaps may be one itself, but needn't be" {
+  var table = Table.new()
+  expect table.text(written.value(edit table, `{1/2,1/2*,-3|1/2*,1/2,1/2*3}`)) == "1/2*2"
+  expect table.text(written.value(edit table, `{1/2*|3/4}`)) == "1/2"
+  expect table.text(written.value(edit table, `{1/2|3/4*}`)) == "3/4"
+
+  uneven = written.value(edit table, `{0,*|0,*2}`)
+  expect table.as_heap(uneven) is none and table.text(uneven) == `{*,0|*2,0}`
 }

@@ -1,6 +1,7 @@
-import game_values { Table, Value }
+import game_values { Comparison, Table, Value }
 import random
 import ./model
+import ./written
 
 test "a dominated move is removed" {
   var table = Table.new()
@@ -28,6 +29,18 @@ test "games can be neither greater, smaller nor equal" {
   expect table.compare(star, zero) == :incomparable and table.compare(up, star) == :incomparable
   expect table.compare(up, zero) == :greater and table.compare(zero, up) == :less
   expect table.compare(up, up) == :equal
+}
+
+fn compare(a: Str, b: Str) -> Comparison {
+  var table = Table.new()
+  (first, second) = (written.value(edit table, a), written.value(edit table, b))
+  table.compare(first, second)
+}
+
+test "a star can decide a comparison between games whose stops touch" {
+  expect compare(`{2|1}`, `{1|0}`) == :greater
+  expect compare(`{2|1}`, "1*") == :greater and compare(`{2|1}`, "1") == :incomparable
+  expect compare(`{2|1*}`, "1") == :greater and compare(`{2|1*}`, "1*") == :incomparable
 }
 
 test "comparisons and outcomes agree with trying every line of play" (seed: u64) {

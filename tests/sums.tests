@@ -77,3 +77,10 @@ test "a number is added to each score in a form" {
   sum = table.add(form, written.value(edit table, "1/2"))
   expect table.text(sum) == `{13/2|{{7/2|{1/2|-3/2}}|-9/2}}`
 }
+
+test "a form is subtracted from a number" {
+  var table = Table.new()
+  form = written.value(edit table, `{{2|1*}|{0|*2}}`)
+  difference = table.subtract(written.value(edit table, "3/4"), form)
+  expect table.text(difference) == `{{3/4*2|3/4}|{-1/4*|-5/4}}`
+}
