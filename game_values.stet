@@ -3,7 +3,9 @@
 pub module
 
 part regions
+part exploring
 part pairs
+part winning_move
 part measuring
 part margin
 part best_move
