@@ -24,7 +24,7 @@ pub fn Table.best_move(edit self, regions: [Region], player: Player) -> BestMove
   }
 
   spec before = self
-  (values, uncancelled) = @values_and_rest(regions)
+  CrossedOffBoard { values, uncancelled } = @crossed_off_board(regions)
   spec (listed, whole) = (self, board(@games_of(uncancelled)))
   var best: BestMove? = none
   for at, region in regions {
@@ -37,10 +37,10 @@ pub fn Table.best_move(edit self, regions: [Region], player: Player) -> BestMove
     // cost many times more than adding up the others again.
     prove @games_of(uncancelled) == listed.games_of(uncancelled)
     prove @game(values[at]) == listed.game(values[at])
-    rest = @sum_without(uncancelled, values[at])
-    proof boards.difference_is_the_rest(given, at, listed.game(values[at]), whole, @game(rest))
+    others = @sum_without(uncancelled, values[at])
+    proof boards.difference_is_the_others(given, at, listed.game(values[at]), whole, @game(others))
     proof @keeps_region(before, region)
-    found = @best_move_in(at, region.options(player), rest, player, proof_only(given))
+    found = @best_move_in(at, region.options(player), others, player, proof_only(given))
     kept = better_of(player, best, found)
     proof @choice(player, given).adds_region(earlier, best, at, found, kept)
     best = kept
@@ -50,16 +50,18 @@ pub fn Table.best_move(edit self, regions: [Region], player: Player) -> BestMove
   best
 }
 
-// The best of one region's moves, where `rest` is the total of all the other regions.
+// The best of one region's moves, where `others` is the total of all the other regions.
 fn Table.best_move_in(
   edit self,
   region: Size,
   options: [Value],
-  rest: Value,
+  others: Value,
   player: Player,
   given: ProofOnly<List<Game>>,
 ) -> BestMove {
-  proved require region < given.size, @has(rest), equal(@game(rest), board(given.without(region)))
+  proved require region < given.size,
+    @has(others),
+    equal(@game(others), board(given.without(region)))
   proved require @has_all(options), @games_of(options) == given[region].moves(player)
   claim @extends(old self) and @choice(player, given).is_best_in(result, region)
 
@@ -85,7 +87,7 @@ fn Table.best_move_in(
       continue
     }
 
-    found = @scored(move, reached, rest, player, given)
+    found = @scored(move, reached, others, player, given)
     kept = better_of(player, best, found)
     proof @choice(player, given).adds_move(earlier, best, leader, found, kept)
     best = kept
@@ -98,19 +100,19 @@ fn Table.scored(
   edit self,
   move: Move,
   reached: Value,
-  rest: Value,
+  others: Value,
   player: Player,
   given: ProofOnly<List<Game>>,
 ) -> BestMove {
   proved require boards.has_move(player, given, move.region, move.option)
   proved require @has(reached), @game(reached) == given[move.region].moves(player)[move.option]
-  proved require @has(rest), equal(@game(rest), board(given.without(move.region)))
+  proved require @has(others), equal(@game(others), board(given.without(move.region)))
   claim @extends(old self) and result.move == move and @choice(player, given).offers(result)
 
-  spec others = @game(rest)
-  after = @add(reached, rest)
+  spec others_game = @game(others)
+  after = @add(reached, others)
   spec whole = @game(after)
-  proof boards.board_after_move(given, move.region, @game(reached), others, whole)
+  proof boards.board_after_move(given, move.region, @game(reached), others_game, whole)
   score = @store.stop(after.id, player.opponent())
   found = BestMove { move, score, wins: @is_as_good(player, after, @zero()) }
   proof @choice(player, given).scores_move(found, whole)

@@ -125,13 +125,14 @@ pub fn Table.sum(edit self, values: [Value]) -> Value {
 
   // Numbers and heaps add up at once. Other games can grow a vast sum before their negatives come.
   if values.all(value => @store.nodes[value.id] is :simple(_)) { return @sum_in_order(values) }
-  rest = @cancel_pairs(values)
-  spec whole = board(@games_of(rest))
-  total = @sum_in_order(rest)
+  uncancelled = @cancel_pairs(values)
+  spec whole = board(@games_of(uncancelled))
+  total = @sum_in_order(uncancelled)
   proof games.equal_through(@game(total), whole, board(given))
   total
 }
 
+// Looks for no pairs, so it suits values that have none left, or that are quick to add anyway.
 fn Table.sum_in_order(edit self, values: [Value]) -> Value {
   proved require @has_all(values)
   spec given = (old self).games_of(values)

@@ -186,9 +186,12 @@ fn Table.region_of(edit self, value: Value) -> Region {
 
 // README.md has the regions that don't cancel added up, if they're small enough.
 fn work_to_check_margin(take table: Table, regions: [Region]) -> Int {
-  (_, rest) = table.values_and_rest(regions)
+  uncancelled = table.crossed_off_board(regions).uncancelled
   work = table.work()
-  if table.store.is_small(rest.map(value => value.id), 10_000) { _ = table.sum_in_order(rest) }
+  if table.store.is_small(uncancelled.map(value => value.id), 10_000) {
+    _ = table.sum_in_order(uncancelled)
+  }
+
   table.work() - work
 }
 

@@ -93,7 +93,7 @@ proof fn Estimate.narrows_to_rest(
   forms: [Game],
   rest: [Game],
 ) {
-  require @sums_up(forms), cautious.sums_up(rest), is_rest_of(rest, forms)
+  require @sums_up(forms), cautious.sums_up(rest), is_uncancelled_of(rest, forms)
   require every form in forms { scale.resolves(form) }
   require every form in rest { scale.resolves(form) }
   claim @can_narrow_to(cautious.margin, scale, forms)

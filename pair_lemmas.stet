@@ -1,9 +1,9 @@
 // What's left of a board once its pairs are crossed off. None of this is compiled.
 part of game_values
 
-// Whether `rest` is an equal board, made of some of the same regions and a number.
-spec fn is_rest_of(rest: [Game], forms: [Game]) -> Bool {
-  equal(board(rest), board(forms)) and every form in rest {
+// Whether `uncancelled` is an equal board, made of some of the same regions and a number.
+spec fn is_uncancelled_of(uncancelled: [Game], forms: [Game]) -> Bool {
+  equal(board(uncancelled), board(forms)) and every form in uncancelled {
     forms.has(form) or any number: Dyadic { form == number_game(number) }
   }
 }
@@ -39,7 +39,7 @@ proof fn Table.zeros_add_nothing(self, values: [Value], zero: Value) {
   prove @games_of(kept + [last]) == @games_of(kept) + [@game(last)]
 }
 
-proof fn Table.leaves_rest(
+proof fn Table.leaves_uncancelled(
   self,
   values: [Value],
   kept: [Value],
@@ -51,10 +51,10 @@ proof fn Table.leaves_rest(
   require @game(number) == number_game(settled), @game(zero) == Game {}
   require every value in kept { value == zero or values.has(value) }
 
-  spec rest = (kept + [number]).filter(value => value != zero)
-  claim is_rest_of(@games_of(rest), @games_of(values))
+  spec uncancelled = (kept + [number]).filter(value => value != zero)
+  claim is_uncancelled_of(@games_of(uncancelled), @games_of(values))
 
   @zeros_add_nothing(kept + [number], zero)
   prove @games_of(kept + [number]) == @games_of(kept) + [number_game(settled)]
-  prove every value in rest { value == number or @games_of(values).has(@game(value)) }
+  prove every value in uncancelled { value == number or @games_of(values).has(@game(value)) }
 }

@@ -1,12 +1,35 @@
 // Crosses off the regions of a board that cancel each other.
 part of game_values
 
+// The two views of a board that it takes to find a move.
+data CrossedOffBoard {
+  // Each region's value, in the order listed. A move can be in any of them, even one of a pair.
+  values: List<Value>,
+  // An equal board without the pairs that cancel. Only this one is ever added up.
+  uncancelled: List<Value>,
+}
+
+fn Table.crossed_off_board(edit self, regions: [Region]) -> CrossedOffBoard {
+  spec given = (old self).regions_of(regions)
+  claim every region in regions { (old self).has_region(region) }
+  claim @extends(old self)
+    and @has_all(result.values)
+    and are_equal(@games_of(result.values), given)
+  claim @has_all(result.uncancelled) and equal(board(@games_of(result.uncancelled)), board(given))
+
+  values = @values_of(regions)
+  spec forms = @games_of(values)
+  uncancelled = @cancel_pairs(values)
+  proof games.equal_through(board(@games_of(uncancelled)), board(forms), board(given))
+  CrossedOffBoard { values, uncancelled }
+}
+
 // An equal board, with one number in place of all the pairs of regions that add up to a number. The
 // other regions keep their order.
 fn Table.cancel_pairs(edit self, values: [Value]) -> List<Value> {
   proved require @has_all(values)
   spec forms = (old self).games_of(values)
-  claim @extends(old self) and @has_all(result) and is_rest_of(@games_of(result), forms)
+  claim @extends(old self) and @has_all(result) and is_uncancelled_of(@games_of(result), forms)
 
   if values.size < 2 { return values }
 
@@ -55,7 +78,7 @@ fn Table.cancel_pairs(edit self, values: [Value]) -> List<Value> {
   prove before.has_all(kept)
     and @games_of(kept) == before.games_of(kept)
     and @games_of(values) == forms
-  proof @leaves_rest(values, kept, set_aside, number, zero)
+  proof @leaves_uncancelled(values, kept, set_aside, number, zero)
   (kept + [number]).filter(value => value != zero)
 }
 
@@ -87,30 +110,16 @@ fn Table.take_partner(
   none
 }
 
-// The regions' values, and the rest of the board once its pairs are crossed off.
-fn Table.values_and_rest(edit self, regions: [Region]) -> (List<Value>, List<Value>) {
-  spec given = (old self).regions_of(regions)
-  claim every region in regions { (old self).has_region(region) }
-  claim @extends(old self) and @has_all(result.0) and are_equal(@games_of(result.0), given)
-  claim @has_all(result.1) and equal(board(@games_of(result.1)), board(given))
-
-  values = @values_of(regions)
-  spec forms = @games_of(values)
-  rest = @cancel_pairs(values)
-  proof games.equal_through(board(@games_of(rest)), board(forms), board(given))
-  (values, rest)
-}
-
-// The total of all of a board but one region, where `rest` is the board with its pairs crossed off.
-// If the region was one of those, its partner has to be put back.
-fn Table.sum_without(edit self, rest: [Value], value: Value) -> Value {
-  proved require @has_all(rest), @has(value)
-  spec forms = (old self).games_of(rest)
+// The total of all of a board but one region. If that region was crossed off, then adding its
+// negative puts its partner back.
+fn Table.sum_without(edit self, uncancelled: [Value], value: Value) -> Value {
+  proved require @has_all(uncancelled), @has(value)
+  spec forms = (old self).games_of(uncancelled)
   spec game = (old self).game(value)
   claim @extends(old self) and @has(result) and equal(plus(@game(result), game), board(forms))
 
-  var others = copy rest
-  if rest.find(value) is some(at) {
+  var others = copy uncancelled
+  if uncancelled.find(value) is some(at) {
     _ = others.remove(at)
     prove @games_of(others) == forms.without(at)
     proof games.reflexive(game)

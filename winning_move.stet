@@ -5,6 +5,14 @@ part of game_values
 // order that they were listed.
 pub data Move { region: Size, option: Size }
 
+// A board that has been added up, so that any one region can be taken back out of it.
+data SummedBoard {
+  uncancelled: [Value],
+  total: Value,
+  // Roughly what it would take to add up the uncancelled regions again.
+  cost: i128,
+}
+
 // Returns the first move that leaves the opponent losing against best play, or none if there's no
 // such move.
 pub fn Table.winning_move(edit self, regions: [Region], player: Player) -> Move? {
@@ -23,9 +31,9 @@ pub fn Table.winning_move(edit self, regions: [Region], player: Player) -> Move?
   }
 
   spec before = self
-  (values, rest) = @values_and_rest(regions)
-  spec (listed, whole) = (self, board(@games_of(rest)))
-  total = @sum_in_order(rest)
+  CrossedOffBoard { values, uncancelled } = @crossed_off_board(regions)
+  spec (listed, whole) = (self, board(@games_of(uncancelled)))
+  total = @sum_in_order(uncancelled)
   spec worth = @game(total)
   proof games.equal_through(worth, whole, board(given))
   proof games.substitute(worth, board(given), Game {})
@@ -34,17 +42,19 @@ pub fn Table.winning_move(edit self, regions: [Region], player: Player) -> Move?
   prove @game(total) == worth
   if @is_as_good(player.opponent(), total, zero) { return none }
 
-  board_size = rest.sum(value => @store.size_of(value.id))
+  cost = uncancelled.sum(value => @store.size_of(value.id))
+  summed = SummedBoard { uncancelled, total, cost }
 
   // The moves come from the regions, since a standard form's may not be legal on the board.
-  spec summed = self
+  spec added_up = self
   for at, region in regions {
-    invariant @extends(summed)
+    invariant @extends(added_up)
     invariant every earlier in 0..at { not boards.has_winning_move(player, given, earlier) }
 
-    prove @games_of(rest) == listed.games_of(rest) and @game(values[at]) == listed.game(values[at])
+    prove @games_of(uncancelled) == listed.games_of(uncancelled)
+      and @game(values[at]) == listed.game(values[at])
     prove @game(total) == worth
-    needed = @needed_in(values[at], rest, total, board_size)
+    needed = @needed_in(values[at], summed)
     proof boards.difference_offsets(given, at, listed.game(values[at]), worth, @game(needed))
     proof @keeps_region(before, region)
     found = @winning_option(at, region.options(player), needed, player, proof_only(given))
@@ -64,7 +74,7 @@ fn Table.winning_option(
   player: Player,
   given: ProofOnly<List<Game>>,
 ) -> Size? {
-  proved require @has(needed), boards.offsets_the_rest(@game(needed), given, region)
+  proved require @has(needed), boards.offsets_the_others(@game(needed), given, region)
   proved require @has_all(options), @games_of(options) == given[region].moves(player)
   claim @extends(old self)
   claim if result is some(option) { boards.is_winning_move(player, given, region, option) }
@@ -88,34 +98,27 @@ fn Table.winning_option(
   none
 }
 
-// The negative of all the regions but one, which a move in that one has to make up for. `rest` is
-// the board with its pairs crossed off, and `board_size` is the sizes of those forms, added up.
-fn Table.needed_in(
-  edit self,
-  value: Value,
-  rest: [Value],
-  total: Value,
-  board_size: i128,
-) -> Value {
-  proved require @has(value),
-    @has_all(rest),
-    @has(total),
-    equal(@game(total), board(@games_of(rest)))
+// The negative of all the regions but one, which a move in that one has to make up for.
+fn Table.needed_in(edit self, value: Value, summed: SummedBoard) -> Value {
+  proved require @has(value), @has_all(summed.uncancelled), @has(summed.total)
+  proved require equal(@game(summed.total), board(@games_of(summed.uncancelled)))
   claim @extends(old self) and @has(result)
-  claim equal(plus(@game(result), (old self).game(total)), (old self).game(value))
+  claim equal(plus(@game(result), (old self).game(summed.total)), (old self).game(value))
+
+  SummedBoard { uncancelled, total, cost } = summed
 
   // One subtraction is the quick way among many small regions. But it plays the region against its
   // own copy in the total, which for a large one costs far more than adding up the others again.
-  // Large means over a quarter of the rest, so at most three of those go that way.
-  if 4 * @store.size_of(value.id) <= board_size or 4 * @store.size_of(total.id) <= board_size {
+  // Large means over a quarter of the board's cost, so at most three uncancelled regions are.
+  if 4 * @store.size_of(value.id) <= cost or 4 * @store.size_of(total.id) <= cost {
     needed = @subtract(value, total)
     proof games.reflexive(negative(@game(total)))
     proof games.undoes(@game(value), @game(total), negative(@game(total)), @game(needed))
     return needed
   }
 
-  spec (part, whole, sum) = (@game(value), board(@games_of(rest)), @game(total))
-  others = @sum_without(rest, value)
+  spec (part, whole, sum) = (@game(value), board(@games_of(uncancelled)), @game(total))
+  others = @sum_without(uncancelled, value)
   spec others_game = @game(others)
   needed = @negate(others)
   proof games.equal_through(plus(others_game, part), whole, sum)

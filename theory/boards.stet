@@ -49,7 +49,7 @@ pub proof fn splits(regions: [Game], at: Int, game: Game) {
 }
 
 // Whether `needed` is the negative of all the regions but one.
-pub spec fn offsets_the_rest(needed: Game, regions: [Game], at: Int) -> Bool {
+pub spec fn offsets_the_others(needed: Game, regions: [Game], at: Int) -> Bool {
   0 <= at < regions.size and equal(plus(needed, board(regions.without(at))), Game {})
 }
 
@@ -69,7 +69,7 @@ pub proof fn others_plus_one(regions: [Game], at: Int, value: Game, total: Game)
   games.equal_through(total, plus(value, others), plus(others, value))
 }
 
-pub proof fn difference_is_the_rest(
+pub proof fn difference_is_the_others(
   regions: [Game],
   at: Int,
   value: Game,
@@ -90,7 +90,7 @@ pub proof fn difference_is_the_rest(
 pub proof fn difference_offsets(regions: [Game], at: Int, value: Game, total: Game, needed: Game) {
   require 0 <= at < regions.size, equal(value, regions[at]), equal(total, board(regions))
   require equal(plus(needed, total), value)
-  claim offsets_the_rest(needed, regions, at)
+  claim offsets_the_others(needed, regions, at)
 
   others = board(regions.without(at))
   others_plus_one(regions, at, value, total)
@@ -107,7 +107,7 @@ pub proof fn difference_offsets(regions: [Game], at: Int, value: Game, total: Ga
 
 // A move wins exactly when it makes up for all the other regions.
 pub proof fn judges_move(player: Player, regions: [Game], region: Int, option: Int, needed: Game) {
-  require offsets_the_rest(needed, regions, region),
+  require offsets_the_others(needed, regions, region),
     0 <= option < regions[region].moves(player).size
 
   spec move = regions[region].moves(player)[option]
