@@ -6,27 +6,31 @@ pub spec fn Table.is_estimate_of(self, estimate: Estimate, regions: [Game]) -> B
   any values: List<Value> {
     @has_all(values)
       and are_equal(@games_of(values), regions)
-      and any rough: Estimate { @narrows(estimate, rough, @games_of(values)) }
+      and any survey: Survey { @follows_survey(estimate, survey, @games_of(values)) }
   }
 }
 
-// Whether this is the rough estimate, but for a narrower margin.
-spec fn Table.narrows(self, estimate: Estimate, rough: Estimate, forms: [Game]) -> Bool {
-  rough.sums_up(forms)
-    and estimate.mean == rough.mean
-    and estimate.most_urgent == rough.most_urgent
+// Whether an estimate has the survey's mean and most urgent region, and a margin that suits them.
+spec fn Table.follows_survey(self, estimate: Estimate, survey: Survey, forms: [Game]) -> Bool {
+  survey.sums_up(forms)
+    and estimate.mean == survey.mean
+    and estimate.most_urgent == survey.most_urgent
     and every scale: Scale {
       if scale.digits > @extent() {
-        rough.can_narrow_to(estimate.margin, scale, forms)
+        survey.is_safe_margin(estimate.margin, scale, forms)
           and covers_left_overs(estimate.margin, scale, forms)
       }
     }
 }
 
-// Whether a margin is no greater than the rough one, and still wide enough for the stops.
-spec fn Estimate.can_narrow_to(self, margin: Dyadic, scale: Scale, forms: [Game]) -> Bool {
-  margin.units(scale) <= @margin.units(scale)
-    and Estimate { ..self, margin }.brackets(scale, board(forms))
+// Whether a margin is at most the highest temperature, and still wide enough for the stops.
+spec fn Survey.is_safe_margin(self, margin: Dyadic, scale: Scale, forms: [Game]) -> Bool {
+  margin.units(scale) <= @highest_temperature.units(scale)
+    and @with_margin(margin).brackets(scale, board(forms))
+}
+
+spec fn Survey.with_margin(self, margin: Dyadic) -> Estimate {
+  Estimate { mean: @mean, margin, most_urgent: @most_urgent }
 }
 
 // Whether a margin is at least every temperature that's left over from the pairs.
@@ -53,8 +57,8 @@ pub spec fn Estimate.brackets(self, scale: Scale, whole: Game) -> Bool {
     and mean - margin <= scale.score(:right, whole) <= mean
 }
 
-// Whether this is the rough estimate, whose margin is the most urgent region's temperature.
-spec fn Estimate.sums_up(self, forms: [Game]) -> Bool {
+// Whether this is the survey of these regions.
+spec fn Survey.sums_up(self, forms: [Game]) -> Bool {
   opaque
 
   every scale: Scale {
@@ -62,17 +66,17 @@ spec fn Estimate.sums_up(self, forms: [Game]) -> Bool {
   }
 }
 
-spec fn Estimate.sums_up_on(self, scale: Scale, forms: [Game]) -> Bool {
+spec fn Survey.sums_up_on(self, scale: Scale, forms: [Game]) -> Bool {
   opaque
 
   scale.are_exact(forms)
     and @mean.is_count(scale, scale.total_mean(forms))
     and @mean.units(scale) % 2 == 0
-    and @margin.units(scale) % 2 == 0
+    and @highest_temperature.units(scale) % 2 == 0
     and match @most_urgent {
       some(region) => is_most_urgent(scale, forms, region)
-        and @margin.is_count(scale, scale.temperature(forms[region]))
-      none => @margin.is_count(scale, 0)
+        and @highest_temperature.is_count(scale, scale.temperature(forms[region]))
+      none => @highest_temperature.is_count(scale, 0)
         and every form in forms { scale.as_number(form) is not none }
     }
 }
@@ -86,13 +90,14 @@ spec fn is_most_urgent(scale: Scale, forms: [Game], region: Int) -> Bool {
   }
 }
 
-proof fn Estimate.never_misleads(self, scale: Scale, forms: [Game]) {
+proof fn Survey.highest_is_safe(self, scale: Scale, forms: [Game]) {
   require @sums_up(forms), every form in forms { scale.resolves(form) }
-  claim @sums_up_on(scale, forms) and @brackets(scale, board(forms))
+  claim @sums_up_on(scale, forms)
+    and @with_margin(@highest_temperature).brackets(scale, board(forms))
 
   prove @sums_up_on(scale, forms)
 
   if @most_urgent is some(region) { scale.temperature_decides(forms[region], 0) }
-  scale.stop_is_near_mean(:left, forms, @margin.units(scale))
-  scale.stop_is_near_mean(:right, forms, @margin.units(scale))
+  scale.stop_is_near_mean(:left, forms, @highest_temperature.units(scale))
+  scale.stop_is_near_mean(:right, forms, @highest_temperature.units(scale))
 }

@@ -5,59 +5,61 @@ part of game_values
 const largest_board = 10_000
 
 // The highest temperature that's left over from the pairs, unless that would mislead.
-fn Table.margin(edit self, values: [Value], rough: Estimate) -> Dyadic {
+fn Table.margin(edit self, values: [Value], survey: Survey) -> Dyadic {
   spec forms = (old self).games_of(values)
-  proved require @has_all(values), rough.sums_up(forms)
+  proved require @has_all(values), survey.sums_up(forms)
   claim @extends(old self)
   claim every scale: Scale {
     if scale.digits > @extent() {
-      rough.can_narrow_to(result, scale, forms) and covers_left_overs(result, scale, forms)
+      survey.is_safe_margin(result, scale, forms) and covers_left_overs(result, scale, forms)
     }
   }
 
   left_over = @left_over(values)
-  safe = @safe_margin(values, rough, left_over)
+  safe = @safe_margin(values, survey, left_over)
   spec least = left_over
   margin = highest_of([left_over, safe])
   prove @games_of(values) == forms
   prove every scale: Scale {
     if scale.digits > @extent() {
-      rough.can_narrow_to(margin, scale, forms) and covers_left_overs(margin, scale, forms)
+      survey.is_safe_margin(margin, scale, forms) and covers_left_overs(margin, scale, forms)
     }
   } by {
     prove every form in forms { scale.resolves(form) }
-    rough.exceeds_left_over(least, scale, forms)
+    survey.exceeds_left_over(least, scale, forms)
   }
 
   margin
 }
 
 // A margin that doesn't mislead. It's narrowed until it's within `goal`, or as far as can be.
-fn Table.safe_margin(edit self, values: [Value], rough: Estimate, goal: Dyadic) -> Dyadic {
+fn Table.safe_margin(edit self, values: [Value], survey: Survey, goal: Dyadic) -> Dyadic {
   spec forms = (old self).games_of(values)
-  proved require @has_all(values), rough.sums_up(forms)
+  proved require @has_all(values), survey.sums_up(forms)
   claim @extends(old self)
   claim every scale: Scale {
-    if scale.digits > @extent() { rough.can_narrow_to(result, scale, forms) }
+    if scale.digits > @extent() { survey.is_safe_margin(result, scale, forms) }
   } by {
-    rough.never_misleads(scale, forms)
+    survey.highest_is_safe(scale, forms)
   }
 
-  if rough.margin.compare(goal) <= 0 { return rough.margin }
+  if survey.highest_temperature.compare(goal) <= 0 { return survey.highest_temperature }
 
   rest = @cancel_pairs(values)
   spec kept = @games_of(rest)
-  cautious = @rough_estimate(rest)
+  cautious = @survey(rest)
   ids = rest.map(value => value.id)
-  if cautious.margin.compare(goal) <= 0 or not @store.is_small(ids, largest_board) {
+  if cautious.highest_temperature.compare(goal) <= 0 or not @store.is_small(ids, largest_board) {
     prove @games_of(values) == forms and @games_of(rest) == kept
     prove every scale: Scale {
-      if scale.digits > @extent() { rough.can_narrow_to(cautious.margin, scale, forms) }
+      if scale.digits > @extent() {
+        survey.is_safe_margin(cautious.highest_temperature, scale, forms)
+      }
     } by {
-      rough.narrows_to_rest(cautious, scale, forms, kept)
+      survey.narrows_to_rest(cautious, scale, forms, kept)
     }
 
-    return cautious.margin
+    return cautious.highest_temperature
   }
 
   // Some pair doesn't cancel, and only the whole board can tell how much that matters.
@@ -66,12 +68,12 @@ fn Table.safe_margin(edit self, values: [Value], rough: Estimate, goal: Dyadic) 
   spec whole = @game(total)
   proof games.equal_through(whole, board(kept), board(forms))
   (left, right) = (@store.stop(total.id, :left), @store.stop(total.id, :right))
-  reach = highest_of([left.subtract(rough.mean), rough.mean.subtract(right)])
+  reach = highest_of([left.subtract(survey.mean), survey.mean.subtract(right)])
   prove @games_of(values) == forms and @game(total) == whole
   prove every scale: Scale {
-    if scale.digits > @extent() { rough.can_narrow_to(reach, scale, forms) }
+    if scale.digits > @extent() { survey.is_safe_margin(reach, scale, forms) }
   } by {
-    rough.never_misleads(scale, forms)
+    survey.highest_is_safe(scale, forms)
     store.stop_is_score(left, :left, whole, board(forms), scale)
     store.stop_is_score(right, :right, whole, board(forms), scale)
   }

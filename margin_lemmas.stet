@@ -78,28 +78,22 @@ proof fn highest_is_left_over(highest: Dyadic, unpaired: Set<Dyadic>, scale: Sca
   claim is_left_over(highest, scale, forms)
 }
 
-proof fn Estimate.exceeds_left_over(self, left_over: Dyadic, scale: Scale, forms: [Game]) {
+proof fn Survey.exceeds_left_over(self, left_over: Dyadic, scale: Scale, forms: [Game]) {
   require @sums_up(forms), is_left_over(left_over, scale, forms)
   require every form in forms { scale.resolves(form) }
-  claim left_over.units(scale) <= @margin.units(scale)
+  claim left_over.units(scale) <= @highest_temperature.units(scale)
 
-  @never_misleads(scale, forms)
+  @highest_is_safe(scale, forms)
 }
 
-proof fn Estimate.narrows_to_rest(
-  self,
-  cautious: Estimate,
-  scale: Scale,
-  forms: [Game],
-  rest: [Game],
-) {
+proof fn Survey.narrows_to_rest(self, cautious: Survey, scale: Scale, forms: [Game], rest: [Game]) {
   require @sums_up(forms), cautious.sums_up(rest), is_uncancelled_of(rest, forms)
   require every form in forms { scale.resolves(form) }
   require every form in rest { scale.resolves(form) }
-  claim @can_narrow_to(cautious.margin, scale, forms)
+  claim @is_safe_margin(cautious.highest_temperature, scale, forms)
 
-  @never_misleads(scale, forms)
-  cautious.never_misleads(scale, rest)
+  @highest_is_safe(scale, forms)
+  cautious.highest_is_safe(scale, rest)
   prove every number: Dyadic {
     if scale.resolves(number_game(number)) { scale.as_number(number_game(number)) is not none }
   } by {
@@ -107,7 +101,7 @@ proof fn Estimate.narrows_to_rest(
     scale.reads_back(number.units(scale))
   }
 
-  scale.same_total_mean(rest, forms, @margin.units(scale) + 1)
+  scale.same_total_mean(rest, forms, @highest_temperature.units(scale) + 1)
   scale.same_edge(:left, board(rest), board(forms))
   scale.same_edge(:right, board(rest), board(forms))
 }

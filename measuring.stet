@@ -93,10 +93,11 @@ pub fn Table.estimate(edit self, regions: [Region]) -> Estimate {
   }
 
   values = @values_of(regions)
-  var estimate = @rough_estimate(values)
-  spec (forms, rough) = (@games_of(values), estimate)
-  estimate.margin = @margin(values, estimate)
-  prove @narrows(estimate, rough, @games_of(values))
+  survey = @survey(values)
+  spec (forms, surveyed) = (@games_of(values), survey)
+  margin = @margin(values, survey)
+  estimate = Estimate { mean: survey.mean, margin, most_urgent: survey.most_urgent }
+  prove @follows_survey(estimate, surveyed, @games_of(values))
   proof boards.equal_boards(forms, given)
   prove every scale: Scale {
     if scale.digits > @extent() { estimate.brackets(scale, board(given)) }
@@ -107,31 +108,39 @@ pub fn Table.estimate(edit self, regions: [Region]) -> Estimate {
   estimate
 }
 
-// An estimate whose margin is the highest temperature, whether that's in a pair or not.
-fn Table.rough_estimate(edit self, values: [Value]) -> Estimate {
+// What's learned by measuring each region alone, with no regard to pairs.
+data Survey {
+  // The sum of the regions' means.
+  mean: Dyadic,
+  most_urgent: Size?,
+  // The most urgent region's temperature, or 0 if all the regions are numbers.
+  highest_temperature: Dyadic,
+}
+
+fn Table.survey(edit self, values: [Value]) -> Survey {
   proved require @has_all(values)
   spec forms = (old self).games_of(values)
   claim @extends(old self) and result.sums_up(forms)
 
   spec before = self
-  var estimate = Estimate.of_nothing()
+  var survey = Survey.of_nothing()
   for at, value in values {
-    invariant @extends(before) and estimate.sums_up(forms[..at])
+    invariant @extends(before) and survey.sums_up(forms[..at])
 
     (mean, temperature) = (@store.mean(value.id), @store.temperature(value.id))
-    estimate.add(at, mean, temperature, proof_only(forms[..at]), proof_only(forms[at]))
+    survey.add(at, mean, temperature, proof_only(forms[..at]), proof_only(forms[at]))
   }
 
-  estimate
+  survey
 }
 
-fn Estimate.of_nothing() -> Estimate {
+fn Survey.of_nothing() -> Survey {
   claim result.sums_up([])
 
-  Estimate { mean: Dyadic.from_int(0), margin: Dyadic.from_int(0), most_urgent: none }
+  Survey { mean: Dyadic.from_int(0), most_urgent: none, highest_temperature: Dyadic.from_int(0) }
 }
 
-fn Estimate.add(
+fn Survey.add(
   edit self,
   region: Size,
   mean: Dyadic,
@@ -144,8 +153,9 @@ fn Estimate.add(
   claim @sums_up(forms + [form])
 
   @mean = @mean.add(mean)
-  if temperature is some(margin) and (@most_urgent is none or margin.compare(@margin) > 0) {
-    @margin = margin
+  if temperature is some(found)
+      and (@most_urgent is none or found.compare(@highest_temperature) > 0) {
+    @highest_temperature = found
     @most_urgent = region
   }
 
@@ -153,6 +163,6 @@ fn Estimate.add(
     if (forms + [form]).all(each => scale.resolves(each)) { @sums_up_on(scale, forms + [form]) }
   } by {
     mean.has_spare_digits(scale)
-    if temperature is some(margin) { margin.has_spare_digits(scale) }
+    if temperature is some(found) { found.has_spare_digits(scale) }
   }
 }
