@@ -15,12 +15,17 @@ spec fn Table.follows_survey(self, estimate: Estimate, survey: Survey, forms: [G
   survey.sums_up(forms)
     and estimate.mean == survey.mean
     and estimate.most_urgent == survey.most_urgent
-    and every scale: Scale {
-      if scale.digits > @extent() {
-        survey.is_safe_margin(estimate.margin, scale, forms)
-          and covers_left_overs(estimate.margin, scale, forms)
-      }
-    }
+    and @is_margin_of(estimate.margin, survey, forms)
+}
+
+spec fn Table.is_margin_of(self, margin: Dyadic, survey: Survey, forms: [Game]) -> Bool {
+  every scale: Scale {
+    if scale.digits > @extent() { survey.allows_margin(margin, scale, forms) }
+  }
+}
+
+spec fn Survey.allows_margin(self, margin: Dyadic, scale: Scale, forms: [Game]) -> Bool {
+  @is_safe_margin(margin, scale, forms) and covers_left_overs(margin, scale, forms)
 }
 
 // Whether a margin is at most the highest temperature, and still wide enough for the stops.

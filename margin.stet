@@ -4,81 +4,34 @@ part of game_values
 // An estimate only adds up a board if the product of its regions' sizes is within this.
 const largest_board = 10_000
 
-// The highest temperature that's left over from the pairs, unless that would mislead.
+// Takes the steps of README.md's "How the margin is found", each only if those before it leave the
+// margin in doubt. A board's highest temperature is always a safe margin, but may be a wide one.
 fn Table.margin(edit self, values: [Value], survey: Survey) -> Dyadic {
   spec forms = (old self).games_of(values)
   proved require @has_all(values), survey.sums_up(forms)
-  claim @extends(old self)
-  claim every scale: Scale {
-    if scale.digits > @extent() {
-      survey.is_safe_margin(result, scale, forms) and covers_left_overs(result, scale, forms)
-    }
-  }
+  claim @extends(old self) and @is_margin_of(result, survey, forms)
 
+  // 1. Pair off the regions that have the same temperature.
   left_over = @left_over(values)
-  safe = @safe_margin(values, survey, left_over)
-  spec least = left_over
-  margin = highest_of([left_over, safe])
+  proof @margin_by_all_regions(values, survey, left_over)
+  if survey.highest_temperature.compare(left_over) <= 0 { return left_over }
+
+  // 2. Cross off the pairs that cancel.
+  uncancelled = @cancel_pairs(values)
+  spec kept = @games_of(uncancelled)
+  remaining = @survey(uncancelled)
+  prove @games_of(values) == forms and @games_of(uncancelled) == kept
+  proof @margin_by_uncancelled(values, survey, left_over, uncancelled, remaining)
+  if remaining.highest_temperature.compare(left_over) <= 0 { return left_over }
+
+  // 3. Be cautious if the regions that remain are too large to add up.
+  if not @is_small_enough_to_add(uncancelled) { return remaining.highest_temperature }
+
+  // 4. Add them up, and raise the margin just enough to reach the stops.
+  reach = @reach_of_stops(uncancelled, survey.mean)
   prove @games_of(values) == forms
-  prove every scale: Scale {
-    if scale.digits > @extent() {
-      survey.is_safe_margin(margin, scale, forms) and covers_left_overs(margin, scale, forms)
-    }
-  } by {
-    prove every form in forms { scale.resolves(form) }
-    survey.exceeds_left_over(least, scale, forms)
-  }
-
-  margin
-}
-
-// A margin that doesn't mislead. It's narrowed until it's within `goal`, or as far as can be.
-fn Table.safe_margin(edit self, values: [Value], survey: Survey, goal: Dyadic) -> Dyadic {
-  spec forms = (old self).games_of(values)
-  proved require @has_all(values), survey.sums_up(forms)
-  claim @extends(old self)
-  claim every scale: Scale {
-    if scale.digits > @extent() { survey.is_safe_margin(result, scale, forms) }
-  } by {
-    survey.highest_is_safe(scale, forms)
-  }
-
-  if survey.highest_temperature.compare(goal) <= 0 { return survey.highest_temperature }
-
-  rest = @cancel_pairs(values)
-  spec kept = @games_of(rest)
-  cautious = @survey(rest)
-  ids = rest.map(value => value.id)
-  if cautious.highest_temperature.compare(goal) <= 0 or not @store.is_small(ids, largest_board) {
-    prove @games_of(values) == forms and @games_of(rest) == kept
-    prove every scale: Scale {
-      if scale.digits > @extent() {
-        survey.is_safe_margin(cautious.highest_temperature, scale, forms)
-      }
-    } by {
-      survey.narrows_to_rest(cautious, scale, forms, kept)
-    }
-
-    return cautious.highest_temperature
-  }
-
-  // Some pair doesn't cancel, and only the whole board can tell how much that matters.
-  prove @games_of(rest) == kept
-  total = @sum(rest)
-  spec whole = @game(total)
-  proof games.equal_through(whole, board(kept), board(forms))
-  (left, right) = (@store.stop(total.id, :left), @store.stop(total.id, :right))
-  reach = highest_of([left.subtract(survey.mean), survey.mean.subtract(right)])
-  prove @games_of(values) == forms and @game(total) == whole
-  prove every scale: Scale {
-    if scale.digits > @extent() { survey.is_safe_margin(reach, scale, forms) }
-  } by {
-    survey.highest_is_safe(scale, forms)
-    store.stop_is_score(left, :left, whole, board(forms), scale)
-    store.stop_is_score(right, :right, whole, board(forms), scale)
-  }
-
-  reach
+  proof @margin_by_stops(values, survey, left_over, board(kept), reach)
+  if reach.compare(left_over) <= 0 { left_over } else { reach }
 }
 
 // The highest temperature that an odd number of the regions have, or 0 if there's none.
@@ -112,6 +65,35 @@ fn Table.left_over(edit self, values: [Value]) -> Dyadic {
   }
 
   highest
+}
+
+fn Table.is_small_enough_to_add(self, values: [Value]) -> Bool {
+  @store.is_small(values.map(value => value.id), largest_board)
+}
+
+// How far the board's further stop is from its mean.
+fn Table.reach_of_stops(edit self, uncancelled: [Value], mean: Dyadic) -> Dyadic {
+  spec whole = board((old self).games_of(uncancelled))
+  claim @extends(old self)
+  claim every scale: Scale {
+    if scale.digits > @extent() { is_reach(result, scale, mean, whole) }
+  }
+
+  // `sum_in_order` would give the same value, as it does in `winning_move`. The only pair that
+  // `sum` can still find is a region that's a number, with the number that stands for the other
+  // pairs. Joining those can save a copy of the total, since adding a number to a form copies it.
+  total = @sum(uncancelled)
+  spec worth = @game(total)
+  (left, right) = (@store.stop(total.id, :left), @store.stop(total.id, :right))
+  reach = highest_of([left.subtract(mean), mean.subtract(right)])
+  prove every scale: Scale {
+    if scale.digits > @extent() { is_reach(reach, scale, mean, whole) }
+  } by {
+    store.stop_is_score(left, :left, worth, whole, scale)
+    store.stop_is_score(right, :right, worth, whole, scale)
+  }
+
+  reach
 }
 
 // The highest of these amounts and 0.

@@ -86,14 +86,20 @@ proof fn Survey.exceeds_left_over(self, left_over: Dyadic, scale: Scale, forms: 
   @highest_is_safe(scale, forms)
 }
 
-proof fn Survey.narrows_to_rest(self, cautious: Survey, scale: Scale, forms: [Game], rest: [Game]) {
-  require @sums_up(forms), cautious.sums_up(rest), is_uncancelled_of(rest, forms)
+proof fn Survey.highest_uncancelled_is_safe(
+  self,
+  remaining: Survey,
+  scale: Scale,
+  forms: [Game],
+  uncancelled: [Game],
+) {
+  require @sums_up(forms), remaining.sums_up(uncancelled), is_uncancelled_of(uncancelled, forms)
   require every form in forms { scale.resolves(form) }
-  require every form in rest { scale.resolves(form) }
-  claim @is_safe_margin(cautious.highest_temperature, scale, forms)
+  require every form in uncancelled { scale.resolves(form) }
+  claim @is_safe_margin(remaining.highest_temperature, scale, forms)
 
   @highest_is_safe(scale, forms)
-  cautious.highest_is_safe(scale, rest)
+  remaining.highest_is_safe(scale, uncancelled)
   prove every number: Dyadic {
     if scale.resolves(number_game(number)) { scale.as_number(number_game(number)) is not none }
   } by {
@@ -101,7 +107,95 @@ proof fn Survey.narrows_to_rest(self, cautious: Survey, scale: Scale, forms: [Ga
     scale.reads_back(number.units(scale))
   }
 
-  scale.same_total_mean(rest, forms, @highest_temperature.units(scale) + 1)
-  scale.same_edge(:left, board(rest), board(forms))
-  scale.same_edge(:right, board(rest), board(forms))
+  scale.same_total_mean(uncancelled, forms, @highest_temperature.units(scale) + 1)
+  scale.same_edge(:left, board(uncancelled), board(forms))
+  scale.same_edge(:right, board(uncancelled), board(forms))
+}
+
+// Whether this is how far the board's further stop is from the mean.
+spec fn is_reach(reach: Dyadic, scale: Scale, mean: Dyadic, whole: Game) -> Bool {
+  above = scale.score(:left, whole) - mean.units(scale)
+  below = mean.units(scale) - scale.score(:right, whole)
+  not mean.fits(scale) or reach.is_count(scale, max(0, max(above, below)))
+}
+
+// What each step of `Table.margin` starts from.
+spec fn Table.is_paired_off(self, values: [Value], survey: Survey, left_over: Dyadic) -> Bool {
+  forms = @games_of(values)
+  @has_all(values) and survey.sums_up(forms) and every scale: Scale {
+    if forms.all(form => scale.resolves(form)) { is_left_over(left_over, scale, forms) }
+  }
+}
+
+// Each step finds a safe margin, and then the higher of that and what's left over will do.
+spec fn Survey.allows_higher(self, a: Dyadic, b: Dyadic, scale: Scale, forms: [Game]) -> Bool {
+  higher = if b.units(scale) <= a.units(scale) { a } else { b }
+  a.fits(scale) and b.fits(scale) and @allows_margin(higher, scale, forms)
+}
+
+// Step 1.
+proof fn Table.margin_by_all_regions(self, values: [Value], survey: Survey, left_over: Dyadic) {
+  require @is_paired_off(values, survey, left_over)
+
+  spec forms = @games_of(values)
+  claim every scale: Scale {
+    if scale.digits > @extent() {
+      survey.allows_higher(left_over, survey.highest_temperature, scale, forms)
+    }
+  } by {
+    survey.highest_is_safe(scale, forms)
+    survey.exceeds_left_over(left_over, scale, forms)
+  }
+}
+
+// Steps 2 and 3.
+proof fn Table.margin_by_uncancelled(
+  self,
+  values: [Value],
+  survey: Survey,
+  left_over: Dyadic,
+  uncancelled: [Value],
+  remaining: Survey,
+) {
+  spec forms = @games_of(values)
+  spec kept = @games_of(uncancelled)
+
+  require @is_paired_off(values, survey, left_over)
+  require @has_all(uncancelled), is_uncancelled_of(kept, forms), remaining.sums_up(kept)
+
+  claim every scale: Scale {
+    if scale.digits > @extent() {
+      survey.allows_higher(left_over, remaining.highest_temperature, scale, forms)
+    }
+  } by {
+    survey.highest_uncancelled_is_safe(remaining, scale, forms, kept)
+    survey.exceeds_left_over(left_over, scale, forms)
+  }
+}
+
+// Step 4.
+proof fn Table.margin_by_stops(
+  self,
+  values: [Value],
+  survey: Survey,
+  left_over: Dyadic,
+  whole: Game,
+  reach: Dyadic,
+) {
+  spec forms = @games_of(values)
+
+  require @is_paired_off(values, survey, left_over)
+  require equal(whole, board(forms))
+  require every scale: Scale {
+    if scale.digits > @extent() { is_reach(reach, scale, survey.mean, whole) }
+  }
+
+  claim every scale: Scale {
+    if scale.digits > @extent() { survey.allows_higher(left_over, reach, scale, forms) }
+  } by {
+    survey.highest_is_safe(scale, forms)
+    survey.exceeds_left_over(left_over, scale, forms)
+    scale.same_edge(:left, whole, board(forms))
+    scale.same_edge(:right, whole, board(forms))
+  }
 }
