@@ -46,7 +46,7 @@ fn Store.hash_for(self, player: Player, id: Id, form: Form) -> u64 {
     for move in form.moves(mover) {
       gain = @stored_stop(move, player).subtract(@stored_stop(id, player)).toward(player)
       reached = if player is :left { @outlines[move].shape } else { @outlines[move].mirror }
-      hash = hash +% stamp.of_words(reached, [u64(side)].list() + stamp.words_of_number(gain))
+      hash = hash +% hashing.of_words(reached, [u64(side)].list() + hashing.words_of_number(gain))
     }
   }
 

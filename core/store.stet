@@ -10,6 +10,7 @@ part writing
 part stop_lemmas, stops, outlines, thermograph_lemmas, thermographs, cooling_lemmas, cooling
 
 import ./dyadic { Dyadic }
+import ./hashing
 import ./player { Player }
 import ./simple { HeapSize, Simple }
 import ./stamp
