@@ -188,7 +188,7 @@ fn Table.region_of(edit self, value: Value) -> Region {
 fn work_to_check_margin(take table: Table, regions: [Region]) -> Int {
   uncancelled = table.crossed_off_board(regions).uncancelled
   work = table.work()
-  if table.store.is_small(uncancelled.map(value => value.id), 10_000) {
+  if table.store.is_size_product_within(uncancelled.map(value => value.id), 10_000) {
     _ = table.sum_in_order(uncancelled)
   }
 

@@ -68,7 +68,7 @@ fn Table.left_over(edit self, values: [Value]) -> Dyadic {
 }
 
 fn Table.is_small_enough_to_add(self, values: [Value]) -> Bool {
-  @store.is_small(values.map(value => value.id), largest_board)
+  @store.is_size_product_within(values.map(value => value.id), largest_board)
 }
 
 // How far the board's further stop is from its mean.

@@ -33,7 +33,9 @@ fn Table.cancel_pairs(edit self, values: [Value]) -> List<Value> {
 
   if values.size < 2 { return values }
 
-  zero = @zero()
+  // Removing a region from `kept` would shift the places in `unpaired`. So it's overwritten with
+  // zero, which adds nothing to a board. All zeros are dropped at the end, even those listed.
+  crossed_off = @zero()
   var kept = List<Value>(), settled = Dyadic.from_int(0)
 
   // For each shape, where the regions that have it are kept.
@@ -42,7 +44,7 @@ fn Table.cancel_pairs(edit self, values: [Value]) -> List<Value> {
   proof games.zero_adds_nothing(Game {})
   proof games.reflexive(Game {})
   for at, value in values {
-    invariant @extends(before) and every each in kept { each == zero or values.has(each) }
+    invariant @extends(before) and every each in kept { each == crossed_off or values.has(each) }
     invariant pairing.account_for(before.games_of(kept), number_game(settled), forms[..at])
 
     spec (earlier, so_far) = (before.games_of(kept), settled)
@@ -50,7 +52,7 @@ fn Table.cancel_pairs(edit self, values: [Value]) -> List<Value> {
     outline = @store.outline(value.id)
     if edit unpaired.get(outline.mirror) is some(places)
         and @take_partner(value, kept, edit places) is some((partner, pair)) {
-      kept[partner] = zero
+      kept[partner] = crossed_off
       settled = settled.add(pair)
       proof {
         prove before.games_of(kept) == earlier.with_item_at(partner, Game {})
@@ -78,8 +80,8 @@ fn Table.cancel_pairs(edit self, values: [Value]) -> List<Value> {
   prove before.has_all(kept)
     and @games_of(kept) == before.games_of(kept)
     and @games_of(values) == forms
-  proof @leaves_uncancelled(values, kept, set_aside, number, zero)
-  (kept + [number]).filter(value => value != zero)
+  proof @leaves_uncancelled(values, kept, set_aside, number, crossed_off)
+  (kept + [number]).filter(value => value != crossed_off)
 }
 
 // Removes the place of a region that cancels `value`, and returns it with the number that the two
@@ -100,6 +102,10 @@ fn Table.take_partner(
 
   for at in reverse 0..places.size {
     other = kept[places[at]]
+
+    // If the two add up to a number, `other` is that number minus `value`. Negating swaps the
+    // players, so its Left stop is the number minus `value`'s Right stop. That leaves one number to
+    // try, and the subtraction checks it exactly.
     pair = @store.stop(other.id, :left).add(@store.stop(value.id, :right))
     needed = @subtract(@number(pair), value)
     proof games.reflexive(negative(@game(value)))

@@ -42,7 +42,7 @@ pub fn Table.winning_move(edit self, regions: [Region], player: Player) -> Move?
   prove @game(total) == worth
   if @is_as_good(player.opponent(), total, zero) { return none }
 
-  cost = uncancelled.sum(value => @store.size_of(value.id))
+  cost = uncancelled.sum(value => @store.cost_to_add(value.id))
   summed = SummedBoard { uncancelled, total, cost }
 
   // The moves come from the regions, since a standard form's may not be legal on the board.
@@ -110,7 +110,7 @@ fn Table.needed_in(edit self, value: Value, summed: SummedBoard) -> Value {
   // One subtraction is the quick way among many small regions. But it plays the region against its
   // own copy in the total, which for a large one costs far more than adding up the others again.
   // Large means over a quarter of the board's cost, so at most three uncancelled regions are.
-  if 4 * @store.size_of(value.id) <= cost or 4 * @store.size_of(total.id) <= cost {
+  if 4 * @store.cost_to_add(value.id) <= cost or 4 * @store.cost_to_add(total.id) <= cost {
     needed = @subtract(value, total)
     proof games.reflexive(negative(@game(total)))
     proof games.undoes(@game(value), @game(total), negative(@game(total)), @game(needed))

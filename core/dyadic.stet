@@ -214,13 +214,13 @@ fn Dyadic.simplest_above(self, limit: Dyadic?) -> Dyadic {
   high = limit else return @next_above(0)
   gap = high.subtract(self)
 
-  // Numbers with this many digits are further apart than the bounds, and those with one more
-  // aren't. So one of them is between the bounds, unless those are neighbors, as a fraction's own
-  // moves are.
-  few = gap.exponent - gap.numerator.magnitude.bit_length()
-  are_neighbors = few + 1 == max(@exponent, high.exponent)
+  // The most binary digits after the point at which numbers are further apart than the bounds. It's
+  // negative for a gap of 1 or more. A number with that many digits or one more is between the
+  // bounds, unless those are neighbors, as a fraction's own moves are.
+  coarse_digits = gap.exponent - gap.numerator.magnitude.bit_length()
+  are_neighbors = coarse_digits + 1 == max(@exponent, high.exponent)
   if not are_neighbors {
-    for digits in [few, few + 1] {
+    for digits in [coarse_digits, coarse_digits + 1] {
       next = @next_above(max(digits, 0))
       if next.compare(high) < 0 { return next }
     }

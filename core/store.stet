@@ -118,30 +118,33 @@ pub fn Store.moves(edit self, id: Id, player: Player) -> List<Id> {
   }
 }
 
-// Roughly how many positions a sum has to play out in this game. It's only a guide to cost.
-pub fn Store.size_of(self, id: Id) -> i128 {
-  var size: i128 = 0, seen = Set<Id>(), waiting = [id].list()
+// Roughly how many positions a sum has to play out in this game. Sums are remembered, so a position
+// counts once however many ways lead to it, and a heap counts once more for each smaller heap.
+pub fn Store.cost_to_add(self, id: Id) -> i128 {
+  var cost: i128 = 0, seen = Set<Id>(), waiting = [id].list()
   while waiting.pop() is some(next) {
     if seen.has(next) { continue }
     seen.add(next)
-    size += 1
+    cost += 1
     match @nodes[next] {
-      :simple(simple) => size += simple.heap
+      :simple(simple) => cost += simple.heap
       :form(form) => waiting += form.left + form.right
     }
   }
 
-  size
+  cost
 }
 
-// Whether the product of these games' sizes is within a limit. A size here counts every position in
-// the tree of moves, as far as the numbers, so that it also bounds the cost of heaps.
-pub fn Store.is_small(self, ids: [Id], limit: u32) -> Bool {
+// Whether the product of these games' sizes is within a limit. A size is as README.md defines it:
+// the number of positions in the tree of moves, as far as the numbers, with every repeat counted.
+pub fn Store.is_size_product_within(self, ids: [Id], limit: u32) -> Bool {
   var room = Int(limit)
   for id in ids {
     var size = 0, waiting = [id].list()
     while waiting.pop() is some(next) {
       match @nodes[next] {
+        // A heap has the tree of the next smaller heap, and a move to that heap for each player. So
+        // each counter triples the size, which is 1 for a plain number.
         :simple(simple) => size += Int(3).checked_pow(simple.heap) else return false
         :form(form) => {
           size += 1
