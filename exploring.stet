@@ -160,6 +160,5 @@ fn Table.value_after<Position: Key + Owned>(
   each_part = parts.map(part => values[part])
   spec given = @games_of(each_part)
   proof boards.equal_boards(given, chart.trees_of(parts))
-  sum = @sum(each_part)
-  sum
+  @sum(each_part)
 }

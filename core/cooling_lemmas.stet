@@ -138,6 +138,6 @@ proof fn cools_to_mean(number: Dyadic, mean: Dyadic, game: Game, tax: Dyadic, sh
     }
   } by {
     scale.numbers_add(mean.units(scale), shift.units(scale))
-    number.is_on_scale(scale)
+    number.is_number_on(scale)
   }
 }

@@ -334,20 +334,13 @@ pub proof fn Dyadic.keeps_sign(self, scale: Scale) {
   claim (@units(scale) < 0) == (@numerator.value() < 0)
 }
 
-internal proof fn Dyadic.is_on_scale(self, scale: Scale) {
-  require @fits(scale)
-  claim @name().game() == scale.number(@units(scale))
-
-  numbers.rescaled(@name(), scale.digits)
-}
-
 pub proof fn Dyadic.is_number_on(self, scale: Scale) {
   spec game = numbers.number(@numerator.value(), @exponent)
   claim if scale.resolves(game) { @fits(scale) }
   claim if @fits(scale) { game == scale.number(@units(scale)) }
 
   numbers.digits_are_few(@name())
-  if @fits(scale) { @is_on_scale(scale) }
+  if @fits(scale) { numbers.rescaled(@name(), scale.digits) }
 }
 
 pub proof fn Dyadic.is_told_by_units(self, other: Dyadic, scale: Scale) {

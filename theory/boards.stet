@@ -212,26 +212,6 @@ pub proof fn equal_boards(a: [Game], b: [Game]) {
   }
 }
 
-// The order of the regions doesn't matter.
-pub proof fn reorders(a: [Game], b: [Game]) {
-  require is_permutation(a, b)
-  decreases a.size
-  claim equal(board(a), board(b))
-
-  games.reflexive(Game {})
-  last = a.last() else return
-  front = a[..a.size - 1]
-  at = b.find(last) else 0
-  others = b.without(at)
-
-  reorders(front, others)
-  splits(b, at, last)
-  prove b.with_item_at(at, last) == b
-  games.equal_sums(board(front), last, board(others), last)
-  games.commutes(board(others), last)
-  games.equal_through(board(a), plus(board(others), last), plus(last, board(others)))
-}
-
 pub proof fn one_region(game: Game) {
   claim board([game]) == game
 

@@ -63,11 +63,7 @@ proof fn one_side(player: Player, game: Game, other: Game, reached: [Game], targ
       and not numbers.is_simple(other)
       and any_as_good(player, beside(player, other, game), target))
 
-  if are_equal(reached, beside(player, game, other)) {} else if any_as_good(
-    player,
-    beside(player, game, other),
-    target,
-  ) {
+  if can_reach and not are_equal(reached, beside(player, game, other)) {
     prove every name: Name {
       if name.heap == 0 and game == name.game() {
         numbers.is_simple(game) and any_as_good(player, beside(player, other, game), target)

@@ -22,11 +22,6 @@ pub spec fn after_move(player: Player, n: Int, exponent: Int) -> Int {
   n - toward(player, loss(player, n, exponent))
 }
 
-pub proof fn doubled(n: Int, exponent: Int) {
-  require exponent >= 0
-  claim number(2 * n, exponent + 1) == number(n, exponent)
-}
-
 pub proof fn moves_of_number(player: Player, n: Int, exponent: Int) {
   require exponent >= 0
   decreases exponent

@@ -30,11 +30,6 @@ pub proof fn match_in_sum(player: Player, a: Game, b: Game, target: Game) {
   moves_of_sum(player, a, b)
 }
 
-pub proof fn any_in_either(player: Player, first: [Game], second: [Game], target: Game) {
-  claim any_as_good(player, first + second, target)
-    == (any_as_good(player, first, target) or any_as_good(player, second, target))
-}
-
 // Two sums are compared by the moves in their four parts.
 proof fn order_of_sums(player: Player, a: Game, b: Game, c: Game, d: Game) {
   spec has_answer = can_match_in_sum(player.opponent(), a, b, plus(c, d))
