@@ -3,6 +3,7 @@
 import big
 import random
 import ./tests/measures_model as model
+import ./test/support/making { fraction, region_of, switch }
 
 fn Table.work(self) -> Int { store.work(@store) }
 
@@ -111,7 +112,7 @@ fn Table.simple_moves(
 ) -> List<Value> {
   var moves = List.filled_by(count, size => @add(@number(best), @heap(size)))
   for _ in 0..rng.below(4) {
-    number = @number(best.subtract(model.eighths(player.sign() * rng.below(3))))
+    number = @number(best.subtract(fraction(player.sign() * rng.below(3), 8)))
     moves.push(@add(number, @heap(rng.below(12))))
   }
 
@@ -180,10 +181,6 @@ test "adding a star to a run of threats costs a few steps for each" (seed: u64) 
   expect table.work() <= work + 30 * depth
 }
 
-fn Table.region_of(edit self, value: Value) -> Region {
-  Region { left: @options(value, :left), right: @options(value, :right) }
-}
-
 // README.md has the regions that don't cancel added up, if they're small enough.
 fn work_to_check_margin(take table: Table, regions: [Region]) -> Int {
   uncancelled = table.crossed_off_board(regions).uncancelled
@@ -198,12 +195,12 @@ fn work_to_check_margin(take table: Table, regions: [Region]) -> Int {
 test "an estimate costs about as much as making its board, whatever is paired" (seed: u64) {
   var table = Table.new(), rng = random.new(seed)
   nested = table.nested_threats(edit rng, table.heap(rng.below(20)), rng.below(100))
-  urgent = Region { left: [table.integer(1000)], right: [table.integer(-1000)] }
+  urgent = switch(edit table, 1000, -1000)
   var regions = nested + [urgent, urgent]
   for region in nested {
     match rng.below(4) {
       0 => regions.push(region)
-      1 => regions.push(table.region_of(table.negate(table.total([region]))))
+      1 => regions.push(region_of(edit table, table.negate(table.total([region]))))
       else => {}
     }
   }
@@ -226,7 +223,7 @@ test "a region's partner is found even if another has the same hash" {
 fn Table.with_pairs(edit self, edit rng: random.Rng, take regions: List<Region>) -> List<Region> {
   for _ in 0..rng.below(7) {
     region = model.random_region(edit self, edit rng, 3)
-    for added in [region, @region_of(@negate(@total([region])))] {
+    for added in [region, region_of(edit self, @negate(@total([region])))] {
       regions.insert(rng.below(regions.size + 1), added)
     }
   }
@@ -248,11 +245,11 @@ test "regions and their negatives aren't added up, wherever they're listed" (see
 
 test "a move among regions and their negatives costs no more than in each pair alone" (seed: u64) {
   var table = Table.new(), rng = random.new(seed)
-  star = table.region_of(table.heap(1))
+  star = region_of(edit table, table.heap(1))
   regions = table.with_pairs(edit rng, [star])
   var alone = copy table
   for region in regions {
-    pair = [region, alone.region_of(alone.negate(alone.total([region]))), star]
+    pair = [region, region_of(edit alone, alone.negate(alone.total([region]))), star]
     for player in Player.all { _ = alone.best_move(pair, player) }
   }
 
@@ -267,7 +264,7 @@ test "a move among regions and their negatives costs no more than in each pair a
 test "pairs don't make a long region play against its own copy" {
   var table = Table.new(), rng = random.new(1)
   var regions = [table.run_of_threats(edit rng, 100)].list()
-  regions += List.filled(400, Region { left: [table.integer(1)], right: [table.integer(-1)] })
+  regions += List.filled(400, switch(edit table, 1, -1))
   work = table.work()
   for player in Player.all { _ = table.winning_move(regions, player) }
   expect table.work() <= 2 * work

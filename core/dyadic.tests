@@ -1,11 +1,8 @@
 import random
-
-fn over(numerator: Int, denominator: Int) -> Dyadic {
-  Dyadic.fraction(numerator, denominator) else panic("the tests only use powers of two")
-}
+import ../test/support/making { fraction }
 
 test "a fraction is shown in lowest terms" {
-  expect "{over(6, 16)} {over(-4, 8)} {over(8, 4)} {over(0, 64)}" == "3/8 -1/2 2 0"
+  expect "{fraction(6, 16)} {fraction(-4, 8)} {fraction(8, 4)} {fraction(0, 64)}" == "3/8 -1/2 2 0"
 }
 
 test "only a power of two can be a denominator" {
@@ -13,9 +10,9 @@ test "only a power of two can be a denominator" {
 }
 
 test "arithmetic agrees with counting in 64ths" (a: i16, b: i16) {
-  expect over(a, 64).add(over(b, 64)) == over(Int(a) + b, 64)
-  expect over(a, 64).negate() == over(-Int(a), 64)
-  expect over(a, 64).compare(over(b, 64)) == (Int(a) - b).sign()
+  expect fraction(a, 64).add(fraction(b, 64)) == fraction(Int(a) + b, 64)
+  expect fraction(a, 64).negate() == fraction(-Int(a), 64)
+  expect fraction(a, 64).compare(fraction(b, 64)) == (Int(a) - b).sign()
 }
 
 test "numbers outgrow an Int" {
@@ -25,25 +22,29 @@ test "numbers outgrow an Int" {
 }
 
 test "a number's moves lead to simpler numbers" {
-  expect over(3, 8).move_for(:left) == over(1, 4) and over(3, 8).move_for(:right) == over(1, 2)
-  expect over(2, 1).move_for(:left) == over(1, 1) and over(2, 1).move_for(:right) is none
-  expect over(-2, 1).move_for(:left) is none and over(-2, 1).move_for(:right) == over(-1, 1)
-  expect over(0, 1).move_for(each(Player.all)) is none
+  expect fraction(3, 8).move_for(:left) == fraction(1, 4)
+    and fraction(3, 8).move_for(:right) == fraction(1, 2)
+  expect fraction(2, 1).move_for(:left) == fraction(1, 1)
+    and fraction(2, 1).move_for(:right) is none
+  expect fraction(-2, 1).move_for(:left) is none
+    and fraction(-2, 1).move_for(:right) == fraction(-1, 1)
+  expect fraction(0, 1).move_for(each(Player.all)) is none
 }
 
 test "a number is known by its moves" (n: i16) {
-  number = over(n, each(1, 16))
+  number = fraction(n, each(1, 16))
   expect Dyadic.simplest_between(number.move_for(:left), number.move_for(:right)) == number
 }
 
 test "the simplest number between two has the smallest denominator, and then is nearest to zero" {
-  by_simplicity = List.filled_by(129, i => i - 64).sorted_by(n => (over(n, 16).exponent, n.abs()))
+  by_simplicity =
+    List.filled_by(129, i => i - 64).sorted_by(n => (fraction(n, 16).exponent, n.abs()))
   bounds = List.filled_by(50, i => if i < 49 { 2 * (i - 24) } else { none })
   for low in bounds {
     for high in bounds {
       simplest = by_simplicity.first_where(n => (low else -99) < n < (high else 99)) else continue
-      expect Dyadic.simplest_between(low.map(n => over(n, 16)), high.map(n => over(n, 16)))
-        == over(simplest, 16)
+      expect Dyadic.simplest_between(low.map(n => fraction(n, 16)), high.map(n => fraction(n, 16)))
+        == fraction(simplest, 16)
     }
   }
 }

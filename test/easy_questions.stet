@@ -2,6 +2,7 @@
 import big
 import game_values { BestMove, Dyadic, Estimate, Move, Player, Region, Table, Value }
 import random
+import ./support/making { fraction, switch }
 
 fn confirm(is_right: Bool, what: Str) {
   if not is_right { panic("wrong: {what}") }
@@ -59,8 +60,6 @@ fn heaps_with_uneven_moves() {
   confirm(stalk == "1*999", "a stalk with a blue edge")
 }
 
-fn halves(count: Int) -> Dyadic { Dyadic.fraction(count, 2) else panic("2 is a power of two") }
-
 // The players take turns to threaten, and each threat is greater than the one inside it.
 fn zigzag(edit table: Table, depth: Int) -> Value {
   var value = table.zero()
@@ -79,18 +78,14 @@ fn sums_with_a_deep_form() {
   for (count, heap) in [(1, 0), (200_000, 0), (-200_000, 0), (0, 1)] {
     var table = Table.new()
     form = zigzag(edit table, 100_000)
-    added = table.add(table.number(halves(count)), table.heap(heap))
+    added = table.add(table.number(fraction(count, 2)), table.heap(heap))
     what = "a deep form plus {table.text(added)}"
     sum = in_time(5s, what, () => table.add(form, added))
-    confirm(table.mean(sum) == halves(100_000 + count), "the mean of {what}")
+    confirm(table.mean(sum) == fraction(100_000 + count, 2), "the mean of {what}")
     confirm(table.temperature(sum) == Dyadic.from_int(100_000), "the temperature of {what}")
-    confirm(table.stop(sum, :left) == halves(300_000 + count), "Left's stop of {what}")
-    confirm(table.stop(sum, :right) == halves(count), "Right's stop of {what}")
+    confirm(table.stop(sum, :left) == fraction(300_000 + count, 2), "Left's stop of {what}")
+    confirm(table.stop(sum, :right) == fraction(count, 2), "Right's stop of {what}")
   }
-}
-
-fn switch(edit table: Table, left: Int, right: Int) -> Region {
-  Region { left: [table.integer(left)], right: [table.integer(right)] }
 }
 
 fn estimate_beside_a_pair(edit table: Table, regions: [Region]) -> Estimate {
@@ -102,7 +97,7 @@ fn regions_over_a_large_heap() {
   var table = Table.new()
   low = table.value_of([table.zero()], [table.heap(1000)])
   regions = List.filled_by(998, i => Region { left: [table.integer(i + 1)], right: [low] })
-  expected = Estimate { mean: halves(498_501), margin: Dyadic.from_int(499), most_urgent: 998 }
+  expected = Estimate { mean: fraction(498_501, 2), margin: Dyadic.from_int(499), most_urgent: 998 }
   confirm(estimate_beside_a_pair(edit table, regions) == expected, "regions over a large heap")
 }
 

@@ -1,5 +1,6 @@
 // Runs the largest games that README.md says will work, on a real stack.
 import game_values { Dyadic, Move, Player, Region, Table }
+import ./support/making { fraction, region_of, switch }
 
 fn confirm(is_right: Bool, what: Str) {
   if not is_right { panic("wrong: {what}") }
@@ -58,7 +59,7 @@ fn a_deep_urgent_form() {
   confirm(table.mean(value) == Dyadic.from_int(mean), "an urgent form's mean")
   confirm(table.temperature(value) == Dyadic.from_int(depth), "an urgent form's temperature")
 
-  half = Dyadic.fraction(1, 2) else panic("2 is a power of two")
+  half = fraction(1, 2)
   for amount in [Dyadic.from_int(1), half] {
     cooled = table.cool(value, amount)
     expected = Dyadic.from_int(depth).subtract(amount)
@@ -70,10 +71,7 @@ fn a_deep_urgent_form() {
 
   // The form cancels its negative, but not itself.
   for (partner, margin) in [(table.negate(value), 0), (value, depth)] {
-    regions = [value, partner].map(form => {
-      Region { left: table.options(form, :left), right: table.options(form, :right) }
-    })
-
+    regions = [value, partner].map(form => region_of(edit table, form))
     confirm(table.estimate(regions).margin == Dyadic.from_int(margin), "a pair of urgent forms")
   }
 
@@ -92,23 +90,18 @@ fn a_thousand_regions() {
   start = Clock.monotonic()
   estimate = table.estimate(regions)
   confirm(Clock.monotonic() - start < 1s, "the time to estimate a thousand regions")
-  confirm(estimate.mean == Dyadic.fraction(7985, 4), "the mean of a thousand regions")
+  confirm(estimate.mean == fraction(7985, 4), "the mean of a thousand regions")
 }
 
 fn five_hundred_pairs() {
   var table = Table.new()
-  var regions = List.filled_by(1000, i => Region {
-    left: [table.integer(i + (i / 2 + 1))],
-    right: [table.integer(i - (i / 2 + 1))],
-  })
-
-  half = Dyadic.fraction(1, 2) else panic("2 is a power of two")
-  regions.push(Region { left: [table.number(half)], right: [table.zero()] })
+  var regions = List.filled_by(1000, i => switch(edit table, i + (i / 2 + 1), i - (i / 2 + 1)))
+  regions.push(Region { left: [table.number(fraction(1, 2))], right: [table.zero()] })
 
   start = Clock.monotonic()
   estimate = table.estimate(regions)
   confirm(Clock.monotonic() - start < 1s, "the time to estimate five hundred pairs")
-  confirm(estimate.margin == Dyadic.fraction(1, 4), "the margin of five hundred pairs")
+  confirm(estimate.margin == fraction(1, 4), "the margin of five hundred pairs")
 }
 
 fn main() {

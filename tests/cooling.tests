@@ -2,6 +2,7 @@ import game_values { NegativeCooling, Table }
 import random
 import ./measures_model as model
 import ./written
+import ../test/support/making { fraction }
 
 fn cooled(game: Str, amount: Str) -> Text {
   var table = Table.new()
@@ -37,7 +38,7 @@ test "a negative amount is refused, even for a number" {
 test "cooling follows its definition, at the temperature too" (seed: u64) {
   var table = Table.new(), rng = random.new(seed), cooler = model.Cooler {}
   value = model.random_value(edit table, edit rng, 5)
-  var amounts = [model.eighths(rng.below(8)), model.eighths(rng.below(40))].list()
+  var amounts = [fraction(rng.below(8), 8), fraction(rng.below(40), 8)].list()
   if table.temperature(value) is some(temperature) { amounts.push(temperature) }
   for amount in amounts {
     expect table.cool(value, amount) == cooler.cool(edit table, value, amount)
@@ -50,7 +51,7 @@ test "cooling two games and adding them is the same as cooling their sum" (seed:
   b = model.random_value(edit table, edit rng, 4)
   sum = table.add(a, b)
   temperatures = [a, b, sum].filter_map(value => table.temperature(value))
-  for amount in temperatures + [model.eighths(rng.below(24))] {
+  for amount in temperatures + [fraction(rng.below(24), 8)] {
     expect table.add(table.cool(a, amount), table.cool(b, amount)) == table.cool(sum, amount)
   }
 }

@@ -2,6 +2,7 @@ import game_values { Dyadic, Estimate, Region, Table, Value }
 import random
 import ./measures_model as model
 import ./written
+import ../test/support/making { fraction, region_of }
 
 fn estimate(board: [Str]) -> Estimate {
   var table = Table.new()
@@ -109,10 +110,6 @@ test "the board's stops are within the margin of its mean, each on its player's 
   expect table.mean(total) == mean
 }
 
-fn region_of(edit table: Table, value: Value) -> Region {
-  Region { left: table.options(value, :left), right: table.options(value, :right) }
-}
-
 // A few regions, most of which have a partner with the same temperature. That's the same region or
 // its negative, either perhaps with a star added, or else a plain switch.
 fn board_of_pairs(
@@ -125,11 +122,11 @@ fn board_of_pairs(
   for _ in 0..count {
     region = model.random_region(edit table, edit rng, depth)
     value = table.total([region])
-    swing = table.number(table.temperature(value) else model.eighths(8))
+    swing = table.number(table.temperature(value) else fraction(8, 8))
     partners = [value, table.negate(value), table.value_of([swing], [table.negate(swing)])]
     regions.push(region)
     for _ in 0..[0, 1, 1, 1, 1, 2][rng.below(6)] {
-      extra = [table.zero(), table.number(model.eighths(3)), table.heap(1)][rng.below(3)]
+      extra = [table.zero(), table.number(fraction(3, 8)), table.heap(1)][rng.below(3)]
       partner = table.add(partners[rng.below(3)], extra)
       regions.push(region_of(edit table, partner))
     }
@@ -181,7 +178,7 @@ test "regions and their negatives leave no margin, however many there are" (seed
   var table = Table.new(), rng = random.new(seed), regions = List<Region>()
   for _ in 0..rng.below(30) {
     region = model.random_region(edit table, edit rng, 4)
-    shift = table.number(model.eighths(rng.below(9)))
+    shift = table.number(fraction(rng.below(9), 8))
     partner = table.subtract(shift, table.total([region]))
     regions.push(region)
     regions.push(region_of(edit table, partner))

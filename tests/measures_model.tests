@@ -3,6 +3,7 @@
 import big
 import game_values { Dyadic, Player, Region, Table, Value }
 import random
+import ../test/support/making { fraction }
 
 pub fn stop(edit table: Table, value: Value, player: Player) -> Dyadic {
   if table.as_number(value) is some(number) { return number }
@@ -97,8 +98,6 @@ const digits = 12
 
 fn steps(count: Int) -> Dyadic { Dyadic.new(big.Integer.from_int(count), digits) }
 
-pub fn eighths(count: Int) -> Dyadic { Dyadic.new(big.Integer.from_int(count), 3) }
-
 // A region whose lines of play reach a number or a heap within `depth` moves. Most moves gain a
 // little for their player, so that many regions are urgent and many scores tie.
 pub fn random_region(edit table: Table, edit rng: random.Rng, depth: Int, lead: Int = 0) -> Region {
@@ -115,5 +114,5 @@ pub fn random_value(edit table: Table, edit rng: random.Rng, depth: Int, lead: I
     return table.total([random_region(edit table, edit rng, depth, lead)])
   }
 
-  table.add(table.number(eighths(lead)), table.heap([0, 0, 0, 0, 1, 2][rng.below(6)]))
+  table.add(table.number(fraction(lead, 8)), table.heap([0, 0, 0, 0, 1, 2][rng.below(6)]))
 }

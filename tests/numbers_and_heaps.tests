@@ -2,10 +2,7 @@ import big
 import game_values { Dyadic, Table, Value }
 import ./model
 import ./written
-
-fn eighths(edit table: Table, n: Int) -> Value {
-  table.number(Dyadic.fraction(n, 8) else panic("8 is a power of two"))
-}
+import ../test/support/making { fraction }
 
 // The number of eighths strictly between the two that has the smallest denominator, and then is
 // nearest to zero.
@@ -26,10 +23,9 @@ test "a game between two numbers is the simplest number between them" {
   var table = Table.new()
   for low in -24..=24 by 2 {
     for high in -24..=24 by 2 {
-      (left, right) = (eighths(edit table, low), eighths(edit table, high))
+      (left, right) = (table.number(fraction(low, 8)), table.number(fraction(high, 8)))
       value = table.value_of([left], [right])
-      expect table.as_number(value) == simplest_between(low, high)
-        .map(n => Dyadic.fraction(n, 8) else panic("8 is a power of two"))
+      expect table.as_number(value) == simplest_between(low, high).map(n => fraction(n, 8))
     }
   }
 }
@@ -59,7 +55,7 @@ test "a game of heaps is the smallest heap that it can't reach" (
 test "numbers and heaps play as their names say" {
   var table = Table.new(), values = List<Value>()
   for n in [-8, -3, 0, 2, 4, 16] {
-    var moves = [eighths(edit table, n)].list()
+    var moves = [table.number(fraction(n, 8))].list()
     for _ in 0..3 { moves.push(table.value_of(moves, moves)) }
     values.extend(moves)
   }

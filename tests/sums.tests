@@ -1,7 +1,8 @@
-import game_values { Dyadic, Table, Value }
+import game_values { Table, Value }
 import random
 import ./model
 import ./written
+import ../test/support/making { fraction }
 
 fn random_value(edit table: Table, edit rng: random.Rng, depth: Int) -> Value {
   model.value_of(edit table, model.random_tree(edit rng, depth))
@@ -41,7 +42,7 @@ test "the shortcuts for numbers and heaps agree with playing them out" {
   (zero, one, star) = (table.zero(), table.integer(1), table.heap(1))
   var values = [table.value_of([zero], [star]), table.value_of([one], [zero])].list()
   for quarters in [-8, -3, 0, 2, 4] {
-    number = table.number(Dyadic.fraction(quarters, 4) else panic("4 is a power of two"))
+    number = table.number(fraction(quarters, 4))
     for size in 0..3 { values.push(table.add(number, table.heap(size))) }
   }
 

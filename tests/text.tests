@@ -1,7 +1,8 @@
 // `text` is how a user sees whether two games are equal, even if they come from two tables.
-import game_values { Dyadic, Table, Value }
+import game_values { Table, Value }
 import random
 import ./model { Tree }
+import ../test/support/making { fraction }
 
 // The same game, with each list of moves in a new order.
 fn shuffled(edit rng: random.Rng, tree: Tree) -> Tree {
@@ -19,8 +20,7 @@ fn text_in_new_table(tree: Tree) -> Text {
 }
 
 fn named(edit table: Table, numerator: Int, denominator: Int, heap: Int) -> Value {
-  number = Dyadic.fraction(numerator, denominator) else panic("the tests only use powers of two")
-  table.add(table.number(number), table.heap(heap))
+  table.add(table.number(fraction(numerator, denominator)), table.heap(heap))
 }
 
 test "a game is written alike by tables that met its moves in different orders" (seed: u64) {

@@ -1,9 +1,10 @@
 // Reads games that are written as `text` writes them, so that tests can give their cases that way.
 import game_values { Dyadic, Region, Table, Value }
+import ../test/support/making { fraction }
 
 pub fn number(text: Str) -> Dyadic {
   (top, bottom) = text.cut('/')
-  Dyadic.fraction(whole(top), whole(bottom else "1")) else panic("not a power of two")
+  fraction(whole(top), whole(bottom else "1"))
 }
 
 pub fn value(edit table: Table, text: Str) -> Value {
