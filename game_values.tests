@@ -2,7 +2,7 @@
 // speed can change.
 import big
 import random
-import ./tests/measures_model as model
+import ./tests/measures_model
 import ./test/support/making { fraction, region_of, switch }
 
 fn Table.work(self) -> Int { store.work(@store) }
@@ -83,7 +83,7 @@ test "a choice of heaps that both players have isn't played out, however each li
 
 test "adding nothing to a game costs nothing, whichever call does it" (seed: u64) {
   var table = Table.new(), rng = random.new(seed)
-  region = model.random_region(edit table, edit rng, 6)
+  region = measures_model.random_region(edit table, edit rng, 6)
   (zero, empty) = (table.zero(), Region { left: [], right: [] })
   value = table.value_of(region.left, region.right)
   work = table.work()
@@ -157,7 +157,8 @@ fn Table.nested_threats(edit self, edit rng: random.Rng, last: Value, count: Siz
 
 test "adding a number to a form, or negating it, costs no more than copying it" (seed: u64) {
   var table = Table.new(), rng = random.new(seed)
-  last = [table.heap(rng.below(50)), model.random_value(edit table, edit rng, 5)][rng.below(2)]
+  last =
+    [table.heap(rng.below(50)), measures_model.random_value(edit table, edit rng, 5)][rng.below(2)]
   form = table.total(table.nested_threats(edit rng, last, 1 + rng.below(200)).last_items(1))
   number = table.number(random_number(edit rng))
   (size, work) = (table.store.nodes.size, table.work())
@@ -222,7 +223,7 @@ test "a region's partner is found even if another has the same hash" {
 // Puts some regions and their negatives anywhere among these.
 fn Table.with_pairs(edit self, edit rng: random.Rng, take regions: List<Region>) -> List<Region> {
   for _ in 0..rng.below(7) {
-    region = model.random_region(edit self, edit rng, 3)
+    region = measures_model.random_region(edit self, edit rng, 3)
     for added in [region, region_of(edit self, @negate(@total([region])))] {
       regions.insert(rng.below(regions.size + 1), added)
     }
@@ -233,7 +234,7 @@ fn Table.with_pairs(edit self, edit rng: random.Rng, take regions: List<Region>)
 
 test "regions and their negatives aren't added up, wherever they're listed" (seed: u64) {
   var table = Table.new(), rng = random.new(seed)
-  odd_one = model.random_region(edit table, edit rng, 3)
+  odd_one = measures_model.random_region(edit table, edit rng, 3)
   expected = table.total([odd_one])
   regions = table.with_pairs(edit rng, [odd_one])
   values = regions.map(region => table.total([region]))

@@ -86,7 +86,7 @@ test "the best move has the best score, and wins if any move does" (seed: u64) {
 test "the best move is said to win exactly when it wins against every line of play" (seed: u64) {
   var table = Table.new(), rng = random.new(seed)
   board = List.filled_by(1 + rng.below(3), _ => model.random_tree(edit rng, 4))
-  regions = board.map(tree => table.explore(tree, (position, side) => position.moves(side).list()))
+  regions = board.map(tree => model.explore(edit table, tree))
   for player in Player.all {
     best = table.best_move(regions, player) else {
       expect board.all(tree => tree.moves(player).is_empty())

@@ -1,6 +1,6 @@
 import game_values { NegativeCooling, Table }
 import random
-import ./measures_model as model
+import ./measures_model
 import ./written
 import ../test/support/making { fraction }
 
@@ -36,8 +36,8 @@ test "a negative amount is refused, even for a number" {
 }
 
 test "cooling follows its definition, at the temperature too" (seed: u64) {
-  var table = Table.new(), rng = random.new(seed), cooler = model.Cooler {}
-  value = model.random_value(edit table, edit rng, 5)
+  var table = Table.new(), rng = random.new(seed), cooler = measures_model.Cooler {}
+  value = measures_model.random_value(edit table, edit rng, 5)
   var amounts = [fraction(rng.below(8), 8), fraction(rng.below(40), 8)].list()
   if table.temperature(value) is some(temperature) { amounts.push(temperature) }
   for amount in amounts {
@@ -47,8 +47,8 @@ test "cooling follows its definition, at the temperature too" (seed: u64) {
 
 test "cooling two games and adding them is the same as cooling their sum" (seed: u64) {
   var table = Table.new(), rng = random.new(seed)
-  a = model.random_value(edit table, edit rng, 4)
-  b = model.random_value(edit table, edit rng, 4)
+  a = measures_model.random_value(edit table, edit rng, 4)
+  b = measures_model.random_value(edit table, edit rng, 4)
   sum = table.add(a, b)
   temperatures = [a, b, sum].filter_map(value => table.temperature(value))
   for amount in temperatures + [fraction(rng.below(24), 8)] {

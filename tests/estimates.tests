@@ -1,6 +1,6 @@
 import game_values { Dyadic, Estimate, Region, Table, Value }
 import random
-import ./measures_model as model
+import ./measures_model
 import ./written
 import ../test/support/making { fraction, region_of }
 
@@ -102,11 +102,11 @@ fn is_between(low: Dyadic, number: Dyadic, high: Dyadic) -> Bool {
 
 test "the board's stops are within the margin of its mean, each on its player's side" (seed: u64) {
   var table = Table.new(), rng = random.new(seed)
-  regions = List.filled_by(rng.below(5), _ => model.random_region(edit table, edit rng, 4))
+  regions = List.filled_by(rng.below(5), _ => measures_model.random_region(edit table, edit rng, 4))
   Estimate { mean, margin, .. } = table.estimate(regions)
   total = table.total(regions)
-  expect is_between(mean, model.stop(edit table, total, :left), mean.add(margin))
-  expect is_between(mean.subtract(margin), model.stop(edit table, total, :right), mean)
+  expect is_between(mean, measures_model.stop(edit table, total, :left), mean.add(margin))
+  expect is_between(mean.subtract(margin), measures_model.stop(edit table, total, :right), mean)
   expect table.mean(total) == mean
 }
 
@@ -120,7 +120,7 @@ fn board_of_pairs(
 ) -> List<Region> {
   var regions = List<Region>()
   for _ in 0..count {
-    region = model.random_region(edit table, edit rng, depth)
+    region = measures_model.random_region(edit table, edit rng, depth)
     value = table.total([region])
     swing = table.number(table.temperature(value) else fraction(8, 8))
     partners = [value, table.negate(value), table.value_of([swing], [table.negate(swing)])]
@@ -143,17 +143,21 @@ test "a small board's margin is what's left over, or else just reaches the stops
   Estimate { mean, margin, .. } = table.estimate(regions)
 
   total = table.total(regions)
-  left_over = model.left_over(edit table, values)
-  needed = model.highest([
+  left_over = measures_model.left_over(edit table, values)
+  needed = measures_model.highest([
     left_over,
-    model.stop(edit table, total, :left).subtract(mean),
-    mean.subtract(model.stop(edit table, total, :right)),
+    measures_model.stop(edit table, total, :left).subtract(mean),
+    mean.subtract(measures_model.stop(edit table, total, :right)),
   ])
 
-  if model.is_small(edit table, values) {
+  if measures_model.is_small(edit table, values) {
     expect margin == needed
   } else {
-    expect is_between(needed, margin, model.highest(values.filter_map(v => table.temperature(v))))
+    expect is_between(
+      needed,
+      margin,
+      measures_model.highest(values.filter_map(v => table.temperature(v))),
+    )
   }
 }
 
@@ -177,7 +181,7 @@ test "the margin is the same in any order, and in any table" (seed: u64) {
 test "regions and their negatives leave no margin, however many there are" (seed: u64) {
   var table = Table.new(), rng = random.new(seed), regions = List<Region>()
   for _ in 0..rng.below(30) {
-    region = model.random_region(edit table, edit rng, 4)
+    region = measures_model.random_region(edit table, edit rng, 4)
     shift = table.number(fraction(rng.below(9), 8))
     partner = table.subtract(shift, table.total([region]))
     regions.push(region)

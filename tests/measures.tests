@@ -1,6 +1,6 @@
 import game_values { Player, Table }
 import random
-import ./measures_model as model
+import ./measures_model
 import ./written
 
 fn stops(game: Str) -> Text {
@@ -24,9 +24,9 @@ test "a player's stop is the best of the opponent's stops after a move" {
 
 test "stops follow their definition" (seed: u64) {
   var table = Table.new(), rng = random.new(seed)
-  value = model.random_value(edit table, edit rng, 5)
+  value = measures_model.random_value(edit table, edit rng, 5)
   for player in Player.all {
-    expect table.stop(value, player) == model.stop(edit table, value, player)
+    expect table.stop(value, player) == measures_model.stop(edit table, value, player)
   }
 }
 
@@ -59,9 +59,9 @@ test "stops that stay equal through a range of taxes meet at the start of it" {
 }
 
 test "means and temperatures follow their definition" (seed: u64) {
-  var table = Table.new(), rng = random.new(seed), cooler = model.Cooler {}
-  first = model.random_value(edit table, edit rng, 5)
-  value = table.add(first, model.random_value(edit table, edit rng, rng.below(3)))
+  var table = Table.new(), rng = random.new(seed), cooler = measures_model.Cooler {}
+  first = measures_model.random_value(edit table, edit rng, 5)
+  value = table.add(first, measures_model.random_value(edit table, edit rng, rng.below(3)))
   expect (table.mean(value), table.temperature(value))
     == cooler.mean_and_temperature(edit table, value)
 }

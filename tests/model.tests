@@ -1,5 +1,5 @@
 // Games as plain trees, judged by trying every line of play. It shares no logic with the package.
-import game_values { Comparison, Outcome, Player, Table, Value }
+import game_values { Comparison, Outcome, Player, Region, Table, Value }
 import random
 
 pub data Tree { left: List<Tree> = [], right: List<Tree> = [] }
@@ -67,6 +67,11 @@ pub fn value_of(edit table: Table, tree: Tree) -> Value {
   left = tree.left.map(move => value_of(edit table, move))
   right = tree.right.map(move => value_of(edit table, move))
   table.value_of(left, right)
+}
+
+// Has the package explore a tree, as the rules of a game.
+pub fn explore(edit table: Table, tree: Tree) -> Region {
+  table.explore(tree, (position, player) => position.moves(player).list())
 }
 
 // Reads a standard form back from the package.

@@ -23,7 +23,7 @@ test "taking up to three counters is a heap of the remainder by four" {
 test "exploring agrees with giving every position by hand" (seed: u64) {
   var table = Table.new(), rng = random.new(seed)
   tree = model.random_tree(edit rng, 6)
-  region = table.explore(tree, (position, player) => position.moves(player).list())
+  region = model.explore(edit table, tree)
   expect region.left == tree.left.map(move => model.value_of(edit table, move))
   expect region.right == tree.right.map(move => model.value_of(edit table, move))
 }

@@ -4,7 +4,7 @@ import ./model
 import ./written
 import ../test/support/making { fraction }
 
-fn random_value(edit table: Table, edit rng: random.Rng, depth: Int) -> Value {
+fn value_of_random_tree(edit table: Table, edit rng: random.Rng, depth: Int) -> Value {
   model.value_of(edit table, model.random_tree(edit rng, depth))
 }
 
@@ -25,13 +25,13 @@ test "a negative swaps the players' roles" (seed: u64) {
 
 test "any game plus its negative is zero" (seed: u64) {
   var table = Table.new(), rng = random.new(seed)
-  value = random_value(edit table, edit rng, 8)
+  value = value_of_random_tree(edit table, edit rng, 8)
   expect table.add(value, table.negate(value)) == table.zero()
 }
 
 test "regions can be added in any order, and taken away again" (seed: u64) {
   var table = Table.new(), rng = random.new(seed)
-  values = List.filled_by(3, _ => random_value(edit table, edit rng, 5))
+  values = List.filled_by(3, _ => value_of_random_tree(edit table, edit rng, 5))
   total = table.sum(values)
   expect total == table.sum(values.reversed())
   expect table.subtract(total, values[0]) == table.sum(values[1..])

@@ -15,10 +15,6 @@ fn first_winning_move(board: [Tree], player: Player) -> Move? {
   none
 }
 
-fn region_of(edit table: Table, tree: Tree) -> Region {
-  table.explore(tree, (position, player) => position.moves(player).list())
-}
-
 fn nim_heap(edit table: Table, size: Int) -> Region {
   table.explore(size, (n, _) => List.filled_by(n, left => left))
 }
@@ -26,7 +22,7 @@ fn nim_heap(edit table: Table, size: Int) -> Region {
 test "the recommended move is the first that wins against every line of play" (seed: u64) {
   var table = Table.new(), rng = random.new(seed)
   board = List.filled_by(1 + rng.below(3), _ => model.random_tree(edit rng, 4))
-  regions = board.map(tree => region_of(edit table, tree))
+  regions = board.map(tree => model.explore(edit table, tree))
   for player in Player.all {
     expect table.winning_move(regions, player) == first_winning_move(board, player)
   }
@@ -36,9 +32,12 @@ test "following the advice wins the game, however the opponent plays" (seed: u64
   var table = Table.new(), rng = random.new(seed)
   var board = List.filled_by(5, _ => model.random_tree(edit rng, 4))
   advised = Player.all[rng.below(2)]
-  if table.winning_move(board.map(tree => region_of(edit table, tree)), advised) is none { return }
+  if table.winning_move(board.map(tree => model.explore(edit table, tree)), advised) is none {
+    return
+  }
+
   loop {
-    regions = board.map(tree => region_of(edit table, tree))
+    regions = board.map(tree => model.explore(edit table, tree))
     advice = table.winning_move(regions, advised) else panic("the advice led to a lost position")
     board[advice.region] = board[advice.region].moves(advised)[advice.option]
 
