@@ -174,8 +174,8 @@ The claims compare each answer with the whole tree of the game's moves, and rely
 Each call checks its values with `has`, and it's proved that no call answers for a value that `has` rejects. That `has` rejects another table's values is only tested. It goes by a 64-bit hash of the value and all that its table had made before it. No part of a value is left out of what's hashed, which is proved, but two hashes could agree by chance. The hash is there to catch mistakes: someone who chooses the numbers can easily make two agree.
 
 ### Only tested
-- That calls end, and don't panic on a table's own values. test/large.stet runs the Nim heaps, the million moves, the forms that are 100,000 deep and the estimates of 1,000 regions.
-- What calls cost. game_values.tests counts the work on random games, and test/easy_questions.stet times mirrored boards, estimates beside a pair, a lone pile, heaps with uneven moves and sums with a deep form.
+- That calls end, and don't panic on a table's own values. The scripts in test/ run the Nim heaps, the million moves, the forms that are 100,000 deep and the estimates of 1,000 regions.
+- What calls cost. game_values.tests counts the work on random games, and the scripts time mirrored boards, estimates beside a pair, a lone pile, heaps with uneven moves and sums with a deep form.
 - That the margin is no wider than "How the margin is found" says, and is the same in whatever order the regions are listed.
 - That the rules are asked just once for each player in each position, and that their failure is passed on.
 - The demo's rules for Domineering, and its report.
