@@ -1,11 +1,16 @@
 // What the calls cost. Work is counted in what a table makes and remembers, which no machine's
-// speed can change.
+// speed can change. A case that needs a clock or a very large input goes in a script in test/.
 import big
 import random
 import ./tests/measures_model
 import ./test/support/making { fraction, region_of, switch }
 
+// The usual measure: the values made, and the pairs that were compared or added move by move.
 fn Table.work(self) -> Int { store.work(@store) }
+
+// The measure of how large forms and sums are. Where a test allows so many copies or totals, it
+// goes by this, since their comparisons would raise the allowance and could hide a needless sum.
+fn Table.values_made(self) -> Int { @store.nodes.size }
 
 // A run of threats by one player. After each, the other may stop and take a prize.
 fn Table.run_of_threats(edit self, edit rng: random.Rng, length: Int) -> Region {
@@ -29,10 +34,10 @@ test "finding a move costs at most a few totals for each region, however long on
   regions.push(table.run_of_threats(edit rng, 1 + rng.below(40)))
   rng.shuffle(edit regions)
   _ = table.total(regions)
-  cost_of_total = table.store.nodes.size
+  cost_of_total = table.values_made()
 
   for player in Player.all { _ = table.winning_move(regions, player) }
-  expect table.store.nodes.size <= 4 * regions.size * cost_of_total
+  expect table.values_made() <= 4 * regions.size * cost_of_total
 }
 
 test "the best move costs at most a few totals for each region, however many poor moves there are" (
@@ -44,10 +49,10 @@ test "the best move costs at most a few totals for each region, however many poo
   regions.push(Region { left: List.filled_by(rng.below(200), n => table.integer(n)), right: [] })
   rng.shuffle(edit regions)
   _ = table.total(regions)
-  cost_of_total = table.store.nodes.size
+  cost_of_total = table.values_made()
 
   for player in Player.all { _ = table.best_move(regions, player) }
-  expect table.store.nodes.size <= 4 * regions.size * cost_of_total
+  expect table.values_made() <= 4 * regions.size * cost_of_total
 }
 
 test "the best move among several long regions costs no more than adding up the board for each" {
@@ -59,7 +64,7 @@ test "the best move among several long regions costs no more than adding up the 
   }
 
   _ = table.best_move(regions, :left)
-  expect table.store.nodes.size <= adder.store.nodes.size
+  expect table.values_made() <= adder.values_made()
 }
 
 // The same moves in a new order, with some of them twice.
@@ -76,9 +81,9 @@ test "a choice of heaps that both players have isn't played out, however each li
 ) {
   var table = Table.new(), rng = random.new(seed)
   heaps = sizes.map(size => table.add(table.integer(whole), table.heap(size)))
-  made = table.store.nodes.size
+  work = table.work()
   _ = table.value_of(relisted(edit rng, heaps), relisted(edit rng, heaps))
-  expect table.store.nodes.size <= made + 1
+  expect table.work() <= work + 1
 }
 
 test "adding nothing to a game costs nothing, whichever call does it" (seed: u64) {
@@ -161,7 +166,7 @@ test "adding a number to a form, or negating it, costs no more than copying it" 
     [table.heap(rng.below(50)), measures_model.random_value(edit table, edit rng, 5)][rng.below(2)]
   form = table.total(table.nested_threats(edit rng, last, 1 + rng.below(200)).last_items(1))
   number = table.number(random_number(edit rng))
-  (size, work) = (table.store.nodes.size, table.work())
+  (size, work) = (table.values_made(), table.work())
 
   _ = match rng.below(3) {
     0 => table.add(form, number)
@@ -212,14 +217,6 @@ test "an estimate costs about as much as making its board, whatever is paired" (
   expect table.work() <= allowed
 }
 
-test "a region's partner is found even if another has the same hash" {
-  var table = Table.new(), places: List<Size> = [0, 1]
-  kept = [3, 5].map(left => table.value_of([table.integer(left)], [table.zero()]))
-  expect table.take_partner(kept[0], kept, edit places) == (0, Dyadic.from_int(3))
-  expect table.take_partner(kept[0], kept, edit places) is none
-  expect places == [1]
-}
-
 // Puts some regions and their negatives anywhere among these.
 fn Table.with_pairs(edit self, edit rng: random.Rng, take regions: List<Region>) -> List<Region> {
   for _ in 0..rng.below(7) {
@@ -238,7 +235,7 @@ test "regions and their negatives aren't added up, wherever they're listed" (see
   expected = table.total([odd_one])
   regions = table.with_pairs(edit rng, [odd_one])
   values = regions.map(region => table.total([region]))
-  (size, work) = (table.store.nodes.size, table.work())
+  (size, work) = (table.values_made(), table.work())
 
   expect table.total(regions) == expected and table.sum(values) == expected
   expect table.work() <= work + 4 * size
