@@ -12,20 +12,41 @@ fn Table.work(self) -> Int { store.work(@store) }
 // goes by this, since their comparisons would raise the allowance and could hide a needless sum.
 fn Table.values_made(self) -> Int { @store.nodes.size }
 
-// A run of threats by one player. After each, the other may stop and take a prize.
-fn Table.run_of_threats(edit self, edit rng: random.Rng, length: Int) -> Region {
-  taker = Player.all[rng.below(2)]
-  var region = Region { left: [], right: [] }, prize = 0
-  for _ in 0..length {
+// A region for each of `takers`. In each, that player may stop and take a prize, and the other may
+// move to the region before, or from the first region to `end`. The prizes grow.
+fn Table.nested_threats(
+  edit self,
+  edit rng: random.Rng,
+  end: Value,
+  takers: [Player],
+) -> List<Region> {
+  var regions = List<Region>(), prize = 0
+  for taker in takers {
     prize += 1 + rng.below(3)
-    (stop, go_on) = ([@integer(taker.sign() * prize)].list(), [@total([region])].list())
-    region = match taker {
-      :left => Region { left: stop, right: go_on }
-      :right => Region { left: go_on, right: stop }
-    }
+    next = if regions.is_empty() { end } else { @total(regions.last_items(1)) }
+    regions.push(match taker {
+      :left => Region { left: [@integer(prize)], right: [next] }
+      :right => Region { left: [next], right: [@integer(-prize)] }
+    })
   }
 
-  region
+  regions
+}
+
+// The outermost of some nested threats whose prizes are all one player's.
+fn Table.run_of_threats(edit self, edit rng: random.Rng, length: Size) -> Region {
+  takers = List.filled(length, Player.all[rng.below(2)])
+  @nested_threats(edit rng, @zero(), takers)[length - 1]
+}
+
+// Players that may never change, always alternate, or anything between.
+fn random_takers(edit rng: random.Rng, count: Size) -> List<Player> {
+  var taker = Player.left
+  changes_in_four = rng.below(5)
+  List.filled_by(count, _ => {
+    if rng.below(4) < changes_in_four { taker = taker.opponent() }
+    taker
+  })
 }
 
 test "finding a move costs at most a few totals for each region, however long one is" (seed: u64) {
@@ -141,30 +162,12 @@ test "a number plus a heap isn't played out, whatever numbers and heaps its move
   expect table.value_of(left + [useless], right) == value
 }
 
-// Regions that each lead to the one before. In each, one player may stop and take a prize instead.
-fn Table.nested_threats(edit self, edit rng: random.Rng, last: Value, count: Size) -> List<Region> {
-  var regions = List<Region>(), next = last, prize = 0, taker = Player.left
-  turns = rng.below(5)
-  for _ in 0..count {
-    prize += 1 + rng.below(3)
-    if rng.below(4) < turns { taker = taker.opponent() }
-    region = match taker {
-      :left => Region { left: [@integer(prize)], right: [next] }
-      :right => Region { left: [next], right: [@integer(-prize)] }
-    }
-
-    next = @total([region])
-    regions.push(region)
-  }
-
-  regions
-}
-
 test "adding a number to a form, or negating it, costs no more than copying it" (seed: u64) {
   var table = Table.new(), rng = random.new(seed)
   last =
     [table.heap(rng.below(50)), measures_model.random_value(edit table, edit rng, 5)][rng.below(2)]
-  form = table.total(table.nested_threats(edit rng, last, 1 + rng.below(200)).last_items(1))
+  takers = random_takers(edit rng, 1 + rng.below(200))
+  form = table.total(table.nested_threats(edit rng, last, takers).last_items(1))
   number = table.number(random_number(edit rng))
   (size, work) = (table.values_made(), table.work())
 
@@ -180,7 +183,8 @@ test "adding a number to a form, or negating it, costs no more than copying it" 
 test "adding a star to a run of threats costs a few steps for each" (seed: u64) {
   var table = Table.new(), rng = random.new(seed)
   depth = 1 + rng.below(300)
-  form = table.total(table.nested_threats(edit rng, table.zero(), depth).last_items(1))
+  takers = random_takers(edit rng, depth)
+  form = table.total(table.nested_threats(edit rng, table.zero(), takers).last_items(1))
   star = table.add(table.number(random_number(edit rng)), table.heap(1))
   work = table.work()
   _ = table.add(form, star)
@@ -200,13 +204,15 @@ fn work_to_check_margin(take table: Table, regions: [Region]) -> Int {
 
 test "an estimate costs about as much as making its board, whatever is paired" (seed: u64) {
   var table = Table.new(), rng = random.new(seed)
-  nested = table.nested_threats(edit rng, table.heap(rng.below(20)), rng.below(100))
+  takers = random_takers(edit rng, rng.below(100))
+  nested = table.nested_threats(edit rng, table.heap(rng.below(20)), takers)
   urgent = switch(edit table, 1000, -1000)
   var regions = nested + [urgent, urgent]
   for region in nested {
+    value = table.total([region])
     match rng.below(4) {
       0 => regions.push(region)
-      1 => regions.push(region_of(edit table, table.negate(table.total([region]))))
+      1 => regions.push(region_of(edit table, table.negate(value)))
       else => {}
     }
   }
