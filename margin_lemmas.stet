@@ -195,6 +195,8 @@ proof fn Table.margin_by_stops(
   } by {
     survey.highest_is_safe(scale, forms)
     survey.exceeds_left_over(left_over, scale, forms)
+
+    // The two boards are equal, so each player has the same stop on both.
     scale.same_edge(:left, whole, board(forms))
     scale.same_edge(:right, whole, board(forms))
   }
