@@ -3,7 +3,9 @@
 import game_values { Dyadic, Region, Table, Value }
 
 pub fn fraction(numerator: Int, denominator: Int) -> Dyadic {
-  Dyadic.fraction(numerator, denominator) else panic("{denominator} isn't a power of two")
+  require denominator > 0, u64(denominator).count_ones() == 1
+
+  Dyadic.fraction(numerator, denominator) else panic("the denominator is a power of two")
 }
 
 // The region {left|right}.
